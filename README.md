@@ -1,0 +1,2 @@
+# haplopack
+Compresses a seed bank's haplotypes with the positional Burrows-Wheeler transform.
