@@ -1,0 +1,103 @@
+// The positional Burrows-Wheeler transform, one site at a time.
+//
+// A site that's read in the current row order is described by its *run ends*: the position at which
+// each run of equal alleles stops. Runs alternate between false and true, starting with false, so
+// the first run is empty if the first allele is true. No other run is empty, and the last one ends
+// at the number of rows. So true, true, false has the run ends 0, 2, 3.
+
+import masks
+
+// Rows are numbered by u32s, which halves the memory that's moved at each site.
+pub type Haplotypes = Int where 0 <= it < 1 << 32
+
+// Alleles are gathered in batches that fit in the fastest cache. It's a multiple of 64.
+const batch_size = 1024
+
+// This many rows fit in one vector.
+const short_run = 8
+
+// The rows, sorted by the sites so far read backwards.
+pub type Order {
+  pub readonly rows: List<u32>,
+  spare: List<u32>,  // The next order is built here, so that a site allocates nothing.
+} where rows.size == spare.size and rows.size < 1 << 32
+
+pub fn Order.new(haplotypes: Haplotypes) -> Order {
+  Order {
+    rows: List.filled_by(haplotypes, row => u32(row)),
+    spare: List.filled(haplotypes, u32(0)),
+  }
+}
+
+// Replaces `ends` with the run ends of a site, whose alleles are in their original rows.
+pub simd fn Order.find_runs(self, site: [Bool], edit ends: List<u32>) {
+  require site.size == @rows.size
+
+  // Comparing 64 neighbors at once avoids a branch for each row, which unrelated data mispredicts.
+  ends.clear()
+  var alleles = [false; batch_size], previous = u64(0)
+  for start in 0..@rows.size by batch_size {
+    batch = @rows[start..min(start + batch_size, @rows.size)]
+    for i, row in batch { alleles[i] = site[row] }
+
+    // The last allele is repeated to fill a short batch, so that no run starts in the padding.
+    last = alleles[batch.size - 1]
+    alleles[batch.size..].fill(last)
+
+    for offset in 0..batch_size by 64 {
+      word = masks.bitmask_x64(k => alleles[offset + k])
+      var changes = word ^ ((word <<% 1) | previous)
+      previous = word >> 63
+      while changes != 0 {
+        ends.push(u32(start + offset + masks.first_set_bit(changes)))
+        changes = masks.clear_first_set_bit(changes)
+      }
+    }
+  }
+
+  ends.push(u32(@rows.size))
+}
+
+// Undoes `find_runs`, by putting each allele back in its original row.
+pub fn Order.restore(self, ends: [u32], edit site: [Bool]) {
+  require site.size == @rows.size
+
+  // Filling is far faster than scattering, so only the rarer allele is scattered.
+  var trues = 0
+  each_run(ends, true, (start, end) => { trues += end - start })
+  rarer = 2 * trues <= @rows.size
+  site.fill(not rarer)
+  each_run(ends, rarer, (start, end) => {
+    for row in @rows[start..end] { site[row] = rarer }
+  })
+}
+
+// Moves on to the next site, by a stable partition that puts the false runs before the true ones.
+pub simd fn Order.advance(edit self, ends: [u32]) {
+  var filled = 0
+  for allele in [false, true] {
+    each_run(ends, allele, (start, end) => {
+      copy_run(@rows[start..], edit @spare[filled..], end - start)
+      filled += end - start
+    })
+  }
+
+  swap(edit @rows, edit @spare)
+}
+
+// Copies the first `length` rows. A short run is copied as a whole vector, which is several times
+// faster, so the rows after it in `to` may be overwritten.
+inline fn copy_run(from: [u32], edit to: [u32], length: Int) {
+  if length <= short_run and min(from.size, to.size) >= short_run {
+    to[..short_run].copy_from(from[..short_run])
+  } else {
+    to[..length].copy_from(from[..length])
+  }
+}
+
+// Calls `visit` with the start and the end of each run of one allele.
+inline fn each_run(ends: [u32], allele: Bool, visit: fn(Int, Int)) {
+  for i in Int(allele)..ends.size by 2 {
+    visit(if i == 0 { 0 } else { ends[i - 1] }, ends[i])
+  }
+}
