@@ -1,0 +1,93 @@
+// The stream's header, blocks and checksums. Numbers are 32 bits, and little-endian.
+//
+//   header   "HPK1", the number of haplotypes, a checksum
+//   block    the payload's size in bytes, the payload, a checksum
+//
+// A stream is a header and then blocks, of which the last, and only the last, is empty. Each
+// checksum is the CRC-32C of the whole stream so far, so a block that's lost, repeated or moved is
+// noticed. The earlier checksums are left out of it, because the CRC of any bytes followed by their
+// own CRC is a constant, which would break that chain.
+
+import crc
+import ./refusal { Refusal }
+
+const magic = "HPK1"
+const header_size = 12
+
+// What a block adds to its payload: the size and the checksum.
+const block_overhead = 8
+
+// Holds the bytes that have been written and not yet taken.
+pub type Writer { output: List<u8> = [], checksum: u32 = 0 }
+
+// Starts a stream by writing its header.
+pub fn Writer.new(haplotypes: u32) -> Writer {
+  var writer = Writer {}
+  writer.put_checked(magic, haplotypes.le_bytes())
+  writer
+}
+
+// Writes a block. An empty one ends the stream.
+pub fn Writer.put_block(edit self, payload: [u8]) {
+  require payload.size < 1 << 32
+
+  @put_checked(u32(payload.size).le_bytes(), payload)
+}
+
+pub fn Writer.take_output(edit self) -> List<u8> { @output.take() }
+
+fn Writer.put_checked(edit self, prefix: [u8], body: [u8]) {
+  @checksum = crc.crc32c(crc.crc32c(@checksum, prefix), body)
+  @output.extend(prefix)
+  @output.extend(body)
+  @output.put_le32(@checksum)
+}
+
+// Reads a stream that arrives in pieces. A call that fails consumes nothing, so it would fail
+// again.
+pub type Reader { input: List<u8> = [], used: Size = 0, checksum: u32 = 0 } where used <= input.size
+
+pub fn Reader.new() -> Reader { Reader {} }
+
+pub fn Reader.push(edit self, bytes: [u8]) {
+  // Waiting until half has been used keeps the cost of moving the rest linear in the stream's size.
+  if @used >= @input.size - @used {
+    used = replace(edit @used, 0)
+    @input.remove_range(0, used)
+  }
+
+  @input.extend(bytes)
+}
+
+pub fn Reader.unread(self) -> [u8] { @input[@used..] }
+
+// Returns the number of haplotypes, or none if the header hasn't all arrived.
+pub fn Reader.read_header(edit self) -> u32? fails Refusal {
+  if not magic.bytes.starts_with(@unread().first_items(magic.size)) { fail :unknown_format }
+  if @unread().size < header_size { return none }
+  haplotypes = @unread().load_le32(magic.size)
+  @consume_checked(header_size)
+  haplotypes
+}
+
+// Returns the next block's payload, or none if it hasn't all arrived.
+pub fn Reader.read_block(edit self, max_payload: Size) -> List<u8>? fails Refusal {
+  size = Int(try @unread().le32(0))
+
+  // Otherwise a damaged size could have gigabytes held in memory before its checksum arrived.
+  if size > max_payload { fail :malformed }
+  if @unread().size < size + block_overhead { return none }
+  payload = copy @unread()[4..4 + size]
+  @consume_checked(size + block_overhead)
+  payload
+}
+
+// Consumes `size` bytes, if their last four are the right checksum.
+fn Reader.consume_checked(edit self, size: Size) fails Refusal {
+  require 4 <= size <= @input.size - @used
+
+  checksum = crc.crc32c(@checksum, @unread()[..size - 4])
+  if checksum != @unread().load_le32(size - 4) { fail :bad_checksum }
+  @checksum = checksum
+  @used += size
+}
