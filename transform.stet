@@ -19,7 +19,7 @@ const short_run = 8
 // The rows, sorted by the sites so far read backwards.
 pub type Order {
   pub readonly rows: List<u32>,
-  spare: List<u32>,  // The next order is built here, so that a site allocates nothing.
+  spare: List<u32>,  // The next order is built here, and then the two are swapped.
 } where rows.size == spare.size and rows.size < 1 << 32
 
 pub fn Order.new(haplotypes: Haplotypes) -> Order {
@@ -59,17 +59,17 @@ pub simd fn Order.find_runs(self, site: [Bool], edit ends: List<u32>) {
 }
 
 // Undoes `find_runs`, by putting each allele back in its original row.
-pub fn Order.restore(self, ends: [u32], edit site: [Bool]) {
-  require site.size == @rows.size
-
+pub fn Order.restore(self, ends: [u32]) -> List<Bool> {
   // Filling is far faster than scattering, so only the rarer allele is scattered.
   var trues = 0
   each_run(ends, true, (start, end) => { trues += end - start })
   rarer = 2 * trues <= @rows.size
-  site.fill(not rarer)
+  var site = List.filled(@rows.size, not rarer)
   each_run(ends, rarer, (start, end) => {
     for row in @rows[start..end] { site[row] = rarer }
   })
+
+  site
 }
 
 // Moves on to the next site, by a stable partition that puts the false runs before the true ones.

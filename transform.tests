@@ -2,16 +2,14 @@ import ./model { random_sites, run_ends, site_of, slow_order }
 
 // Takes the sites in turn, and compares every step with the model.
 fn compare_with_model(haplotypes: Haplotypes, sites: [List<Bool>]) {
-  var order = Order.new(haplotypes), ends = List<u32>(), restored = List.filled(haplotypes, false)
+  var order = Order.new(haplotypes), ends = List<u32>()
   for i, site in sites {
     expected = slow_order(haplotypes, sites[..i])
     expect order.rows == expected
 
     order.find_runs(site, edit ends)
     expect ends == run_ends(expected.map(row => site[row]))
-
-    order.restore(ends, edit restored)
-    expect restored == site
+    expect order.restore(ends) == site
 
     order.advance(ends)
   }

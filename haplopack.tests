@@ -1,0 +1,151 @@
+import ./model { random_sites, site_of, slow_order }
+
+fn packed(haplotypes: Haplotypes, sites: [List<Bool>]) -> List<u8> {
+  var packer = Packer.new(haplotypes), stream = List<u8>()
+  for site in sites { stream.extend(packer.add(site)) }
+  stream + packer.finish()
+}
+
+// What a caller sees of a stream: the sites that it's given, and then any refusal.
+data Outcome { sites: List<List<Bool>>, refusal: Refusal? = none }
+
+fn streamed(stream: [u8], piece_size: Int = 1000) -> Outcome {
+  var unpacker = Unpacker.new(), sites = List<List<Bool>>()
+  {
+    for piece in stream.chunks(piece_size) {
+      unpacker.push(piece)
+      while unpacker.next() is some(site) { sites.push(site) }
+    }
+
+    unpacker.finish()
+  } catch refusal {
+    return Outcome { sites, refusal }
+  }
+
+  Outcome { sites }
+}
+
+// A stream with good checksums around any payloads.
+fn forged(haplotypes: u32, payloads: [List<u8>]) -> List<u8> {
+  var writer = blocks.Writer.new(haplotypes)
+  for payload in payloads { writer.put_block(payload) }
+  writer.take_output()
+}
+
+test "every allele comes back, however the stream is cut up" (
+  rows: u8,
+  count: u8,
+  seed: Int,
+  cut: u8,
+) {
+  sites = random_sites(rows, count % 32, seed)
+  expect streamed(packed(rows, sites), Int(cut) + 1) == Outcome { sites }
+}
+
+test "no haplotypes, one haplotype and no sites all come back" {
+  haplotypes = each(0, 1, 2)
+  sites = random_sites(haplotypes, each(0, 1, full_block_size, full_block_size + 1), 1)
+  expect streamed(packed(haplotypes, sites)) == Outcome { sites }
+}
+
+test "the largest block that a packer can write comes back" {
+  // Six equal alleles take a byte, and leave the order alone. The last site has runs of two.
+  sites = List.filled(full_block_size - 1, site_of("000000")) + [site_of("011001")]
+  stream = packed(6, sites)
+  expect stream.le32(12) == u32(full_block_size - 1 + run_code.max_size(6))
+  expect streamed(stream) == Outcome { sites }
+}
+
+test "a site that's larger than a full block comes back" {
+  sites = [List.filled_by(40_000, row => row % 4 < 2)] + random_sites(40_000, 3, 1)
+  expect streamed(packed(40_000, sites)) == Outcome { sites }
+}
+
+test "both ends have the slow sort's order at every site" (haplotypes: u8, seed: Int) {
+  sites = random_sites(haplotypes, 8, seed)
+  var packer = Packer.new(haplotypes), unpacker = Unpacker.new()
+  unpacker.push(packed(haplotypes, sites))
+  expect packer.order() == slow_order(haplotypes, []) and unpacker.order().is_empty()
+  for i, site in sites {
+    _ = packer.add(site)
+    expect unpacker.next() == site
+    expected = slow_order(haplotypes, sites[..i + 1])
+    expect packer.order() == expected and unpacker.order() == expected
+  }
+}
+
+test "a site of the wrong size is refused, and changes nothing" {
+  var packer = Packer.new(3)
+  wrong = site_of(each("", "10", "1010"))
+  expect packer.add(wrong) fails WrongSiteSize { expected: 3, .. }
+  stream = packer.add(site_of("101"))
+  expect stream + packer.finish() == packed(3, [site_of("101")])
+}
+
+test "a stream that's cut short anywhere is refused" {
+  stream = packed(20, random_sites(20, 30, 1))
+  for size in 0..stream.size { expect streamed(stream[..size]).refusal == :truncated }
+}
+
+test "a stream with any one bit flipped is refused, and gives no wrong site" {
+  sites = random_sites(20, 30, 1)
+  var stream = packed(20, sites)
+  for bit in 0..8 * stream.size {
+    stream[bit / 8] ^= u8(1) << (bit % 8)
+    outcome = streamed(stream)
+    expect outcome.refusal is not none and sites.starts_with(outcome.sites)
+    stream[bit / 8] ^= u8(1) << (bit % 8)
+  }
+}
+
+test "damage in a later block keeps the sites before it, and gives none after" {
+  // Each of these sites takes a byte.
+  sites = random_sites(2, 3 * full_block_size, 1)
+  var stream = packed(2, sites)
+  first_block = copy sites[..full_block_size]
+  expect streamed(stream[..12 + 8 + full_block_size])
+    == Outcome { sites: first_block, refusal: :truncated }
+  stream[stream.size / 2] ^= 1
+  expect streamed(stream) == Outcome { sites: first_block, refusal: :bad_checksum }
+}
+
+test "a refusal is repeated by every later call" {
+  (stream, refusal) = each(
+    (concat([packed(3, []), "x"]), Refusal.trailing_bytes),
+    (concat([packed(3, [])[..16], "oops"]), Refusal.bad_checksum),
+    (forged(2, [[0b100], []]), Refusal.malformed),
+    (copy "PK".bytes, Refusal.unknown_format),
+  )
+
+  var unpacker = Unpacker.new()
+  unpacker.push(stream)
+  var refusals = List<Refusal>()
+  for _ in 0..2 {
+    _ = unpacker.next() catch e { refusals.push(e) }
+  }
+
+  unpacker.finish() catch e { refusals.push(e) }
+  expect refusals == [refusal, refusal, refusal]
+}
+
+test "finishing early still checks the sites that weren't taken" {
+  var sound = Unpacker.new(), unsound = Unpacker.new()
+  sound.push(forged(3, [[0b100, 0b100], []]))
+  expect sound.finish() succeeds
+  unsound.push(forged(3, [[0b100, 0], []]))
+  expect unsound.finish() fails :malformed
+}
+
+test "any payload with a good checksum gives whole sites or is malformed" (
+  rows: u8,
+  payload: List<u8>,
+) {
+  outcome = streamed(forged(rows % 16, [payload + [1], []]))
+  expect outcome.refusal is none or outcome.refusal == :malformed
+  expect outcome.sites.all(site => site.size == rows % 16)
+}
+
+test "a header alone allocates nothing for its rows" {
+  expect streamed(forged(0xffff_ffff, [])).refusal == :truncated
+  expect streamed(forged(0xffff_ffff, [[]])) == Outcome { sites: [] }
+}
