@@ -6,6 +6,7 @@
 
 pub module
 
+import system
 import ./blocks
 import ./refusal
 import ./run_code
@@ -26,6 +27,35 @@ WrongSiteSize is Shown {
 // A block holds whole sites, and is closed once it has this many bytes. This is part of the format,
 // since a reader refuses a block that has grown further than one more site could take it.
 const full_block_size = 4096
+
+// A whole collection in memory, at a byte for each allele.
+pub data Collection { haplotypes: Haplotypes, sites: List<List<Bool>> }
+
+// Packs a whole collection. To keep only one site in memory, use a Packer.
+pub fn pack(collection: Collection) -> List<u8> fails WrongSiteSize {
+  var packer = Packer.new(collection.haplotypes), stream = List<u8>()
+  for site in collection.sites { stream.append(packer.add(site)) }
+  stream + packer.finish()
+}
+
+// Unpacks a whole stream, or refuses all of it. A few bytes can stand for billions of alleles, so
+// set both limits for a stream that you don't trust.
+pub fn unpack(
+  stream: [u8],
+  max_haplotypes: Size = system.default_decode_limit,
+  max_sites: Size = system.default_decode_limit,
+) -> Collection fails Refusal {
+  var unpacker = Unpacker.new(max_haplotypes), sites = List<List<Bool>>()
+  unpacker.push(stream)
+  while unpacker.next() is some(site) {
+    if sites.size >= max_sites { fail :too_many_sites(max_sites) }
+    sites.push(site)
+  }
+
+  haplotypes = unpacker.haplotypes else fail :truncated
+  unpacker.finish()
+  Collection { haplotypes, sites }
+}
 
 // Packs one site at a time. The stream is all that `add` and `finish` return, in order.
 pub unique type Packer {
@@ -72,6 +102,7 @@ pub fn Packer.finish(take self) -> List<u8> {
 // returns none, and call `finish` after the last piece. Once it has refused a stream, it always
 // does.
 pub unique type Unpacker {
+  max_haplotypes: Size,
   reader: blocks.Reader,
   pub readonly haplotypes: Haplotypes? = none,  // It's none until `next` has read the header.
   block: List<u8> = [],
@@ -81,8 +112,9 @@ pub unique type Unpacker {
   ends: List<u32> = [],
 } where block_used <= block.size
 
-pub fn Unpacker.new() -> Unpacker {
-  Unpacker { reader: blocks.Reader.new(), sorted: Order.new(0) }
+// The stream says how many haplotypes to make room for, so set the limit if you don't trust it.
+pub fn Unpacker.new(max_haplotypes: Size = system.default_decode_limit) -> Unpacker {
+  Unpacker { max_haplotypes, reader: blocks.Reader.new(), sorted: Order.new(0) }
 }
 
 // Adds the next piece of the stream, which can be of any size.
@@ -117,6 +149,7 @@ pub fn Unpacker.finish(take self) fails Refusal {
 fn Unpacker.read_runs(edit self) -> Haplotypes? fails Refusal {
   if @haplotypes is none { @haplotypes = Int(try @reader.read_header()) }
   haplotypes = try @haplotypes
+  if haplotypes > @max_haplotypes { fail :too_many_haplotypes(@max_haplotypes) }
 
   if @block_used == @block.size and not @has_ended {
     block = try @reader.read_block(full_block_size - 1 + run_code.max_size(haplotypes))

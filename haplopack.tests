@@ -1,9 +1,8 @@
+import codec
 import ./model { random_sites, site_of, slow_order }
 
 fn packed(haplotypes: Haplotypes, sites: [List<Bool>]) -> List<u8> {
-  var packer = Packer.new(haplotypes), stream = List<u8>()
-  for site in sites { stream.extend(packer.add(site)) }
-  stream + packer.finish()
+  pack(Collection { haplotypes, sites })
 }
 
 // What a caller sees of a stream: the sites that it's given, and then any refusal.
@@ -84,7 +83,10 @@ test "a site of the wrong size is refused, and changes nothing" {
 
 test "a stream that's cut short anywhere is refused" {
   stream = packed(20, random_sites(20, 30, 1))
-  for size in 0..stream.size { expect streamed(stream[..size]).refusal == :truncated }
+  for size in 0..stream.size {
+    expect streamed(stream[..size]).refusal == :truncated
+    expect unpack(stream[..size]) fails :truncated
+  }
 }
 
 test "a stream with any one bit flipped is refused, and gives no wrong site" {
@@ -94,6 +96,7 @@ test "a stream with any one bit flipped is refused, and gives no wrong site" {
     stream[bit / 8] ^= u8(1) << (bit % 8)
     outcome = streamed(stream)
     expect outcome.refusal is not none and sites.starts_with(outcome.sites)
+    expect unpack(stream) fails _
     stream[bit / 8] ^= u8(1) << (bit % 8)
   }
 }
@@ -148,4 +151,38 @@ test "any payload with a good checksum gives whole sites or is malformed" (
 test "a header alone allocates nothing for its rows" {
   expect streamed(forged(0xffff_ffff, [])).refusal == :truncated
   expect streamed(forged(0xffff_ffff, [[]])) == Outcome { sites: [] }
+}
+
+test "unpack undoes pack" (haplotypes: u8, count: u8, seed: Int) {
+  collection = Collection { haplotypes, sites: random_sites(haplotypes, count % 32, seed) }
+  expect unpack(pack(collection)) == collection
+}
+
+test "pack refuses a collection with a ragged site" {
+  ragged = Collection { haplotypes: 2, sites: [site_of("01"), site_of("011")] }
+  expect pack(ragged) fails WrongSiteSize { expected: 2, found: 3 }
+}
+
+test "a stream at the caller's limits is accepted, and one over them is refused" {
+  stream = packed(5, random_sites(5, 3, 1))
+  expect unpack(stream, max_haplotypes: 5, max_sites: 3).sites.size == 3
+  expect unpack(stream, max_haplotypes: 4) fails :too_many_haplotypes(4)
+  expect unpack(stream, max_sites: 2) fails :too_many_sites(2)
+}
+
+test "a tiny stream that stands for four billion rows is refused before they're allocated" {
+  var site = List<u8>()
+  run_code.write([0xffff_ffff], edit site)
+  stream = forged(0xffff_ffff, [site, []])
+  expect unpack(stream, max_haplotypes: 1_000_000) fails :too_many_haplotypes(1_000_000)
+}
+
+// Streams are kept for years, so the format mustn't drift. These bytes were worked out without this
+// package, from the descriptions in blocks.stet and run_code.stet.
+test "a stored stream still reads, and is still what's written" {
+  stream = codec.from_hex("48504b3105000000f328bd620200000057a54581a849000000006576554b")
+    else panic("it's hex")
+  collection = Collection { haplotypes: 5, sites: [site_of("10110"), site_of("01011")] }
+  expect unpack(stream) == collection
+  expect pack(collection) == stream
 }
