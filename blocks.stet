@@ -8,6 +8,9 @@
 // noticed. The earlier checksums are left out of it, because the CRC of any bytes followed by their
 // own CRC is a constant, which would break that chain.
 
+// This reads outside bytes.
+must not panic
+
 import crc
 import ./refusal { Refusal }
 
@@ -50,6 +53,8 @@ pub type Reader { input: List<u8> = [], used: Size = 0, checksum: u32 = 0 } wher
 pub fn Reader.new() -> Reader { Reader {} }
 
 pub fn Reader.push(edit self, bytes: [u8]) {
+  claim @unread() == (old self).unread() + bytes, @checksum == old @checksum
+
   // Waiting until half has been used keeps the cost of moving the rest linear in the stream's size.
   if @used >= @input.size - @used {
     used = replace(edit @used, 0)
@@ -63,6 +68,19 @@ pub fn Reader.unread(self) -> [u8] { @input[@used..] }
 
 // Returns the number of haplotypes, or none if the header hasn't all arrived.
 pub fn Reader.read_header(edit self) -> u32? fails Refusal {
+  spec bytes = (old self).unread()
+  spec has_arrived = bytes.size >= header_size
+
+  claim (succeeds and result is not none)
+    == (has_arrived and bytes.starts_with(magic) and is_sound(bytes[..header_size], old @checksum))
+  claim if succeeds and result is some(haplotypes) {
+    haplotypes == bytes.load_le32(4)
+      and @unread() == bytes[header_size..]
+      and @checksum == bytes.load_le32(8)
+  } else {
+    identical(self, old self)
+  }
+
   if not magic.bytes.starts_with(@unread().first_items(magic.size)) { fail :unknown_format }
   if @unread().size < header_size { return none }
   haplotypes = @unread().load_le32(magic.size)
@@ -72,6 +90,22 @@ pub fn Reader.read_header(edit self) -> u32? fails Refusal {
 
 // Returns the next block's payload, or none if it hasn't all arrived.
 pub fn Reader.read_block(edit self, max_payload: Size) -> List<u8>? fails Refusal {
+  spec bytes = (old self).unread()
+  spec stated = if bytes.size >= 4 { Int(bytes.load_le32(0)) } else { 0 }
+  spec has_arrived = bytes.size >= stated + 8
+
+  // It returns a block exactly when that's whole, within the limit, and passes its checksum.
+  claim (succeeds and result is not none)
+    == (has_arrived and stated <= max_payload and is_sound(bytes[..stated + 8], old @checksum))
+  claim if succeeds and result is none { not has_arrived }
+  claim if succeeds and result is some(payload) {
+    payload == bytes[4..4 + stated]
+      and @unread() == bytes[stated + 8..]
+      and @checksum == bytes.load_le32(4 + stated)
+  } else {
+    identical(self, old self)
+  }
+
   size = Int(try @unread().le32(0))
 
   // Otherwise a damaged size could have gigabytes held in memory before its checksum arrived.
@@ -80,6 +114,11 @@ pub fn Reader.read_block(edit self, max_payload: Size) -> List<u8>? fails Refusa
   payload = copy @unread()[4..4 + size]
   @consume_checked(size + block_overhead)
   payload
+}
+
+// Whether a header or a block ends with the right checksum, given the checksum before it.
+spec fn is_sound(part: [u8], previous: u32) -> Bool {
+  part.size >= 4 and part.load_le32(part.size - 4) == crc.crc32c_of(previous, part[..part.size - 4])
 }
 
 // Consumes `size` bytes, if their last four are the right checksum.

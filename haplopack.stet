@@ -45,9 +45,21 @@ pub fn unpack(
   max_haplotypes: Size = system.default_decode_limit,
   max_sites: Size = system.default_decode_limit,
 ) -> Collection fails Refusal {
+  claim terminates
+  claim if succeeds {
+    result.haplotypes <= max_haplotypes and result.sites.size <= max_sites
+  }
+
+  claim if succeeds {
+    every site in result.sites { site.size == result.haplotypes }
+  }
+
   var unpacker = Unpacker.new(max_haplotypes), sites = List<List<Bool>>()
   unpacker.push(stream)
   while unpacker.next() is some(site) {
+    invariant every earlier in sites { unpacker.haplotypes is some(rows) and earlier.size == rows }
+    decreases unpacker.bytes_left()
+
     if sites.size >= max_sites { fail :too_many_sites(max_sites) }
     sites.push(site)
   }
@@ -140,13 +152,27 @@ pub fn Unpacker.order(self) -> [u32] { @sorted.rows }
 // Fails unless the whole stream has arrived, and is sound. Only this call can notice that a stream
 // is cut short. Any sites that `next` hasn't returned are checked, and dropped.
 pub fn Unpacker.finish(take self) fails Refusal {
-  while @read_runs() is not none {}
+  claim never panics
+  claim terminates
+
+  while @read_runs() is not none {
+    decreases @bytes_left()
+  }
+
   if not @has_ended { fail :truncated }
 }
 
 // Reads the next site's runs into `ends`, and returns how many rows they cover. Returns none if the
 // bytes so far hold no more sites.
 fn Unpacker.read_runs(edit self) -> Haplotypes? fails Refusal {
+  claim never panics
+  claim if succeeds and result is some(haplotypes) {
+    transform.are_run_ends(@ends, haplotypes)
+      and @haplotypes == haplotypes
+      and haplotypes <= @max_haplotypes
+      and @bytes_left() < (old self).bytes_left()
+  }
+
   if @haplotypes is none { @haplotypes = Int(try @reader.read_header()) }
   haplotypes = try @haplotypes
   if haplotypes > @max_haplotypes { fail :too_many_haplotypes(@max_haplotypes) }
@@ -167,3 +193,6 @@ fn Unpacker.read_runs(edit self) -> Haplotypes? fails Refusal {
   @block_used += size
   haplotypes
 }
+
+// How much of the stream has been pushed and not yet decoded. Each site uses some of it up.
+spec fn Unpacker.bytes_left(self) -> Int { @reader.unread().size + @block.size - @block_used }

@@ -40,6 +40,13 @@ pub fn write(ends: [u32], edit out: List<u8>) {
 // Reads the site at the start of `bytes` into `ends`, and returns how many bytes it took. Returns
 // none if the bytes run out first, or if a run goes past the last row.
 pub fn read(bytes: [u8], haplotypes: Haplotypes, edit ends: List<u32>) -> Size? {
+  claim never panics
+  claim terminates
+  claim if result is some(size) { 1 <= size <= bytes.size }
+
+  // Whatever the bytes are, the runs that it accepts cover each row exactly once.
+  claim if result is not none { transform.are_run_ends(ends, haplotypes) }
+
   ends.clear()
   var position: Size = 0, end = -1
   while end < haplotypes {

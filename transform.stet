@@ -16,6 +16,13 @@ const batch_size = 1024
 // This many rows fit in one vector.
 const short_run = 8
 
+// Whether these can be the run ends of a site.
+pub spec fn are_run_ends(ends: [u32], haplotypes: Int) -> Bool {
+  ends.size > 0
+    and ends[ends.size - 1] == haplotypes
+    and every i in 1..ends.size { ends[i - 1] < ends[i] }
+}
+
 // The rows, sorted by the sites so far read backwards.
 pub type Order {
   pub readonly rows: List<u32>,

@@ -9,6 +9,10 @@ const sites = 3_000
 
 type Failed { reason: Text }
 
+Failed is Shown {
+  fn text(self) -> Text { @reason }
+}
+
 fn main() {
   var breeder = Breeder.new(haplotypes, 1), twin = copy breeder
   round_trip("close kin", 0.05, () => breeder.next_site(), () => twin.next_site())
