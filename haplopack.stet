@@ -84,6 +84,9 @@ pub fn Packer.new(haplotypes: Haplotypes) -> Packer {
 // Packs the next site, and returns the stream's next bytes, of which there are often none yet.
 // A site that's refused changes nothing.
 pub fn Packer.add(edit self, site: [Bool]) -> List<u8> fails WrongSiteSize {
+  claim fails == (site.size != (old self).order().size)
+  claim if fails { identical(self, old self) }
+
   haplotypes = @sorted.rows.size
   if site.size != haplotypes {
     fail WrongSiteSize { expected: haplotypes, found: site.size }

@@ -39,6 +39,7 @@ pub fn Order.new(haplotypes: Haplotypes) -> Order {
 // Replaces `ends` with the run ends of a site, whose alleles are in their original rows.
 pub simd fn Order.find_runs(self, site: [Bool], edit ends: List<u32>) {
   require site.size == @rows.size
+  tested claim are_run_ends(ends, @rows.size) and alleles_of(ends) == @rows.map(row => site[row])
 
   // Comparing 64 neighbors at once avoids a branch for each row, which unrelated data mispredicts.
   ends.clear()
@@ -67,6 +68,10 @@ pub simd fn Order.find_runs(self, site: [Bool], edit ends: List<u32>) {
 
 // Undoes `find_runs`, by putting each allele back in its original row.
 pub fn Order.restore(self, ends: [u32]) -> List<Bool> {
+  tested claim if are_run_ends(ends, @rows.size) and @has_each_row_once() {
+    @rows.map(row => result[row]) == alleles_of(ends)
+  }
+
   // Filling is far faster than scattering, so only the rarer allele is scattered.
   var trues = 0
   each_run(ends, true, (start, end) => { trues += end - start })
@@ -81,6 +86,12 @@ pub fn Order.restore(self, ends: [u32]) -> List<Bool> {
 
 // Moves on to the next site, by a stable partition that puts the false runs before the true ones.
 pub simd fn Order.advance(edit self, ends: [u32]) {
+  tested claim if are_run_ends(ends, @rows.size) {
+    @rows
+      == rows_with(false, old @rows, alleles_of(ends))
+        + rows_with(true, old @rows, alleles_of(ends))
+  }
+
   var filled = 0
   for allele in [false, true] {
     each_run(ends, allele, (start, end) => {
@@ -107,4 +118,19 @@ inline fn each_run(ends: [u32], allele: Bool, visit: fn(Int, Int)) {
   for i in Int(allele)..ends.size by 2 {
     visit(if i == 0 { 0 } else { ends[i - 1] }, ends[i])
   }
+}
+
+// The alleles that run ends stand for.
+spec fn alleles_of(ends: [u32]) -> [Bool] {
+  range_list(0, ends.size).flat_map(i => {
+    range_list(if i == 0 { 0 } else { ends[i - 1] }, ends[i]).map(_ => i % 2 == 1)
+  })
+}
+
+spec fn rows_with(allele: Bool, rows: [u32], alleles: [Bool]) -> [u32] {
+  range_list(0, rows.size).filter(at => alleles[at] == allele).map(at => rows[at])
+}
+
+spec fn Order.has_each_row_once(self) -> Bool {
+  @rows.all(row => row < @rows.size) and Set.of(@rows).size == @rows.size
 }
