@@ -11,3 +11,11 @@
 4. No input crashes or hangs the reader.
 5. Working memory grows with the haplotypes, and never with the sites.
 6. A hundred thousand close kin take a fraction of a bit per marker, and a few thousand of their sites pack or unpack in seconds.
+
+## Other rules
+- A collection has fewer than 2^32 haplotypes. It may have none, and it may have no sites.
+- Bytes after the end of a stream are refused, so that a second stream joined to the first isn't silently lost.
+- A damaged block size may be refused as truncated or malformed, since it hides where the checksum is.
+- An Unpacker that has refused a stream goes on refusing it.
+- An Unpacker's `finish` checks any sites that weren't taken, and drops them. Its `order()` is empty until it has given a site.
+- Each site takes at least a byte, so a handful of haplotypes doesn't compress. At worst, a large site takes 1.5 bits for each allele.
