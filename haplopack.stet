@@ -9,6 +9,7 @@ pub module
 import system
 import ./blocks
 import ./refusal
+import ./restorer { Restorer }
 import ./run_code
 import ./transform { Order }
 
@@ -123,13 +124,13 @@ pub unique type Unpacker {
   block: List<u8> = [],
   block_used: Size = 0,
   has_ended: Bool = false,
-  sorted: Order,
+  restorer: Restorer,
   ends: List<u32> = [],
 } where block_used <= block.size
 
 // The stream says how many haplotypes to make room for, so set the limit if you don't trust it.
 pub fn Unpacker.new(max_haplotypes: Size = system.default_decode_limit) -> Unpacker {
-  Unpacker { max_haplotypes, reader: blocks.Reader.new(), sorted: Order.new(0) }
+  Unpacker { max_haplotypes, reader: blocks.Reader.new(), restorer: Restorer.new(0) }
 }
 
 // Adds the next piece of the stream, which can be of any size.
@@ -141,16 +142,14 @@ pub fn Unpacker.next(edit self) -> List<Bool>? fails Refusal {
   haplotypes = try @read_runs()
 
   // This waits for the first site, so that a header alone can't cost gigabytes.
-  if @sorted.rows.size != haplotypes { @sorted = Order.new(haplotypes) }
+  if @order().size != haplotypes { @restorer = Restorer.new(haplotypes) }
 
-  site = @sorted.restore(@ends)
-  @sorted.advance(@ends)
-  site
+  @restorer.restore(@ends)
 }
 
 // The rows, sorted by the sites so far read backwards, with ties in original order. It's empty
 // until `next` has returned a site.
-pub fn Unpacker.order(self) -> [u32] { @sorted.rows }
+pub fn Unpacker.order(self) -> [u32] { @restorer.order.rows }
 
 // Fails unless the whole stream has arrived, and is sound. Only this call can notice that a stream
 // is cut short. Any sites that `next` hasn't returned are checked, and dropped.

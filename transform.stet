@@ -66,24 +66,6 @@ pub simd fn Order.find_runs(self, site: [Bool], edit ends: List<u32>) {
   ends.push(u32(@rows.size))
 }
 
-// Undoes `find_runs`, by putting each allele back in its original row.
-pub fn Order.restore(self, ends: [u32]) -> List<Bool> {
-  tested claim if are_run_ends(ends, @rows.size) and @has_each_row_once() {
-    @rows.map(row => result[row]) == alleles_of(ends)
-  }
-
-  // Filling is far faster than scattering, so only the rarer allele is scattered.
-  var trues = 0
-  each_run(ends, true, (start, end) => { trues += end - start })
-  rarer = 2 * trues <= @rows.size
-  var site = List.filled(@rows.size, not rarer)
-  each_run(ends, rarer, (start, end) => {
-    for row in @rows[start..end] { site[row] = rarer }
-  })
-
-  site
-}
-
 // Moves on to the next site, by a stable partition that puts the false runs before the true ones.
 pub simd fn Order.advance(edit self, ends: [u32]) {
   tested claim if are_run_ends(ends, @rows.size) {
@@ -115,13 +97,15 @@ inline fn copy_run(from: [u32], edit to: [u32], length: Int) {
 
 // Calls `visit` with the start and the end of each run of one allele.
 inline fn each_run(ends: [u32], allele: Bool, visit: fn(Int, Int)) {
-  for i in Int(allele)..ends.size by 2 {
-    visit(if i == 0 { 0 } else { ends[i - 1] }, ends[i])
-  }
+  for run in Int(allele)..ends.size by 2 { visit(run_start(ends, run), ends[run]) }
+}
+
+inline fn run_start(ends: [u32], run: Int) -> Int {
+  if run == 0 { 0 } else { ends[run - 1] }
 }
 
 // The alleles that run ends stand for.
-spec fn alleles_of(ends: [u32]) -> [Bool] {
+pub spec fn alleles_of(ends: [u32]) -> [Bool] {
   range_list(0, ends.size).flat_map(i => {
     range_list(if i == 0 { 0 } else { ends[i - 1] }, ends[i]).map(_ => i % 2 == 1)
   })
@@ -131,6 +115,6 @@ spec fn rows_with(allele: Bool, rows: [u32], alleles: [Bool]) -> [u32] {
   range_list(0, rows.size).filter(at => alleles[at] == allele).map(at => rows[at])
 }
 
-spec fn Order.has_each_row_once(self) -> Bool {
+pub spec fn Order.has_each_row_once(self) -> Bool {
   @rows.all(row => row < @rows.size) and Set.of(@rows).size == @rows.size
 }

@@ -1,15 +1,16 @@
-import ./model { random_sites, run_ends, site_of, slow_order }
+import ./restorer { Restorer }
+import ./model { partitioned, random_sites, related_sites, run_ends, site_of, slow_order }
 
 // Takes the sites in turn, and compares every step with the model.
 fn compare_with_model(haplotypes: Haplotypes, sites: [List<Bool>]) {
-  var order = Order.new(haplotypes), ends = List<u32>()
+  var order = Order.new(haplotypes), restorer = Restorer.new(haplotypes), ends = List<u32>()
   for i, site in sites {
     expected = slow_order(haplotypes, sites[..i])
     expect order.rows == expected
 
     order.find_runs(site, edit ends)
     expect ends == run_ends(expected.map(row => site[row]))
-    expect order.restore(ends) == site
+    expect restorer.restore(ends) == site
 
     order.advance(ends)
   }
@@ -57,4 +58,19 @@ test "a run can end on either side of the edge of a word or a batch" {
   first = each(false, true)
   haplotypes = 2 * batch_size + 2
   compare_with_model(haplotypes, [List.filled_by(haplotypes, row => (row < edge) == first)])
+}
+
+test "long collections of relatives match a plain partition" (rows: u8, seed: Int) {
+  haplotypes = 3 * Int(rows)
+  var order = Order.new(haplotypes), restorer = Restorer.new(haplotypes)
+  var ends = List<u32>(), expected = copy order.rows
+  for site in related_sites(haplotypes, 40, seed) {
+    order.find_runs(site, edit ends)
+    expect ends == run_ends(expected.map(row => site[row]))
+    expect restorer.restore(ends) == site
+
+    order.advance(ends)
+    expected = partitioned(expected, site)
+    expect order.rows == expected
+  }
 }
