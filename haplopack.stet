@@ -11,7 +11,8 @@ import ./blocks
 import ./refusal
 import ./restorer { Restorer }
 import ./run_code
-import ./transform { Order }
+import ./run_finder { RunFinder }
+import ./transform
 
 pub type Haplotypes = transform.Haplotypes
 pub type Refusal = refusal.Refusal
@@ -74,12 +75,12 @@ pub fn unpack(
 pub unique type Packer {
   writer: blocks.Writer,
   block: List<u8> = [],
-  sorted: Order,
+  finder: RunFinder,
   ends: List<u32> = [],
 }
 
 pub fn Packer.new(haplotypes: Haplotypes) -> Packer {
-  Packer { writer: blocks.Writer.new(u32(haplotypes)), sorted: Order.new(haplotypes) }
+  Packer { writer: blocks.Writer.new(u32(haplotypes)), finder: RunFinder.new(haplotypes) }
 }
 
 // Packs the next site, and returns the stream's next bytes, of which there are often none yet.
@@ -88,14 +89,13 @@ pub fn Packer.add(edit self, site: [Bool]) -> List<u8> fails WrongSiteSize {
   claim fails == (site.size != (old self).order().size)
   claim if fails { identical(self, old self) }
 
-  haplotypes = @sorted.rows.size
+  haplotypes = @finder.order.rows.size
   if site.size != haplotypes {
     fail WrongSiteSize { expected: haplotypes, found: site.size }
   }
 
-  @sorted.find_runs(site, edit @ends)
+  @finder.find_runs(site, edit @ends)
   run_code.write(@ends, edit @block)
-  @sorted.advance(@ends)
   if @block.size >= full_block_size {
     @writer.put_block(@block)
     @block.clear()
@@ -105,7 +105,7 @@ pub fn Packer.add(edit self, site: [Bool]) -> List<u8> fails WrongSiteSize {
 }
 
 // The rows, sorted by the sites so far read backwards, with ties in original order.
-pub fn Packer.order(self) -> [u32] { @sorted.rows }
+pub fn Packer.order(self) -> [u32] { @finder.order.rows }
 
 // Returns the stream's last bytes. Without them it's refused as truncated.
 pub fn Packer.finish(take self) -> List<u8> {

@@ -9,17 +9,13 @@
 
 import masks
 import cpu/simd512
+import ./labels { Alleles, Label, max_labels, set_labels }
 import ./transform { Haplotypes, Order }
-
-// A table of this many alleles fits in one vector.
-const max_groups = 64
 
 // Neighbors join if their last five alleles match, unless each has over a 32nd of the rows. So
 // there are at most 32 groups that are large, and 32 that are alone with their history.
 const histories = 32
-const max_large_groups = max_groups - histories
-
-type Label = u8 where it < max_groups
+const max_large_groups = max_labels - histories
 
 type Group {
   history: u8,  // The last five alleles, with the latest in the lowest bit.
@@ -125,15 +121,14 @@ fn Restorer.join_parts(edit self) {
   }
 }
 
-// Gives an unused label to each group that has none, and returns each label's allele. Those are
-// bytes, since a table of Bools isn't read by vector instructions.
-fn Restorer.label_new_groups(edit self) -> [u8; max_groups] {
+// Gives an unused label to each group that has none, and returns each label's allele.
+fn Restorer.label_new_groups(edit self) -> Alleles {
   var unused = u64.max_value()
   for group in @groups {
     if group.label is some(label) { unused &= ~(u64(1) << Int(label)) }
   }
 
-  var alleles = [u8(0); max_groups], start: Size = 0
+  var alleles = [u8(0); max_labels], start: Size = 0
   for edit group in @groups {
     label: Label = group.label else u8(masks.first_set_bit(unused))
     if group.label is none {
@@ -149,11 +144,7 @@ fn Restorer.label_new_groups(edit self) -> [u8; max_groups] {
   alleles
 }
 
-inline fn set_labels(edit labels: [Label], rows: [u32], label: Label) {
-  for row in rows { labels[row] = label }
-}
-
-simd fn look_up(labels: [Label], alleles: [u8; max_groups]) -> List<Bool> {
+simd fn look_up(labels: [Label], alleles: Alleles) -> List<Bool> {
   simd512.enable()
   labels.map(label => alleles[label] != 0)
 }

@@ -1,4 +1,4 @@
-import ./model { partitioned, run_ends }
+import ./model { partitioned, related_sites, run_ends }
 
 // Restores the sites in turn, and returns the most groups that there were.
 fn most_groups(haplotypes: Haplotypes, sites: [List<Bool>]) -> Int {
@@ -11,6 +11,11 @@ fn most_groups(haplotypes: Haplotypes, sites: [List<Bool>]) -> Int {
   }
 
   most
+}
+
+test "long collections of relatives come back" (rows: u8, seed: Int) {
+  haplotypes = 3 * Int(rows)
+  expect most_groups(haplotypes, related_sites(haplotypes, 40, seed)) <= max_labels
 }
 
 test "groups that have agreed for five sites join, unless both are large" {
@@ -37,4 +42,10 @@ test "the labels last when there are as many groups as there can be" {
   })
 
   expect most_groups(haplotypes, sites + sites) == 62
+}
+
+// The claim on `restore` would say nothing if this weren't so.
+test "a new restorer is consistent" (haplotypes: u8) {
+  restorer = Restorer.new(haplotypes)
+  claim restorer.is_consistent()
 }

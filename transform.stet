@@ -5,16 +5,15 @@
 // the first run is empty if the first allele is true. No other run is empty, and the last one ends
 // at the number of rows. So true, true, false has the run ends 0, 2, 3.
 
-import masks
+import cpu/simd512
 
 // Rows are numbered by u32s, which halves the memory that's moved at each site.
 pub type Haplotypes = Int where 0 <= it < 1 << 32
 
-// Alleles are gathered in batches that fit in the fastest cache. It's a multiple of 64.
-const batch_size = 1024
-
-// This many rows fit in one vector.
-const short_run = 8
+// A run of up to this many rows is copied as whole vectors, with no loop. The second size is for a
+// site whose runs are nearly all short.
+const short_run = 32
+const very_short_run = 8
 
 // Whether these can be the run ends of a site.
 pub spec fn are_run_ends(ends: [u32], haplotypes: Int) -> Bool {
@@ -26,44 +25,13 @@ pub spec fn are_run_ends(ends: [u32], haplotypes: Int) -> Bool {
 // The rows, sorted by the sites so far read backwards.
 pub type Order {
   pub readonly rows: List<u32>,
-  spare: List<u32>,  // The next order is built here, and then the two are swapped.
-} where rows.size == spare.size and rows.size < 1 << 32
+  waiting: List<u32> = [],  // Rows that `advance` has set aside. At most half of them ever are.
+} where rows.size < 1 << 32
 
 pub fn Order.new(haplotypes: Haplotypes) -> Order {
-  Order {
-    rows: List.filled_by(haplotypes, row => u32(row)),
-    spare: List.filled(haplotypes, u32(0)),
-  }
-}
-
-// Replaces `ends` with the run ends of a site, whose alleles are in their original rows.
-pub simd fn Order.find_runs(self, site: [Bool], edit ends: List<u32>) {
-  require site.size == @rows.size
-  tested claim are_run_ends(ends, @rows.size) and alleles_of(ends) == @rows.map(row => site[row])
-
-  // Comparing 64 neighbors at once avoids a branch for each row, which unrelated data mispredicts.
-  ends.clear()
-  var alleles = [false; batch_size], previous = u64(0)
-  for start in 0..@rows.size by batch_size {
-    batch = @rows[start..min(start + batch_size, @rows.size)]
-    for i, row in batch { alleles[i] = site[row] }
-
-    // The last allele is repeated to fill a short batch, so that no run starts in the padding.
-    last = alleles[batch.size - 1]
-    alleles[batch.size..].fill(last)
-
-    for offset in 0..batch_size by 64 {
-      word = masks.bitmask_x64(k => alleles[offset + k])
-      var changes = word ^ ((word <<% 1) | previous)
-      previous = word >> 63
-      while changes != 0 {
-        ends.push(u32(start + offset + masks.first_set_bit(changes)))
-        changes = masks.clear_first_set_bit(changes)
-      }
-    }
-  }
-
-  ends.push(u32(@rows.size))
+  var order = Order { rows: List.filled_by(haplotypes, row => u32(row)) }
+  order.waiting.reserve_exact(haplotypes / 2 + short_run)
+  order
 }
 
 // Moves on to the next site, by a stable partition that puts the false runs before the true ones.
@@ -74,25 +42,100 @@ pub simd fn Order.advance(edit self, ends: [u32]) {
         + rows_with(true, old @rows, alleles_of(ends))
   }
 
-  var filled = 0
-  for allele in [false, true] {
-    each_run(ends, allele, (start, end) => {
-      copy_run(@rows[start..], edit @spare[filled..], end - start)
-      filled += end - start
-    })
-  }
+  simd512.enable()
 
-  swap(edit @rows, edit @spare)
+  if very_short_run * ends.size > @rows.size {
+    @partition<very_short_run>(ends)
+  } else {
+    @partition<short_run>(ends)
+  }
 }
 
-// Copies the first `length` rows. A short run is copied as a whole vector, which is several times
-// faster, so the rows after it in `to` may be overwritten.
-inline fn copy_run(from: [u32], edit to: [u32], length: Int) {
-  if length <= short_run and min(from.size, to.size) >= short_run {
-    to[..short_run].copy_from(from[..short_run])
-  } else {
-    to[..length].copy_from(from[..length])
+// It works in place, from both ends toward the place where the true rows will begin.
+inline fn Order.partition<width>(edit self, ends: [u32]) {
+  falses = count_false(ends)
+  close_up_front<width>(edit @rows, ends, falses, edit @waiting)
+  close_up_back<width>(edit @rows, ends, falses, @waiting.size)
+  @rows[falses..falses + @waiting.size].copy_from(@waiting)
+}
+
+inline fn count_false(ends: [u32]) -> Size {
+  var falses: Size = 0
+  each_run(ends, false, (start, end) => { falses += end - start })
+  falses
+}
+
+// Of the rows before `middle`, moves the false ones to the front and the true ones to `waiting`.
+//
+// Here and in `close_up_back`, a short run is copied as `width` rows, which is several times
+// faster, if the extra rows land where nothing is kept.
+inline fn close_up_front<width>(
+  edit rows: [u32],
+  ends: [u32],
+  middle: Size,
+  edit waiting: List<u32>,
+) {
+  waiting.clear()
+  var start: Size = 0, to: Size = 0, run = 0
+  while start < middle {
+    end = min(Int(ends[run]), middle)
+    length = end - start
+    is_short = length <= width and start + width <= rows.size
+    if run % 2 == 0 {
+      if is_short and to + width <= end {
+        move_vectors<width>(edit rows, start, to)
+      } else if to != start {
+        rows.copy_items(start, to, length)
+      }
+
+      to += length
+    } else if is_short {
+      waiting.extend(rows[start..start + width])
+      waiting.truncate(end - to)
+    } else {
+      waiting.extend(rows[start..end])
+    }
+
+    start = end
+    run += 1
   }
+}
+
+// Of the rows from `middle` on, moves the true ones to the back, and the false ones to the gap that
+// `close_up_front` left before `middle`, which they fill exactly.
+inline fn close_up_back<width>(edit rows: [u32], ends: [u32], middle: Size, gap: Size) {
+  var end: Size = rows.size, true_to: Size = rows.size, false_to: Size = middle, run = ends.size - 1
+  while end > middle {
+    start = max(run_start(ends, run), middle)
+    length = end - start
+    is_short = length <= width and end >= width
+    if run % 2 == 1 {
+      if is_short and start + width <= true_to {
+        move_vectors<width>(edit rows, end - width, true_to - width)
+      } else if true_to != end {
+        rows.copy_items(start, true_to - length, length)
+      }
+
+      true_to -= length
+    } else {
+      if is_short and middle - gap + width <= false_to {
+        move_vectors<width>(edit rows, end - width, false_to - width)
+      } else {
+        rows.copy_items(start, false_to - length, length)
+      }
+
+      false_to -= length
+    }
+
+    end = start
+    run -= 1
+  }
+}
+
+inline fn move_vectors<width>(edit rows: [u32], from: Size, to: Size) {
+  var vector = [u32(0); width]
+  vector.copy_from(rows[from..from + width])
+  rows[to..to + width].copy_from(vector)
 }
 
 // Calls `visit` with the start and the end of each run of one allele.

@@ -1,35 +1,35 @@
 import ./restorer { Restorer }
-import ./model { partitioned, random_sites, related_sites, run_ends, site_of, slow_order }
+import ./run_finder { FamilySizes, RunFinder }
+import ./model { partitioned, random_sites, run_ends, site_of, slow_order }
 
 // Takes the sites in turn, and compares every step with the model.
 fn compare_with_model(haplotypes: Haplotypes, sites: [List<Bool>]) {
-  var order = Order.new(haplotypes), restorer = Restorer.new(haplotypes), ends = List<u32>()
+  // Families are small here, so that small collections have them.
+  var finder = RunFinder.with_sizes(haplotypes, FamilySizes { min: 4, max: 500 })
+  var restorer = Restorer.new(haplotypes), ends = List<u32>()
   for i, site in sites {
     expected = slow_order(haplotypes, sites[..i])
-    expect order.rows == expected
+    expect finder.order.rows == expected and restorer.order.rows == expected
 
-    order.find_runs(site, edit ends)
+    finder.find_runs(site, edit ends)
     expect ends == run_ends(expected.map(row => site[row]))
     expect restorer.restore(ends) == site
-
-    order.advance(ends)
   }
 
-  expect order.rows == slow_order(haplotypes, sites)
+  expected = slow_order(haplotypes, sites)
+  expect finder.order.rows == expected and restorer.order.rows == expected
 }
 
 test "two sites, worked by hand" {
-  var order = Order.new(5), ends = List<u32>()
-  order.find_runs(site_of("10110"), edit ends)
+  var finder = RunFinder.new(5), ends = List<u32>()
+  finder.find_runs(site_of("10110"), edit ends)
   expect ends == [0, 1, 2, 4, 5]
-  order.advance(ends)
-  expect order.rows == [1, 4, 0, 2, 3]
+  expect finder.order.rows == [1, 4, 0, 2, 3]
 
   // In that order, this site reads 1, 1, 0, 0, 1.
-  order.find_runs(site_of("01011"), edit ends)
+  finder.find_runs(site_of("01011"), edit ends)
   expect ends == [0, 2, 4, 5]
-  order.advance(ends)
-  expect order.rows == [0, 2, 1, 4, 3]
+  expect finder.order.rows == [0, 2, 1, 4, 3]
 }
 
 test "every collection of up to four haplotypes and three sites matches the model" {
@@ -48,29 +48,30 @@ test "generated collections match the model" (haplotypes: u8, seed: Int) {
   compare_with_model(haplotypes, random_sites(haplotypes, 12, seed))
 }
 
-test "collections that end near the edge of a vector, a word or a batch match the model" {
-  haplotypes = each(short_run, 64, batch_size, 2 * batch_size) + each(-1, 0, 1)
+test "collections that end near the edge of a vector, a word or many words match the model" {
+  haplotypes = each(8, short_run, 64, 1024, 2048) + each(-1, 0, 1)
   compare_with_model(haplotypes, random_sites(haplotypes, 16, haplotypes))
 }
 
-test "a run can end on either side of the edge of a word or a batch" {
-  edge = each(64, batch_size, 2 * batch_size) + each(-1, 0, 1)
+test "a run can end on either side of the edge of a word" {
+  edge = each(64, 1024, 2048) + each(-1, 0, 1)
   first = each(false, true)
-  haplotypes = 2 * batch_size + 2
+  haplotypes = 2048 + 2
   compare_with_model(haplotypes, [List.filled_by(haplotypes, row => (row < edge) == first)])
 }
 
-test "long collections of relatives match a plain partition" (rows: u8, seed: Int) {
-  haplotypes = 3 * Int(rows)
-  var order = Order.new(haplotypes), restorer = Restorer.new(haplotypes)
-  var ends = List<u32>(), expected = copy order.rows
-  for site in related_sites(haplotypes, 40, seed) {
-    order.find_runs(site, edit ends)
-    expect ends == run_ends(expected.map(row => site[row]))
-    expect restorer.restore(ends) == site
-
-    order.advance(ends)
-    expected = partitioned(expected, site)
-    expect order.rows == expected
+test "runs of any lengths are partitioned in place" (lengths: List<u8>, first: Bool) {
+  var site = List<Bool>()
+  for i, length in lengths.first_items(12) {
+    // These are on both sides of the length that's copied as whole vectors.
+    site.grow_by(
+      [1, 2, short_run, short_run + 1, Int(length) / 4][length % 5],
+      (i % 2 == 0) == first,
+    )
   }
+
+  var order = Order.new(site.size)
+  expected = partitioned(order.rows, site)
+  order.advance(run_ends(site))
+  expect order.rows == expected and order.waiting.size <= site.size / 2
 }

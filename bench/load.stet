@@ -11,6 +11,7 @@ type Kind =
   | kin     // The sample collection.
   | tosses  // Every allele is a coin toss.
   | rare    // The rows are unrelated, and one allele in a thousand is true.
+  | noisy   // The sample collection, with one allele in a hundred flipped.
   | mixed   // The sample collection, but every twentieth site is coin tosses.
 
 // Times a round trip of a collection.
@@ -29,6 +30,7 @@ fn Source.next_site(edit self) -> List<Bool> {
     :kin => @breeder.next_site()
     :tosses => @tosses()
     :rare => List.filled_by(@options.haplotypes, _ => @rng.below(1000) == 0)
+    :noisy => @breeder.next_site().map(allele => allele != (@rng.below(100) == 0))
     :mixed => if @rng.below(20) == 0 { @tosses() } else { @breeder.next_site() }
   }
 }

@@ -1,0 +1,345 @@
+// Finds a site's runs, mostly without following the order row by row.
+//
+// The order is cut into *groups*, each of rows that have had the same alleles lately. A large group
+// is made a *family*, which has a label and a roster. At each site:
+//
+// 1. A few of each family's rows are sampled, to guess its usual allele.
+// 2. One vector pass over the site finds the *strays*, which have the other one (strays.stet).
+// 3. The roster says where the strays are in the order (roster.stet), which gives the family's
+//    runs. The rows that are in no family are *loose*, and are read one at a time.
+// 4. The strays become loose. Once they've agreed with a neighboring family for some sites, they
+//    join it.
+//
+// The guesses, and the numbers that decide who joins whom, only affect the speed.
+
+import masks
+import ./labels { Alleles, Label, max_labels, set_labels }
+import ./roster { Roster, Seat }
+import ./strays { StrayFinder }
+import ./transform { Haplotypes, Order }
+
+const loose: Label = 0
+
+// A bit for each label that a family can have.
+const family_labels = ~u64(1)
+
+const samples = 5
+
+// Loose rows are read in batches that fit in the fastest cache. It's a multiple of 64.
+const batch_size = 512
+
+// How many sites two neighbors have to agree at before they join, by how many are families. It
+// takes longer where a mistake would cost more.
+const sites_to_join: [Int; 3] = [5, 7, 16]
+
+type Group {
+  history: u32,  // The last alleles, with the latest in the lowest bit.
+  size: u32,
+  label: Label,
+}
+
+// A group becomes a family at `min` rows, and stays one down to half of that.
+pub data FamilySizes { min: Size, max: Size } where 2 <= min <= max <= roster.max_rows
+
+pub type RunFinder {
+  pub readonly order: Order,
+  sizes: FamilySizes,
+  groups: List<Group>,  // They cover the order from start to end.
+  labels: List<Label>,  // This and the next have one for each original row.
+  seats: List<Seat>,
+  rosters: List<Roster>,  // There's one for each label.
+  unused_labels: u64 = family_labels,
+  average_runs: Size = 0,  // This is over about the last eight sites.
+
+  // The rest is scratch space.
+  strays: StrayFinder,
+  places: List<u16> = [],
+  parts: List<Group> = [],
+  true_parts: List<Group> = [],
+}
+
+pub fn RunFinder.new(haplotypes: Haplotypes) -> RunFinder {
+  // The labels are kept for the groups that hold most of the rows.
+  smallest = (haplotypes / (2 * max_labels)).clamp(512, roster.max_rows / 4)
+  RunFinder.with_sizes(haplotypes, FamilySizes { min: smallest, max: roster.max_rows })
+}
+
+pub fn RunFinder.with_sizes(haplotypes: Haplotypes, sizes: FamilySizes) -> RunFinder {
+  RunFinder {
+    order: Order.new(haplotypes),
+    sizes,
+    groups: [Group { history: 0, size: u32(haplotypes), label: loose }],
+    labels: List<Label>.filled(haplotypes, loose),
+    seats: List<Seat>.filled(haplotypes, 0),
+    rosters: List.filled(max_labels, Roster.new()),
+    strays: StrayFinder.new(haplotypes),
+  }
+}
+
+// Replaces `ends` with the run ends of a site, whose alleles are in their original rows, and moves
+// the order on to the next site.
+pub fn RunFinder.find_runs(edit self, site: [Bool], edit ends: List<u32>) {
+  require site.size == @order.rows.size
+  tested claim if (old self).is_consistent() {
+    transform.are_run_ends(ends, site.size)
+      and transform.alleles_of(ends) == (old @order.rows).map(row => site[row])
+      and @is_consistent()
+  }
+
+  // With so few rows, keeping groups would cost more than it saves.
+  if site.size < 8 * @sizes.min {
+    ends.clear()
+    _ = read_loose(@order.rows, 0, site, edit ends)
+    end_last_run(edit ends, site.size)
+    return @order.advance(ends)
+  }
+
+  unusual = @guess_unusual(site)
+  @mark_strays(site, unusual)
+  @split_groups(site, unusual, edit ends)
+  @order.advance(ends)
+  @join_parts()
+
+  // A stray costs as much as a few dozen loose rows, so families only pay while runs are long.
+  @average_runs = (7 * @average_runs + ends.size) / 8
+  if @average_runs <= site.size / 32 {
+    @review_families()
+  } else if @average_runs > site.size / 16 {
+    @disband_families()
+  }
+}
+
+// Returns the allele that would make a row of each family a stray. At least one row isn't.
+fn RunFinder.guess_unusual(self, site: [Bool]) -> Alleles {
+  var unusual = [strays.neither; max_labels], start: Size = 0
+  for group in @groups {
+    if group.label != loose {
+      var trues = 0
+      for k in 0..samples {
+        trues += Int(site[@order.rows[start + Int(group.size) * (2 * k + 1) / (2 * samples)]])
+      }
+
+      unusual[group.label] = u8(2 * trues < samples)
+    }
+
+    start += group.size
+  }
+
+  unusual
+}
+
+// Marks the strays on their rosters and makes them loose, or if there are many, makes every row so.
+simd fn RunFinder.mark_strays(edit self, site: [Bool], unusual: Alleles) {
+  if @unused_labels == family_labels { return }
+  if not @strays.find(site, @labels, unusual, @seats, site.size / 8) { return @disband_families() }
+  for row in @strays.rows {
+    @rosters[@labels[row]].mark_leaving(@seats[row])
+    @labels[row] = loose
+  }
+}
+
+// Finds each group's runs. That cuts it into a false part and a true part, and those are left in
+// `parts`, in the next site's order.
+fn RunFinder.split_groups(edit self, site: [Bool], unusual: Alleles, edit ends: List<u32>) {
+  ends.clear()
+  @parts.clear()
+  @true_parts.clear()
+  var start: Size = 0
+  for group in @groups {
+    usual = unusual[group.label] == 0
+    trues = if group.label == loose {
+      read_loose(@order.rows[start..start + group.size], start, site, edit ends)
+    } else {
+      @rosters[group.label].remove_leaving(edit @places)
+      read_family(@places, start, usual, edit ends)
+      if usual { group.size - @places.size } else { @places.size }
+    }
+
+    history = group.history <<% 1
+    if trues < group.size {
+      label = if usual { loose } else { group.label }
+      @parts.push(Group { history, size: u32(group.size - trues), label })
+    }
+
+    if trues > 0 {
+      label = if usual { group.label } else { loose }
+      @true_parts.push(Group { history: history | 1, size: u32(trues), label })
+    }
+
+    start += group.size
+  }
+
+  end_last_run(edit ends, start)
+  @parts.extend(@true_parts)
+}
+
+// Adds the run ends of some rows that begin at `start` in the order, and returns how many are true.
+simd fn read_loose(rows: [u32], start: Size, site: [Bool], edit ends: List<u32>) -> Size {
+  // A stray may have ended its run here, before these rows were known.
+  if ends.last() == u32(start) { ends.pop() }
+
+  // Comparing 64 neighbors at once avoids a branch for each row, which unrelated data mispredicts.
+  var alleles = [false; batch_size], trues: Size = 0, previous = u64(ends.size % 2)
+  for batch_start in 0..rows.size by batch_size {
+    batch = rows[batch_start..min(batch_start + batch_size, rows.size)]
+    for i, row in batch { alleles[i] = site[row] }
+    for at in 0..batch.size by 64 {
+      in_batch = u64.max_value() >> max(0, at + 64 - batch.size)
+      word = masks.bitmask_x64(k => alleles[at + k]) & in_batch
+      trues += word.count_ones()
+
+      var changes = (word ^ ((word <<% 1) | previous)) & in_batch
+      previous = word >> 63
+      while changes != 0 {
+        ends.push(u32(start + batch_start + at + masks.first_set_bit(changes)))
+        changes = masks.clear_first_set_bit(changes)
+      }
+    }
+  }
+
+  trues
+}
+
+// Adds the run ends of a family that begins at `start`, given its strays' places within it.
+fn read_family(places: [u16], start: Size, usual: Bool, edit ends: List<u32>) {
+  if (ends.size % 2 == 1) != usual { switch_allele(edit ends, start) }
+  if places.is_empty() { return }
+  switch_allele(edit ends, start + places[0])
+
+  // The gap before each stray is written whether or not it's empty, which saves a branch.
+  var size: Size = ends.size, gap_start = u32(start + places[0] + 1)
+  ends.grow_by(2 * places.size, 0)
+  for place in places[1..] {
+    at = u32(start + place)
+    ends[size] = gap_start
+    ends[size + 1] = at
+    size += 2 * Int(at != gap_start)
+    gap_start = at + 1
+  }
+
+  ends[size] = gap_start
+  ends.truncate(size + 1)
+}
+
+// Two switches at one place cancel out.
+inline fn switch_allele(edit ends: List<u32>, at: Int) {
+  if ends.last() == u32(at) { ends.pop() } else { ends.push(u32(at)) }
+}
+
+inline fn end_last_run(edit ends: List<u32>, haplotypes: Size) {
+  if ends.last() != u32(haplotypes) { ends.push(u32(haplotypes)) }
+}
+
+// Makes the parts into the new groups, by joining the neighbors that have agreed for long enough.
+fn RunFinder.join_parts(edit self) {
+  @groups.clear()
+  var start: Size = 0
+  for i in 0..@parts.size {
+    part = @parts[i]
+    if @groups.last() is some(last) and can_join(last, part, @sizes) {
+      both = @join(last, part, start)
+      @groups[@groups.size - 1] = both
+    } else {
+      @groups.push(part)
+    }
+
+    start += part.size
+  }
+}
+
+fn can_join(front: Group, back: Group, sizes: FamilySizes) -> Bool {
+  families = Int(front.label != loose) + Int(back.label != loose)
+  (front.history ^ back.history).trailing_zeros() >= sites_to_join[families]
+    and (families == 0 or Int(front.size) + back.size <= sizes.max)
+}
+
+// Joins two groups that meet at `middle`. The larger family, if there is one, takes in the rest.
+fn RunFinder.join(edit self, front: Group, back: Group, middle: Size) -> Group {
+  rows = @order.rows[middle - front.size..middle + back.size]
+  history = if back.size > front.size { back.history } else { front.history }
+  if back.label != loose and (front.label == loose or back.size > front.size) {
+    set_labels(edit @labels, rows[..front.size], back.label)
+    @rosters[back.label].join_front(rows, front.size, edit @seats)
+    @release(front.label)
+    return Group { history, size: front.size + back.size, label: back.label }
+  }
+
+  if front.label != loose {
+    set_labels(edit @labels, rows[front.size..], front.label)
+    @rosters[front.label].join_back(rows, back.size, edit @seats)
+    @release(back.label)
+  }
+
+  Group { history, size: front.size + back.size, label: front.label }
+}
+
+// Makes families of large loose groups, and disbands those that have become small.
+fn RunFinder.review_families(edit self) {
+  var start: Size = 0, i: Size = 0
+  while i < @groups.size {
+    Group { size, label, .. } = @groups[i]
+    if label == loose {
+      if size >= @sizes.min and @unused_labels != 0 { @found_family(i, start) }
+    } else if size < @sizes.min / 2 {
+      set_labels(edit @labels, @order.rows[start..start + size], loose)
+      @release(label)
+      @groups[i].label = loose
+    } else if @rosters[label].seats_used() > 4 * Int(size) {
+      @rosters[label].seat_all(@order.rows[start..start + size], edit @seats)
+    }
+
+    start += @groups[i].size
+    i += 1
+  }
+}
+
+// If the group is too large for one family, the rest of it becomes the next group.
+fn RunFinder.found_family(edit self, i: Size, start: Size) {
+  group = @groups[i]
+  size = if group.size > @sizes.max { u32(@sizes.max * 3 / 4) } else { group.size }
+  if size < group.size {
+    @groups.insert(i + 1, Group { ..group, size: group.size - size })
+  }
+
+  label: Label = u8(masks.first_set_bit(@unused_labels))
+  @unused_labels = masks.clear_first_set_bit(@unused_labels)
+  @groups[i] = Group { ..group, size, label }
+  set_labels(edit @labels, @order.rows[start..start + size], label)
+  @rosters[label].seat_all(@order.rows[start..start + size], edit @seats)
+}
+
+fn RunFinder.disband_families(edit self) {
+  if @unused_labels == family_labels { return }
+  @labels.fill(loose)
+  for i in 0..@groups.size {
+    @release(@groups[i].label)
+    @groups[i].label = loose
+  }
+}
+
+inline fn RunFinder.release(edit self, label: Label) {
+  if label == loose { return }
+  @unused_labels |= u64(1) << Int(label)
+  @rosters[label] = Roster.new()
+}
+
+// Whether the groups cover the order, each row holds its group's label, and each family has a label
+// of its own and a roster that seats its rows in order.
+spec fn RunFinder.is_consistent(self) -> Bool {
+  row_labels = @groups.flat_map(group => range_list(0, group.size).map(_ => group.label))
+  @order.has_each_row_once()
+    and @labels.size == @order.rows.size
+    and @seats.size == @order.rows.size
+    and @rosters.size == max_labels
+    and @unused_labels & 1 == 0
+    and @order.rows.map(row => @labels[row]) == row_labels
+    and every label in 1..max_labels {
+      if (@unused_labels >> label) & 1 == 1 {
+        @groups.all(group => group.label != label)
+      } else {
+        @groups.count(group => group.label == label) == 1
+          and @rosters[label].filled_seats()
+            == @order.rows.filter(row => @labels[row] == label).map(row => Int(@seats[row]))
+      }
+    }
+}
