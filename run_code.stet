@@ -9,32 +9,39 @@ import ./transform { Haplotypes }
 
 // The largest number that's written is 2^32, for a first run that covers the most rows possible.
 const max_zeros = 32
+const max_code_size = (2 * max_zeros + 1).ceil_div(8)
+
+// The most bits that are written at once.
+const max_piece = 56
 
 // The most bytes that a site can take. The worst number is 2, which takes three bits, and a site's
 // numbers add up to one more than its rows.
 pub fn max_size(haplotypes: Haplotypes) -> Size { (3 * (haplotypes + 1)).ceil_div(16) }
 
 // Appends a site, given its run ends.
-pub fn write(ends: [u32], edit out: List<u8>) {
-  var bits = PendingBits {}, start = -1  // Starting before row 0 adds one to the first length.
+pub simd fn write(ends: [u32], edit out: List<u8>) {
+  require not ends.is_empty()
+
+  // Each code is stored with a whole word, so there are eight bytes to spare until the end.
+  var bits = PendingBits { at: out.size }, start = -1  // That adds one to the first length.
+  out.grow_by(min(max_code_size * ends.size, max_size(ends[ends.size - 1])) + 8, 0)
   for end in ends {
     number = u64(Int(end) - start)
     zeros = number.bit_width() - 1
     top_bit = u64(1) << zeros
 
     // Nearly every code fits in one piece, which is faster than two.
-    if zeros < 16 {
+    if 2 * zeros + 1 <= max_piece {
       bits.put((number ^ top_bit) << (zeros + 1) | top_bit, 2 * zeros + 1, edit out)
     } else {
-      bits.put(0, zeros, edit out)
-      bits.put(1, 1, edit out)
+      bits.put(top_bit, zeros + 1, edit out)
       bits.put(number ^ top_bit, zeros, edit out)
     }
 
     start = end
   }
 
-  for shift in 0..bits.count by 8 { out.push(u8.wrap(bits.word >> shift)) }
+  out.truncate(bits.at + Int(bits.count > 0))
 }
 
 // Reads the site at the start of `bytes` into `ends`, and returns how many bytes it took. Returns
@@ -62,17 +69,19 @@ pub fn read(bytes: [u8], haplotypes: Haplotypes, edit ends: List<u32>) -> Size? 
   position.ceil_div(8)
 }
 
-// The bits that don't yet make up 32, to be appended together.
-type PendingBits { word: u64 = 0, count: Int = 0 } where 0 <= count < 32
+// The bits that don't yet make up a byte, and where that byte goes.
+type PendingBits { at: Int, word: u64 = 0, count: Int = 0 } where 0 <= count < 8
 
-inline fn PendingBits.put(edit self, value: u64, width: Int, edit out: List<u8>) {
-  require 0 <= width <= 32, value < 1 << 32
+// It stores the word whether or not that has a whole byte, which saves a branch.
+inline fn PendingBits.put(edit self, value: u64, width: Int, edit out: [u8]) {
+  require 0 <= width <= max_piece, value < 1 << max_piece
 
   word = @word | (value << @count)
   count = @count + width
-  if count >= 32 { out.put_le32(u32.wrap(word)) }
-  @word = word >> (count & 32)
-  @count = count % 32
+  out.store_le64(@at, word)
+  @at += count / 8
+  @word = word >> (count & 56)
+  @count = count % 8
 }
 
 // Returns at least 57 bits from the given position on, with zeros for those past the end.
