@@ -25,15 +25,18 @@ type Group {
 
 pub type Restorer {
   pub readonly order: Order,
+  has_groups: Bool,
   labels: List<Label>,      // There's one for each original row.
   groups: List<Group>,      // They cover the order from start to end.
   parts: List<Group> = [],  // This and the next are scratch space.
   true_parts: List<Group> = [],
-}
+} where labels.size == order.rows.size
 
-pub fn Restorer.new(haplotypes: Haplotypes) -> Restorer {
+// With fewer rows than `min_grouped`, keeping groups would cost more than it saves.
+pub fn Restorer.new(haplotypes: Haplotypes, min_grouped: Size = 4096) -> Restorer {
   Restorer {
     order: Order.new(haplotypes),
+    has_groups: haplotypes >= min_grouped,
     labels: List<Label>.filled(haplotypes, 0),
     groups: [Group { history: 0, size: u32(haplotypes), label: 0 }],
   }
@@ -41,23 +44,27 @@ pub fn Restorer.new(haplotypes: Haplotypes) -> Restorer {
 
 // Returns the site that has these run ends, and moves the order on to the next site.
 pub fn Restorer.restore(edit self, ends: [u32]) -> List<Bool> {
-  tested claim result.size == old @labels.size
+  tested claim result.size == old @order.rows.size
   tested claim if (old self).is_consistent() and transform.are_run_ends(ends, @labels.size) {
     (old @order.rows).map(row => result[row]) == transform.alleles_of(ends) and @is_consistent()
   }
 
   @order.advance(ends)
+  if not @has_groups { return scatter(@order.rows, transform.count_false(ends)) }
+
   @split_groups(ends)
   @join_parts()
   alleles = @label_new_groups()
   look_up(@labels, alleles)
 }
 
-// Whether the groups cover the order, and each has a label of its own that its rows hold.
 spec fn Restorer.is_consistent(self) -> Bool {
-  @order.has_each_row_once()
-    and @labels.size == @order.rows.size
-    and @groups.all(group => group.history < histories)
+  @order.has_each_row_once() and (not @has_groups or @are_groups_right())
+}
+
+// Whether the groups cover the order, and each has a label of its own that its rows hold.
+spec fn Restorer.are_groups_right(self) -> Bool {
+  @groups.all(group => group.history < histories)
     and Set.of(@groups.filter_map(group => group.label)).size == @groups.size
     and @order.rows.map(row => some(@labels[row]))
       == @groups.flat_map(group => range_list(0, group.size).map(_ => group.label))
@@ -147,4 +154,13 @@ fn Restorer.label_new_groups(edit self) -> Alleles {
 simd fn look_up(labels: [Label], alleles: Alleles) -> List<Bool> {
   simd512.enable()
   labels.map(label => alleles[label] != 0)
+}
+
+// Returns the site that's false at the first so many of these rows, and true at the rest.
+fn scatter(rows: [u32], falses: Size) -> List<Bool> {
+  // Filling is far faster than scattering, so only the rarer allele is scattered.
+  rarer = 2 * falses >= rows.size
+  var site = List.filled(rows.size, not rarer)
+  for row in (if rarer { rows[falses..] } else { rows[..falses] }) { site[row] = rarer }
+  site
 }

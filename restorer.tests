@@ -2,7 +2,7 @@ import ./model { partitioned, related_sites, run_ends }
 
 // Restores the sites in turn, and returns the most groups that there were.
 fn most_groups(haplotypes: Haplotypes, sites: [List<Bool>]) -> Int {
-  var restorer = Restorer.new(haplotypes), rows = copy restorer.order.rows, most = 0
+  var restorer = Restorer.new(haplotypes, min_grouped: 0), rows = copy restorer.order.rows, most = 0
   for site in sites {
     expect restorer.restore(run_ends(rows.map(row => site[row]))) == site
     rows = partitioned(rows, site)
@@ -21,7 +21,7 @@ test "long collections of relatives come back" (rows: u8, seed: Int) {
 test "groups that have agreed for five sites join, unless both are large" {
   minority = each(1, 10, 11, 160)
   sites = [List.filled_by(320, row => row < minority)] + List.filled(5, List.filled(320, true))
-  var restorer = Restorer.new(320)
+  var restorer = Restorer.new(320, min_grouped: 0)
   for site in sites {
     _ = restorer.restore(run_ends(restorer.order.rows.map(row => site[row])))
   }
@@ -46,6 +46,6 @@ test "the labels last when there are as many groups as there can be" {
 
 // The claim on `restore` would say nothing if this weren't so.
 test "a new restorer is consistent" (haplotypes: u8) {
-  restorer = Restorer.new(haplotypes)
+  restorer = Restorer.new(haplotypes, min_grouped: 0)
   claim restorer.is_consistent()
 }

@@ -59,7 +59,7 @@ inline fn Order.partition<width>(edit self, ends: [u32]) {
   @rows[falses..falses + @waiting.size].copy_from(@waiting)
 }
 
-inline fn count_false(ends: [u32]) -> Size {
+pub inline fn count_false(ends: [u32]) -> Size {
   var falses: Size = 0
   each_run(ends, false, (start, end) => { falses += end - start })
   falses

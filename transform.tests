@@ -6,14 +6,15 @@ import ./model { partitioned, random_sites, run_ends, site_of, slow_order }
 fn compare_with_model(haplotypes: Haplotypes, sites: [List<Bool>]) {
   // Families are small here, so that small collections have them.
   var finder = RunFinder.with_sizes(haplotypes, FamilySizes { min: 4, max: 500 })
-  var restorer = Restorer.new(haplotypes), ends = List<u32>()
+  var restorer = Restorer.new(haplotypes, min_grouped: 0), ungrouped = Restorer.new(haplotypes)
+  var ends = List<u32>()
   for i, site in sites {
     expected = slow_order(haplotypes, sites[..i])
     expect finder.order.rows == expected and restorer.order.rows == expected
 
     finder.find_runs(site, edit ends)
     expect ends == run_ends(expected.map(row => site[row]))
-    expect restorer.restore(ends) == site
+    expect restorer.restore(ends) == site and ungrouped.restore(ends) == site
   }
 
   expected = slow_order(haplotypes, sites)
