@@ -44,7 +44,7 @@ pub fn Restorer.new(haplotypes: Haplotypes, min_grouped: Size = 4096) -> Restore
 
 // Returns the site that has these run ends, and moves the order on to the next site.
 pub fn Restorer.restore(edit self, ends: [u32]) -> List<Bool> {
-  tested claim result.size == old @order.rows.size
+  claim result.size == old @order.rows.size
   tested claim if (old self).is_consistent() and transform.are_run_ends(ends, @labels.size) {
     (old @order.rows).map(row => result[row]) == transform.alleles_of(ends) and @is_consistent()
   }

@@ -27,8 +27,7 @@ pub fn StrayFinder.find(
   limit: Size,
 ) -> Bool {
   whole = site.size.round_down(64)
-  var (listed, count) =
-    compare(site[..whole], labels[..whole], unusual, seats, edit @words, edit @found)
+  var (listed, count) = compare(site[..whole], labels[..whole], unusual, edit @words, edit @found)
   if whole < site.size {
     var mask = u64(0)
     for row in whole..site.size {
@@ -53,7 +52,6 @@ simd fn compare(
   site: [Bool],
   labels: [Label],
   unusual: Alleles,
-  seats: [Seat],
   edit words: [u32],
   edit found: [u64],
 ) -> (Size, Size) {
