@@ -37,7 +37,8 @@ pub fn Roster.new() -> Roster { Roster {} }
 pub fn Roster.seat_all(edit self, rows: [u32], edit seats: [Seat]) {
   require rows.size <= max_rows
 
-  @blocks = List.filled(min(4 * rows.size, max_seats).ceil_div(block_seats), Block {})
+  @blocks.clear()
+  @blocks.grow_to(min(4 * rows.size, max_seats).ceil_div(block_seats), Block {})
   @first = (block_seats * @blocks.size - rows.size) / 2
   @end = @first + rows.size
   @fill(@first, rows, edit seats)

@@ -317,10 +317,9 @@ fn RunFinder.disband_families(edit self) {
   }
 }
 
+// The roster keeps its memory for the label's next family.
 inline fn RunFinder.release(edit self, label: Label) {
-  if label == loose { return }
-  @unused_labels |= u64(1) << Int(label)
-  @rosters[label] = Roster.new()
+  if label != loose { @unused_labels |= u64(1) << Int(label) }
 }
 
 // Whether the groups cover the order, each row holds its group's label, and each family has a label
