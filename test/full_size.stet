@@ -1,11 +1,16 @@
 // Sends collections of the size that SPEC.md speaks of through a Packer and an Unpacker.
 
-import haplopack { Packer, Unpacker }
+import crc
+import haplopack { Haplotypes, Packer, Unpacker }
 import random
 import haplopack/sample { Breeder }
 
-const haplotypes = 100_000
-const sites = 3_000
+// Each checksum is of the stream that the package wrote before it was tuned, when it read and moved
+// every row at every site.
+data Trial { name: Text, haplotypes: Haplotypes, sites: Size, max_bits: F64, checksum: u32 }
+
+// The order is compared with a plain partition at this many sites, which is slow.
+const plain_sites = 400
 
 type Failed { reason: Text }
 
@@ -14,21 +19,73 @@ Failed is Shown {
 }
 
 fn main() {
-  var breeder = Breeder.new(haplotypes, 1), twin = copy breeder
-  round_trip("close kin", 0.05, () => breeder.next_site(), () => twin.next_site())
+  bred(Trial {
+    name: "close kin",
+    haplotypes: 100_000,
+    sites: 3_000,
+    max_bits: 0.05,
+    checksum: 0xa045fff6,
+  })
+
+  // This has more rows than the packer's families can hold.
+  bred(Trial {
+    name: "millions",
+    haplotypes: 2_500_001,
+    sites: 40,
+    max_bits: 0.2,
+    checksum: 0xb7474bb7,
+  })
 
   var rng = random.new(1), twin_rng = copy rng
-  round_trip("unrelated", 1.15, () => coin_tosses(edit rng), () => coin_tosses(edit twin_rng))
+  round_trip(
+    Trial {
+      name: "unrelated",
+      haplotypes: 100_000,
+      sites: 3_000,
+      max_bits: 1.15,
+      checksum: 0x8357be34,
+    },
+    () => coin_tosses(100_000, edit rng),
+    () => coin_tosses(100_000, edit twin_rng),
+  )
+
+  var breeder = Breeder.new(100_000, 2), twin = copy breeder
+  round_trip(
+    Trial { name: "mixed", haplotypes: 100_000, sites: 500, max_bits: 0.15, checksum: 0x1655b7d3 },
+    () => mostly_bred(edit breeder, edit rng),
+    () => mostly_bred(edit twin, edit twin_rng),
+  )
 }
 
-fn coin_tosses(edit rng: random.Rng) -> List<Bool> { rng.bytes(haplotypes).map(byte => byte < 128) }
+fn bred(trial: Trial) {
+  var breeder = Breeder.new(trial.haplotypes, 1), twin = copy breeder
+  round_trip(trial, () => breeder.next_site(), () => twin.next_site())
+}
+
+fn coin_tosses(haplotypes: Size, edit rng: random.Rng) -> List<Bool> {
+  rng.bytes(haplotypes).map(byte => byte < 128)
+}
+
+fn mostly_bred(edit breeder: Breeder, edit rng: random.Rng) -> List<Bool> {
+  site = breeder.next_site()
+  if rng.below(30) == 0 { coin_tosses(site.size, edit rng) } else { site }
+}
 
 // `make` and `remake` give the same series of sites, so that none of them has to be kept.
-fn round_trip(name: Str, max_bits: F64, make: fn() -> List<Bool>, remake: fn() -> List<Bool>) {
+fn round_trip(trial: Trial, make: fn() -> List<Bool>, remake: fn() -> List<Bool>) {
+  Trial { name, haplotypes, sites, max_bits, .. } = trial
   start = Clock.monotonic()
   var packer = Packer.new(haplotypes), unpacker = Unpacker.new(), size = 0, restored = 0
-  for _ in 0..sites {
-    piece = packer.add(make())
+  var checksum = u32(0), plain_order = List.filled_by(haplotypes, row => u32(row))
+  for i in 0..sites {
+    site = make()
+    piece = packer.add(site)
+    if i < plain_sites {
+      plain_order = plain_order.filter(row => not site[row]) + plain_order.filter(row => site[row])
+      if packer.order() != plain_order { fail Failed { reason: "{name}: the order is wrong" } }
+    }
+
+    checksum = crc.crc32c(checksum, piece)
     size += piece.size
     restored += compare_sites(edit unpacker, piece, remake)
   }
@@ -43,6 +100,11 @@ fn round_trip(name: Str, max_bits: F64, make: fn() -> List<Bool>, remake: fn() -
 
   unpacker.finish()
   if restored != sites { fail Failed { reason: "{name}: {restored} sites came back" } }
+
+  checksum = crc.crc32c(checksum, last_piece)
+  if checksum != trial.checksum {
+    fail Failed { reason: "{name}: the stream has changed, and has the checksum {checksum.hex(8)}" }
+  }
 
   bits = 8.0 * F64(size) / F64(haplotypes * sites)
   Console.print("{name}: {bits.to_fixed(4)} bits for each allele, in {Clock.monotonic() - start}")
