@@ -1,5 +1,5 @@
 import codec
-import ./model { random_sites, site_of, slow_order }
+import ./model { partitioned, random_sites, related_sites, run_ends, site_of, slow_order }
 
 fn packed(haplotypes: Haplotypes, sites: [List<Bool>]) -> List<u8> {
   pack(Collection { haplotypes, sites })
@@ -71,6 +71,35 @@ test "both ends have the slow sort's order at every site" (haplotypes: u8, seed:
     expected = slow_order(haplotypes, sites[..i + 1])
     expect packer.order() == expected and unpacker.order() == expected
   }
+}
+
+// Both ends keep groups from 4,096 haplotypes on. These sizes lie on both sides of that.
+type Large = Int where 4_090 <= it <= 9_000
+
+test "a large collection has a plain partition's order at both ends, and comes back" (
+  haplotypes: Large,
+  seed: Int,
+) {
+  set_time_limit(120s)
+  sites = related_sites(haplotypes, 24, seed)
+  var packer = Packer.new(haplotypes), unpacker = Unpacker.new(), rows = slow_order(haplotypes, [])
+  unpacker.push(packed(haplotypes, sites))
+  for site in sites {
+    _ = packer.add(site)
+    expect packer.ends == run_ends(rows.map(row => site[row]))
+    expect unpacker.next() == site
+    rows = partitioned(rows, site)
+    expect packer.order() == rows and unpacker.order() == rows
+  }
+
+  expect unpacker.next() is none
+  expect unpacker.finish() succeeds
+}
+
+test "collections at the size where groups begin come back, however the stream is cut up" {
+  haplotypes = each(4095, 4096, 4097)
+  sites = related_sites(haplotypes, 20, 3) + random_sites(haplotypes, 12, 3)
+  expect streamed(packed(haplotypes, sites), each(1, 1000)) == Outcome { sites }
 }
 
 test "a site of the wrong size is refused, and changes nothing" {
@@ -146,6 +175,47 @@ test "any payload with a good checksum gives whole sites or is malformed" (
   outcome = streamed(forged(rows % 16, [payload + [1], []]))
   expect outcome.refusal is none or outcome.refusal == :malformed
   expect outcome.sites.all(site => site.size == rows % 16)
+}
+
+// A forger picks the runs in sorted order, so it can cut the reader's groups wherever it likes.
+test "any forged runs over a large collection give the sites that they stand for" (
+  haplotypes: Large,
+  cuts: List<List<u16>>,
+) {
+  set_time_limit(120s)
+  var rows = slow_order(haplotypes, []), payload = List<u8>(), sites = List<List<Bool>>()
+  for places in (cuts + cuts).first_items(16) {
+    ends = Set.of(places.map(place => u32(Int(place) * 131 % haplotypes))).keys().sorted()
+    run_code.write(ends + [u32(haplotypes)], edit payload)
+
+    var site = List.filled(haplotypes, false), run: Size = 0
+    for at, row in rows {
+      if ends.get(run) == u32(at) { run += 1 }
+      site[row] = run % 2 == 1
+    }
+
+    rows = partitioned(rows, site)
+    sites.push(site)
+  }
+
+  payloads: List<List<u8>> = if payload.is_empty() { [[]] } else { [payload, []] }
+  expect streamed(forged(u32(haplotypes), payloads)) == Outcome { sites }
+}
+
+test "a large collection's damaged payload, with a good checksum, gives whole sites or is malformed" (
+  haplotypes: Large,
+  seed: Int,
+  at: u16,
+  flips: u8,
+) {
+  set_time_limit(120s)
+  sites = related_sites(haplotypes, 8, seed)
+  stream = packed(haplotypes, sites)
+  var payload = copy stream[16..16 + Int(stream.load_le32(12))]
+  payload[Int(at) % payload.size] ^= flips
+  outcome = streamed(forged(u32(haplotypes), [payload, []]))
+  expect outcome.refusal is none or outcome.refusal == :malformed
+  expect outcome.sites.all(site => site.size == haplotypes)
 }
 
 test "a header alone allocates nothing for its rows" {
