@@ -46,7 +46,7 @@ pub fn Restorer.new(haplotypes: Haplotypes, min_grouped: Size = 4096) -> Restore
 pub fn Restorer.restore(edit self, ends: [u32]) -> List<Bool> {
   claim result.size == old @order.rows.size
   tested claim if (old self).is_consistent() and transform.are_run_ends(ends, @labels.size) {
-    (old @order.rows).map(row => result[row]) == transform.alleles_of(ends) and @is_consistent()
+    transform.follows_runs(old @order.rows, result, ends, 0) and @is_consistent()
   }
 
   @order.advance(ends)
@@ -59,7 +59,7 @@ pub fn Restorer.restore(edit self, ends: [u32]) -> List<Bool> {
 }
 
 spec fn Restorer.is_consistent(self) -> Bool {
-  @order.has_each_row_once() and (not @has_groups or @are_groups_right())
+  transform.has_each_row_once(@order.rows) and (not @has_groups or @are_groups_right())
 }
 
 // Whether the groups cover the order, and each has a label of its own that its rows hold.

@@ -82,7 +82,7 @@ pub fn RunFinder.find_runs(edit self, site: [Bool], edit ends: List<u32>) {
   require site.size == @order.rows.size
   tested claim if (old self).is_consistent() {
     transform.are_run_ends(ends, site.size)
-      and transform.alleles_of(ends) == (old @order.rows).map(row => site[row])
+      and transform.follows_runs(old @order.rows, site, ends, 0)
       and @is_consistent()
   }
 
@@ -326,7 +326,7 @@ inline fn RunFinder.release(edit self, label: Label) {
 // of its own and a roster that seats its rows in order.
 spec fn RunFinder.is_consistent(self) -> Bool {
   row_labels = @groups.flat_map(group => range_list(0, group.size).map(_ => group.label))
-  @order.has_each_row_once()
+  transform.has_each_row_once(@order.rows)
     and @labels.size == @order.rows.size
     and @seats.size == @order.rows.size
     and @rosters.size == max_labels

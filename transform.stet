@@ -7,6 +7,8 @@
 
 import cpu/simd512
 
+part proofs/transform
+
 // Rows are numbered by u32s, which halves the memory that's moved at each site.
 pub type Haplotypes = Int where 0 <= it < 1 << 32
 
@@ -27,8 +29,11 @@ pub type Order {
   pub readonly rows: List<u32>,
   waiting: List<u32> = [],  // Rows that `advance` has set aside. At most half of them ever are.
 } where rows.size < 1 << 32
+  claim has_each_row_once(@rows)
 
 pub fn Order.new(haplotypes: Haplotypes) -> Order {
+  claim result.rows.size == haplotypes
+
   var order = Order { rows: List.filled_by(haplotypes, row => u32(row)) }
   order.waiting.reserve_exact(haplotypes / 2 + short_run)
   order
@@ -36,11 +41,12 @@ pub fn Order.new(haplotypes: Haplotypes) -> Order {
 
 // Moves on to the next site, by a stable partition that puts the false runs before the true ones.
 pub simd fn Order.advance(edit self, ends: [u32]) {
-  tested claim if are_run_ends(ends, @rows.size) {
-    @rows
-      == rows_with(false, old @rows, alleles_of(ends))
-        + rows_with(true, old @rows, alleles_of(ends))
-  }
+  require not ends.is_empty(), ends[ends.size - 1] == @rows.size
+  require every i in 1..ends.size { ends[i - 1] < ends[i] }
+  claim never panics
+  claim terminates
+  claim @rows.size == old @rows.size
+  claim @rows == next_order(old @rows, site_from(old @rows, ends))
 
   simd512.enable()
 
@@ -53,15 +59,43 @@ pub simd fn Order.advance(edit self, ends: [u32]) {
 
 // It works in place, from both ends toward the place where the true rows will begin.
 inline fn Order.partition<width>(edit self, ends: [u32]) {
+  spec before = old @rows
+  spec site = site_from(before, ends)
+
+  proved require are_run_ends(ends, @rows.size)
+  claim @rows.size == before.size, @rows == next_order(before, site)
+
   falses = count_false(ends)
-  close_up_front<width>(edit @rows, ends, falses, edit @waiting)
-  close_up_back<width>(edit @rows, ends, falses, @waiting.size)
+  proof {
+    falses_are_counted(before, site, ends, before.size)
+    rows_with_split(before, site, 0, falses, before.size)
+    sizes_add_up(before[..falses], site)
+    sizes_add_up(before[falses..], site)
+    partition_keeps_rows(before, site)
+  }
+
+  close_up_front<width>(edit @rows, ends, falses, edit @waiting, proof_only(site))
+  prove @rows[falses..] == before[falses..]
+  close_up_back<width>(edit @rows, ends, falses, @waiting.size, proof_only(site))
+  prove @rows[..falses] == rows_with(false, before, site)
   @rows[falses..falses + @waiting.size].copy_from(@waiting)
+  prove @rows[falses..] == rows_with(true, before, site)
+  prove @rows == next_order(before, site)
 }
 
 pub inline fn count_false(ends: [u32]) -> Size {
+  proved require not ends.is_empty() and are_run_ends(ends, ends[ends.size - 1])
+  claim result == falses_before(ends, ends[ends.size - 1])
+
   var falses: Size = 0
-  each_run(ends, false, (start, end) => { falses += end - start })
+  for run in 0..ends.size by 2 {
+    invariant falses == falses_before(ends, start_of(ends, min(run, ends.size)))
+
+    proof falses_in_run(ends, ends[ends.size - 1], run)
+    proof if run + 1 < ends.size { falses_in_run(ends, ends[ends.size - 1], run + 1) }
+    falses += ends[run] - run_start(ends, run)
+  }
+
   falses
 }
 
@@ -74,11 +108,33 @@ inline fn close_up_front<width>(
   ends: [u32],
   middle: Size,
   edit waiting: List<u32>,
+  site: ProofOnly<List<Bool>>,
 ) {
+  spec before = old rows
+
+  proved require are_run_ends(ends, rows.size), middle <= rows.size
+  proved require follows_runs(rows, site, ends, 0)
+  claim waiting == rows_with(true, before[..middle], site), waiting.size <= middle
+  claim rows[..middle - waiting.size] == rows_with(false, before[..middle], site)
+  claim rows[middle..] == before[middle..]
+
   waiting.clear()
   var start: Size = 0, to: Size = 0, run = 0
   while start < middle {
+    invariant to <= start <= middle and to + waiting.size == start and 0 <= run <= ends.size
+    invariant start == min(start_of(ends, run), middle)
+    invariant rows[..to] == rows_with(false, before[..start], site)
+    invariant waiting == rows_with(true, before[..start], site)
+    invariant every at in start..rows.size { rows[at] == before[at] }
+    decreases ends.size - run
+
+    proof run_has_one_allele(ends, rows.size, run)
     end = min(Int(ends[run]), middle)
+    proof same_allele(before[start..end], site, run % 2 == 1)
+    proof rows_with_split(before, site, 0, start, end)
+    prove rows[start..end] == before[start..end]
+    spec done = rows[..to]
+
     length = end - start
     is_short = length <= width and start + width <= rows.size
     if run % 2 == 0 {
@@ -89,6 +145,7 @@ inline fn close_up_front<width>(
       }
 
       to += length
+      prove rows[..to] == done + before[start..end]
     } else if is_short {
       waiting.extend(rows[start..start + width])
       waiting.truncate(end - to)
@@ -103,10 +160,40 @@ inline fn close_up_front<width>(
 
 // Of the rows from `middle` on, moves the true ones to the back, and the false ones to the gap that
 // `close_up_front` left before `middle`, which they fill exactly.
-inline fn close_up_back<width>(edit rows: [u32], ends: [u32], middle: Size, gap: Size) {
+inline fn close_up_back<width>(
+  edit rows: [u32],
+  ends: [u32],
+  middle: Size,
+  gap: Size,
+  site: ProofOnly<List<Bool>>,
+) {
+  spec before = old rows
+
+  proved require are_run_ends(ends, rows.size), gap <= middle <= rows.size - gap
+  proved require follows_runs(rows, site, ends, middle)
+  proved require gap == rows_with(false, rows[middle..], site).size
+  claim rows[..middle - gap] == before[..middle - gap]
+  claim rows[middle - gap..middle] == rows_with(false, before[middle..], site)
+  claim rows[middle + gap..] == rows_with(true, before[middle..], site)
+
   var end: Size = rows.size, true_to: Size = rows.size, false_to: Size = middle, run = ends.size - 1
   while end > middle {
+    invariant middle - gap <= false_to <= middle <= end <= true_to <= rows.size
+    invariant true_to - end == middle - false_to
+    invariant -1 <= run < ends.size and end == max(start_of(ends, run + 1), middle)
+    invariant rows[false_to..middle] == rows_with(false, before[end..], site)
+    invariant rows[true_to..] == rows_with(true, before[end..], site)
+    invariant every at in 0..middle - gap { rows[at] == before[at] }
+    invariant every at in middle..end { rows[at] == before[at] }
+    decreases run + 1
+
+    proof run_has_one_allele(ends, rows.size, run)
     start = max(run_start(ends, run), middle)
+    proof same_allele(before[start..end], site, run % 2 == 1)
+    proof rows_with_split(before, site, start, end, rows.size)
+    proof rows_with_split(before, site, middle, start, rows.size)
+    spec (falses, trues) = (rows[false_to..middle], rows[true_to..])
+
     length = end - start
     is_short = length <= width and end >= width
     if run % 2 == 1 {
@@ -117,6 +204,7 @@ inline fn close_up_back<width>(edit rows: [u32], ends: [u32], middle: Size, gap:
       }
 
       true_to -= length
+      prove rows[true_to..] == before[start..end] + trues and rows[false_to..middle] == falses
     } else {
       if is_short and middle - gap + width <= false_to {
         move_vectors<width>(edit rows, end - width, false_to - width)
@@ -125,6 +213,7 @@ inline fn close_up_back<width>(edit rows: [u32], ends: [u32], middle: Size, gap:
       }
 
       false_to -= length
+      prove rows[false_to..middle] == before[start..end] + falses and rows[true_to..] == trues
     }
 
     end = start
@@ -138,26 +227,49 @@ inline fn move_vectors<width>(edit rows: [u32], from: Size, to: Size) {
   rows[to..to + width].copy_from(vector)
 }
 
-// Calls `visit` with the start and the end of each run of one allele.
-inline fn each_run(ends: [u32], allele: Bool, visit: fn(Int, Int)) {
-  for run in Int(allele)..ends.size by 2 { visit(run_start(ends, run), ends[run]) }
-}
-
 inline fn run_start(ends: [u32], run: Int) -> Int {
   if run == 0 { 0 } else { ends[run - 1] }
 }
 
-// The alleles that run ends stand for.
-pub spec fn alleles_of(ends: [u32]) -> [Bool] {
-  range_list(0, ends.size).flat_map(i => {
-    range_list(if i == 0 { 0 } else { ends[i - 1] }, ends[i]).map(_ => i % 2 == 1)
-  })
+// Where a run starts. After the last run, that's the number of rows.
+pub spec fn start_of(ends: [u32], run: Int) -> Int {
+  if 0 < run <= ends.size { ends[run - 1] } else { 0 }
 }
 
-spec fn rows_with(allele: Bool, rows: [u32], alleles: [Bool]) -> [u32] {
-  range_list(0, rows.size).filter(at => alleles[at] == allele).map(at => rows[at])
+// The allele at a position in the order. It starts as false, and switches at each run's end.
+pub spec fn allele_at(ends: [u32], at: Int) -> Bool { ends.count(end => end <= at) % 2 == 1 }
+
+pub spec fn falses_before(ends: [u32], end: Int) -> Int {
+  range_list(0, end).count(at => not allele_at(ends, at))
 }
 
-pub spec fn Order.has_each_row_once(self) -> Bool {
-  @rows.all(row => row < @rows.size) and Set.of(@rows).size == @rows.size
+pub spec fn is_true(site: [Bool], row: Int) -> Bool { 0 <= row < site.size and site[row] }
+
+// Whether a site, read in the order of these rows, has the runs' alleles from a position on.
+pub spec fn follows_runs(rows: [u32], site: [Bool], ends: [u32], from: Int) -> Bool {
+  every at in max(from, 0)..rows.size { is_true(site, rows[at]) == allele_at(ends, at) }
+}
+
+// The site that run ends stand for, with its alleles in their original rows.
+pub spec fn site_from(rows: [u32], ends: [u32]) -> [Bool] {
+  opaque
+
+  claim result.size == rows.size
+  claim if has_each_row_once(rows) { follows_runs(rows, result, ends, 0) }
+
+  range_list(0, rows.size).map(row => allele_at(ends, rows.find_where(it => it == row) else 0))
+}
+
+pub spec fn rows_with(allele: Bool, rows: [u32], site: [Bool]) -> [u32] {
+  opaque
+  rows.filter(row => is_true(site, row) == allele)
+}
+
+// One step of the transform.
+pub spec fn next_order(rows: [u32], site: [Bool]) -> [u32] {
+  rows_with(false, rows, site) + rows_with(true, rows, site)
+}
+
+pub spec fn has_each_row_once(rows: [u32]) -> Bool {
+  rows.all(row => row < rows.size) and rows.all_distinct(row => row)
 }

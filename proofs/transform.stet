@@ -1,0 +1,94 @@
+// Lemmas about run ends, and about what a partition does to an order.
+
+part of transform
+
+pub proof fn ends_rise(ends: [u32], haplotypes: Int) {
+  require are_run_ends(ends, haplotypes)
+  claim every j in 0..ends.size {
+    every i in 0..j { ends[i] < ends[j] }
+  }
+
+  claim every end in ends { end <= haplotypes }
+  claim every i, end in ends { i <= end }
+}
+
+// Even runs are false, and odd ones are true.
+pub proof fn run_has_one_allele(ends: [u32], haplotypes: Int, run: Int) {
+  require are_run_ends(ends, haplotypes), 0 <= run < ends.size
+  claim start_of(ends, run) <= ends[run] <= haplotypes
+  claim every at in start_of(ends, run)..ends[run] { allele_at(ends, at) == (run % 2 == 1) }
+
+  ends_rise(ends, haplotypes)
+  prove every at in start_of(ends, run)..ends[run] { ends.count(end => end <= at) == run } by {
+    prove ends == ends[..run] + ends[run..]
+    prove ends[..run].count(end => end <= at) == run
+    prove ends[run..].count(end => end <= at) == 0
+  }
+}
+
+pub proof fn same_allele(rows: [u32], site: [Bool], allele: Bool) {
+  require every row in rows { is_true(site, row) == allele }
+  claim rows_with(allele, rows, site) == rows
+  claim rows_with(not allele, rows, site).is_empty()
+}
+
+pub proof fn rows_with_split(rows: [u32], site: [Bool], from: Int, middle: Int, to: Int) {
+  require 0 <= from <= middle <= to <= rows.size
+  claim rows_with(false, rows[from..to], site)
+    == rows_with(false, rows[from..middle], site) + rows_with(false, rows[middle..to], site)
+  claim rows_with(true, rows[from..to], site)
+    == rows_with(true, rows[from..middle], site) + rows_with(true, rows[middle..to], site)
+
+  prove rows[from..to] == rows[from..middle] + rows[middle..to]
+}
+
+pub proof fn sizes_add_up(rows: [u32], site: [Bool]) {
+  claim rows_with(false, rows, site).size + rows_with(true, rows, site).size == rows.size
+}
+
+pub proof fn falses_are_counted(rows: [u32], site: [Bool], ends: [u32], end: Int) {
+  require 0 <= end <= rows.size, follows_runs(rows, site, ends, 0)
+  claim rows_with(false, rows[..end], site).size == falses_before(ends, end)
+  decreases end
+
+  if end > 0 {
+    falses_are_counted(rows, site, ends, end - 1)
+    rows_with_split(rows, site, 0, end - 1, end)
+  }
+}
+
+pub proof fn falses_in_run(ends: [u32], haplotypes: Int, run: Int) {
+  require are_run_ends(ends, haplotypes), 0 <= run < ends.size
+  claim falses_before(ends, ends[run])
+    == falses_before(ends, start_of(ends, run))
+      + if run % 2 == 0 { ends[run] - start_of(ends, run) } else { 0 }
+
+  run_has_one_allele(ends, haplotypes, run)
+  range_list_join(0, start_of(ends, run), ends[run])
+}
+
+pub proof fn every_row_is_somewhere(rows: [u32]) {
+  require has_each_row_once(rows)
+  claim every row in 0..rows.size {
+    any other in rows { other == row }
+  }
+
+  pigeonhole_in_range(rows, row => Int(row), 0, rows.size)
+}
+
+// Given the order, only one site has these runs.
+pub proof fn runs_decide_site(rows: [u32], site: [Bool], ends: [u32]) {
+  require has_each_row_once(rows), site.size == rows.size, follows_runs(rows, site, ends, 0)
+  claim site == site_from(rows, ends)
+
+  every_row_is_somewhere(rows)
+}
+
+pub proof fn partition_keeps_rows(rows: [u32], site: [Bool]) {
+  require has_each_row_once(rows)
+  claim next_order(rows, site).size == rows.size, has_each_row_once(next_order(rows, site))
+
+  permutation_partition(rows, row => is_true(site, row) == false, row => is_true(site, row) == true)
+  permutation_distinct(next_order(rows, site), rows, row => row)
+  permutation_size(next_order(rows, site), rows)
+}
