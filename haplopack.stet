@@ -105,7 +105,15 @@ pub fn Packer.add(edit self, site: [Bool]) -> List<u8> fails WrongSiteSize {
 }
 
 // The rows, sorted by the sites so far read backwards, with ties in original order.
-pub fn Packer.order(self) -> [u32] { @finder.order.rows }
+pub fn Packer.order(self) -> [u32] {
+  claim transform.is_slow_sort(result, @sites())
+
+  proof transform.order_is_slow_sort(@finder.order.rows.size, @sites())
+  @finder.order.rows
+}
+
+// The sites that have been added.
+pub spec fn Packer.sites(self) -> [List<Bool>] { @finder.order.sites }
 
 // Returns the stream's last bytes. Without them it's refused as truncated.
 pub fn Packer.finish(take self) -> List<u8> {
@@ -149,7 +157,15 @@ pub fn Unpacker.next(edit self) -> List<Bool>? fails Refusal {
 
 // The rows, sorted by the sites so far read backwards, with ties in original order. It's empty
 // until `next` has returned a site.
-pub fn Unpacker.order(self) -> [u32] { @restorer.order.rows }
+pub fn Unpacker.order(self) -> [u32] {
+  claim transform.is_slow_sort(result, @sites())
+
+  proof transform.order_is_slow_sort(@restorer.order.rows.size, @sites())
+  @restorer.order.rows
+}
+
+// The sites that `next` has returned.
+pub spec fn Unpacker.sites(self) -> [List<Bool>] { @restorer.order.sites }
 
 // Fails unless the whole stream has arrived, and is sound. Only this call can notice that a stream
 // is cut short. Any sites that `next` hasn't returned are checked, and dropped.

@@ -28,11 +28,13 @@ pub spec fn are_run_ends(ends: [u32], haplotypes: Int) -> Bool {
 pub type Order {
   pub readonly rows: List<u32>,
   waiting: List<u32> = [],  // Rows that `advance` has set aside. At most half of them ever are.
+  pub readonly sites: ProofOnly<List<List<Bool>>> = proof_only([]),
 } where rows.size < 1 << 32
   claim has_each_row_once(@rows)
+  claim @rows == order_after(@rows.size, @sites)
 
 pub fn Order.new(haplotypes: Haplotypes) -> Order {
-  claim result.rows.size == haplotypes
+  claim result.rows.size == haplotypes, result.sites.is_empty()
 
   var order = Order { rows: List.filled_by(haplotypes, row => u32(row)) }
   order.waiting.reserve_exact(haplotypes / 2 + short_run)
@@ -47,6 +49,7 @@ pub simd fn Order.advance(edit self, ends: [u32]) {
   claim terminates
   claim @rows.size == old @rows.size
   claim @rows == next_order(old @rows, site_from(old @rows, ends))
+  claim @sites == old @sites + [site_from(old @rows, ends)]
 
   simd512.enable()
 
@@ -63,7 +66,7 @@ inline fn Order.partition<width>(edit self, ends: [u32]) {
   spec site = site_from(before, ends)
 
   proved require are_run_ends(ends, @rows.size)
-  claim @rows.size == before.size, @rows == next_order(before, site)
+  claim @rows.size == before.size, @rows == next_order(before, site), @sites == old @sites + [site]
 
   falses = count_false(ends)
   proof {
@@ -81,6 +84,7 @@ inline fn Order.partition<width>(edit self, ends: [u32]) {
   @rows[falses..falses + @waiting.size].copy_from(@waiting)
   prove @rows[falses..] == rows_with(true, before, site)
   prove @rows == next_order(before, site)
+  @sites = proof_only(@sites + [site])
 }
 
 pub inline fn count_false(ends: [u32]) -> Size {
@@ -268,6 +272,24 @@ pub spec fn rows_with(allele: Bool, rows: [u32], site: [Bool]) -> [u32] {
 // One step of the transform.
 pub spec fn next_order(rows: [u32], site: [Bool]) -> [u32] {
   rows_with(false, rows, site) + rows_with(true, rows, site)
+}
+
+pub spec fn order_after(haplotypes: Int, sites: [List<Bool>]) -> [u32] {
+  latest = sites.last() else return range_list(0, haplotypes).map(row => u32.wrap(row))
+  next_order(order_after(haplotypes, sites[..sites.size - 1]), latest)
+}
+
+// Whether these are all the rows, sorted by the sites read backwards, with ties in original order.
+pub spec fn is_slow_sort(rows: [u32], sites: [List<Bool>]) -> Bool {
+  has_each_row_once(rows) and every j in 0..rows.size {
+    every i in 0..j { sorts_before(rows[i], rows[j], sites) }
+  }
+}
+
+spec fn sorts_before(a: Int, b: Int, sites: [List<Bool>]) -> Bool {
+  latest = sites.last() else return a < b
+  if is_true(latest, a) != is_true(latest, b) { return is_true(latest, b) }
+  sorts_before(a, b, sites[..sites.size - 1])
 }
 
 pub spec fn has_each_row_once(rows: [u32]) -> Bool {

@@ -92,3 +92,34 @@ pub proof fn partition_keeps_rows(rows: [u32], site: [Bool]) {
   permutation_distinct(next_order(rows, site), rows, row => row)
   permutation_size(next_order(rows, site), rows)
 }
+
+// Partitioning at each site in turn is the slow sort.
+pub proof fn order_is_slow_sort(haplotypes: Int, sites: [List<Bool>]) {
+  require 0 <= haplotypes < 1 << 32
+  claim order_after(haplotypes, sites).size == haplotypes
+  claim is_slow_sort(order_after(haplotypes, sites), sites)
+
+  if sites.last() is some(latest) {
+    earlier = sites[..sites.size - 1]
+    rows = order_after(haplotypes, earlier)
+    order_is_slow_sort(haplotypes, earlier)
+    partition_keeps_rows(rows, latest)
+    rows_with_are_sorted(false, rows, latest, earlier)
+    rows_with_are_sorted(true, rows, latest, earlier)
+  }
+}
+
+proof fn rows_with_are_sorted(allele: Bool, rows: [u32], site: [Bool], earlier: [List<Bool>]) {
+  spec part = rows_with(allele, rows, site)
+
+  require every j in 0..rows.size {
+    every i in 0..j { sorts_before(rows[i], rows[j], earlier) }
+  }
+
+  claim every row in part { is_true(site, row) == allele }
+  claim every j in 0..part.size {
+    every i in 0..j { sorts_before(part[i], part[j], earlier) }
+  }
+
+  unfold rows_with
+}
