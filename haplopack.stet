@@ -47,6 +47,7 @@ pub fn unpack(
   max_haplotypes: Size = system.default_decode_limit,
   max_sites: Size = system.default_decode_limit,
 ) -> Collection fails Refusal {
+  claim never panics
   claim terminates
   claim if succeeds {
     result.haplotypes <= max_haplotypes and result.sites.size <= max_sites
@@ -135,6 +136,7 @@ pub unique type Unpacker {
   restorer: Restorer,
   ends: List<u32> = [],
 } where block_used <= block.size
+  claim @restorer.is_consistent()
 
 // The stream says how many haplotypes to make room for, so set the limit if you don't trust it.
 pub fn Unpacker.new(max_haplotypes: Size = system.default_decode_limit) -> Unpacker {
@@ -147,6 +149,9 @@ pub fn Unpacker.push(edit self, bytes: [u8]) { @reader.push(bytes) }
 // Returns the next site, with its alleles in their original rows, or none if the bytes so far hold
 // no more. A site is only returned once its block's checksum has passed.
 pub fn Unpacker.next(edit self) -> List<Bool>? fails Refusal {
+  claim never panics
+  claim terminates
+
   haplotypes = try @read_runs()
 
   // This waits for the first site, so that a header alone can't cost gigabytes.

@@ -9,5 +9,15 @@ pub type Label = u8 where it < max_labels
 pub type Alleles = [u8; max_labels]
 
 pub inline fn set_labels(edit labels: [Label], rows: [u32], label: Label) {
-  for row in rows { labels[row] = label }
+  claim every row in rows { row < labels.size and labels[row] == label }
+  claim every row in 0..labels.size { labels[row] == (old labels)[row] or rows.has(u32.wrap(row)) }
+
+  for done, row in rows {
+    invariant every earlier in rows[..done] { earlier < labels.size and labels[earlier] == label }
+    invariant every other in 0..labels.size {
+      labels[other] == (old labels)[other] or rows.has(u32.wrap(other))
+    }
+
+    labels[row] = label
+  }
 }

@@ -43,9 +43,3 @@ test "the labels last when there are as many groups as there can be" {
 
   expect most_groups(haplotypes, sites + sites) == 62
 }
-
-// The claim on `restore` would say nothing if this weren't so.
-test "a new restorer is consistent" (haplotypes: u8) {
-  restorer = Restorer.new(haplotypes, min_grouped: 0)
-  claim restorer.is_consistent()
-}

@@ -123,3 +123,25 @@ proof fn rows_with_are_sorted(allele: Bool, rows: [u32], site: [Bool], earlier: 
 
   unfold rows_with
 }
+
+pub proof fn middle_is_apart(front: [u32], middle: [u32], back: [u32]) {
+  require (front + middle + back).all_distinct(row => row)
+  claim every row in front { not middle.has(row) }
+  claim every row in back { not middle.has(row) }
+
+  all = front + middle + back
+  prove every i in 0..front.size { all[i] == front[i] }
+  prove every i in 0..middle.size { all[front.size + i] == middle[i] }
+  prove every i in 0..back.size { all[front.size + middle.size + i] == back[i] }
+}
+
+pub proof fn rows_with_join(a: [u32], b: [u32], site: [Bool]) {
+  claim rows_with(false, a + b, site) == rows_with(false, a, site) + rows_with(false, b, site)
+  claim rows_with(true, a + b, site) == rows_with(true, a, site) + rows_with(true, b, site)
+}
+
+pub proof fn rows_with_are_among(allele: Bool, rows: [u32], site: [Bool]) {
+  claim every row in rows_with(allele, rows, site) {
+    rows.has(row) and is_true(site, row) == allele
+  }
+}
