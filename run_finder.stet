@@ -14,9 +14,11 @@
 
 import masks
 import ./labels { Alleles, Label, max_labels, set_labels }
+import ./proofs/bits
+import ./proofs/run_ends { are_right_before, has_ended_at, has_rows_at, in_order, open_allele }
 import ./roster { Roster, Seat }
 import ./strays { StrayFinder }
-import ./transform { Haplotypes, Order }
+import ./transform { Haplotypes, Order, is_true, rows_with }
 
 const loose: Label = 0
 
@@ -89,8 +91,8 @@ pub fn RunFinder.find_runs(edit self, site: [Bool], edit ends: List<u32>) {
   // With so few rows, keeping groups would cost more than it saves.
   if site.size < 8 * @sizes.min {
     ends.clear()
-    _ = read_loose(@order.rows, 0, site, edit ends)
-    end_last_run(edit ends, site.size)
+    _ = read_loose(@order.rows, 0, site, edit ends, proof_only(in_order(@order.rows, site)))
+    end_last_run(edit ends, site, proof_only(@order.rows))
     return @order.advance(ends)
   }
 
@@ -148,10 +150,23 @@ fn RunFinder.split_groups(edit self, site: [Bool], unusual: Alleles, edit ends: 
   for group in @groups {
     usual = unusual[group.label] == 0
     trues = if group.label == loose {
-      read_loose(@order.rows[start..start + group.size], start, site, edit ends)
+      read_loose(
+        @order.rows[start..start + group.size],
+        start,
+        site,
+        edit ends,
+        proof_only(in_order(@order.rows, site)),
+      )
     } else {
       @rosters[group.label].remove_leaving(edit @places)
-      read_family(@places, start, usual, edit ends)
+      read_family(
+        @places,
+        start,
+        usual,
+        edit ends,
+        proof_only(in_order(@order.rows, site)),
+        proof_only(group.size),
+      )
       if usual { group.size - @places.size } else { @places.size }
     }
 
@@ -169,65 +184,230 @@ fn RunFinder.split_groups(edit self, site: [Bool], unusual: Alleles, edit ends: 
     start += group.size
   }
 
-  end_last_run(edit ends, start)
+  end_last_run(edit ends, site, proof_only(@order.rows))
   @parts.extend(@true_parts)
 }
 
 // Adds the run ends of some rows that begin at `start` in the order, and returns how many are true.
-simd fn read_loose(rows: [u32], start: Size, site: [Bool], edit ends: List<u32>) -> Size {
+simd fn read_loose(
+  rows: [u32],
+  start: Size,
+  site: [Bool],
+  edit ends: List<u32>,
+  sorted: ProofOnly<List<Bool>>,
+) -> Size {
+  proved require every row in rows { row < site.size }
+  proved require has_rows_at(sorted, start, rows, site), are_right_before(ends, sorted, start)
+  claim never panics
+  claim terminates
+  claim are_right_before(ends, sorted, start + rows.size),
+    result == rows_with(true, rows, site).size
+
   // A stray may have ended its run here, before these rows were known.
+  proof if has_ended_at(ends, start) { run_ends.reopen_run(ends, sorted, start) }
   if ends.last() == u32(start) { ends.pop() }
 
   // Comparing 64 neighbors at once avoids a branch for each row, which unrelated data mispredicts.
   var alleles = [false; batch_size], trues: Size = 0, previous = u64(ends.size % 2)
+  spec var done = 0
   for batch_start in 0..rows.size by batch_size {
+    invariant done == min(batch_start, rows.size) and trues <= done
+    invariant are_right_before(ends, sorted, start + done) and not has_ended_at(ends, start + done)
+    invariant done == rows.size or previous == ends.size % 2
+    invariant trues == rows_with(true, rows[..done], site).size
+
     batch = rows[batch_start..min(batch_start + batch_size, rows.size)]
-    for i, row in batch { alleles[i] = site[row] }
+    for i, row in batch {
+      invariant every j in 0..i { alleles[j] == sorted[start + batch_start + j] }
+
+      alleles[i] = site[row]
+    }
+
     for at in 0..batch.size by 64 {
+      invariant done == batch_start + min(at, batch.size) and trues <= done
+      invariant are_right_before(ends, sorted, start + done)
+        and not has_ended_at(ends, start + done)
+      invariant done == rows.size or previous == ends.size % 2
+      invariant trues == rows_with(true, rows[..done], site).size
+
+      spec count = min(64, batch.size - at)
       in_batch = u64.max_value() >> max(0, at + 64 - batch.size)
+      prove every k in 0..64 { has_bit(in_batch, k) == (k < count) }
       word = masks.bitmask_x64(k => alleles[at + k]) & in_batch
+      prove run_ends.is_word_at(sorted, start + done, count, word)
+      proof bits.low_bits_are_counted(word, word, count)
+      proof run_ends.word_counts_trues(rows, site, done, word, count)
       trues += word.count_ones()
 
-      var changes = (word ^ ((word <<% 1) | previous)) & in_batch
+      changes = (word ^ ((word <<% 1) | previous)) & in_batch
+      proof bits.changes_compare_neighbors(word, previous, in_batch)
+      push_changes(changes, start + batch_start + at, edit ends, sorted, proof_only(count))
       previous = word >> 63
-      while changes != 0 {
-        ends.push(u32(start + batch_start + at + masks.first_set_bit(changes)))
-        changes = masks.clear_first_set_bit(changes)
-      }
+      prove previous == Int(has_bit(word, 63))
+      prove count < 64 or has_bit(word, 63) == open_allele(ends)
+      spec done += count
+      prove at % 64 == 0
+      prove done == rows.size or count == 64
+      prove count < 64 or previous == ends.size % 2 by { cases has_bit(word, 63) }
     }
   }
 
+  prove rows[..done] == rows
   trues
 }
 
+// Ends a run at each bit that's set. Those are where the `count` alleles from `start` on differ
+// from the one before.
+inline fn push_changes(
+  changes: u64,
+  start: Int,
+  edit ends: List<u32>,
+  sorted: ProofOnly<List<Bool>>,
+  count: ProofOnly<Int>,
+) {
+  proved require 0 <= start and 0 < count <= 64 and start + count <= sorted.size < 1 << 32
+  proved require are_right_before(ends, sorted, start), not has_ended_at(ends, start)
+  proved require has_bit(changes, 0) == (sorted[start] != open_allele(ends))
+  proved require every k in 1..64 {
+    has_bit(changes, k) == (k < count and sorted[start + k] != sorted[start + k - 1])
+  }
+
+  claim never panics
+  claim terminates
+  claim are_right_before(ends, sorted, start + count), not has_ended_at(ends, start + count)
+  claim open_allele(ends) == sorted[start + count - 1]
+
+  var left = changes
+  spec var from = 0
+  while left != 0 {
+    invariant 0 <= from <= count
+    invariant are_right_before(ends, sorted, start + from) and not has_ended_at(ends, start + from)
+    invariant open_allele(ends)
+      == if from == 0 { open_allele(old ends) } else { sorted[start + from - 1] }
+    invariant every k in 0..64 { has_bit(left, k) == (k >= from and has_bit(changes, k)) }
+    decreases 64 - from
+
+    at = start + masks.first_set_bit(left)
+    proof {
+      prove every i in start + from..at {
+        not has_bit(left, i - start) and not has_bit(changes, i - start)
+      }
+
+      run_ends.no_changes(sorted, start + from, at, open_allele(ends))
+      run_ends.extend_run(ends, sorted, start + from, at)
+      run_ends.end_run(ends, sorted, u32(at))
+      prove sorted[at] != open_allele(ends)
+      run_ends.extend_run(ends + [u32(at)], sorted, at, at + 1)
+    }
+
+    ends.push(u32(at))
+    left = masks.clear_first_set_bit(left)
+    spec from = at + 1 - start
+  }
+
+  prove every i in start + from..start + count {
+    not has_bit(left, i - start) and not has_bit(changes, i - start)
+  }
+
+  proof run_ends.no_changes(sorted, start + from, start + count, open_allele(ends))
+  proof run_ends.extend_run(ends, sorted, start + from, start + count)
+}
+
 // Adds the run ends of a family that begins at `start`, given its strays' places within it.
-fn read_family(places: [u16], start: Size, usual: Bool, edit ends: List<u32>) {
-  if (ends.size % 2 == 1) != usual { switch_allele(edit ends, start) }
+fn read_family(
+  places: [u16],
+  start: Size,
+  usual: Bool,
+  edit ends: List<u32>,
+  sorted: ProofOnly<List<Bool>>,
+  family_size: ProofOnly<Int>,
+) {
+  spec end = start + family_size
+
+  proved require start <= end <= sorted.size < 1 << 32, are_right_before(ends, sorted, start)
+  proved require every place in places { place < family_size and sorted[start + place] != usual }
+  proved require every j in 0..places.size {
+    every i in 0..j { places[i] < places[j] }
+  }
+
+  proved require every at in start..end {
+    sorted[at] == usual or any place in places { start + place == at }
+  }
+
+  claim never panics
+  claim are_right_before(ends, sorted, end)
+
+  if (ends.size % 2 == 1) != usual { switch_allele(edit ends, start, sorted) }
+  proof run_ends.extend_run(
+    ends,
+    sorted,
+    start,
+    if places.is_empty() { end } else { start + places[0] },
+  )
   if places.is_empty() { return }
-  switch_allele(edit ends, start + places[0])
+  switch_allele(edit ends, start + places[0], sorted)
+  proof run_ends.extend_run(ends, sorted, start + places[0], start + places[0] + 1)
 
   // The gap before each stray is written whether or not it's empty, which saves a branch.
   var size: Size = ends.size, gap_start = u32(start + places[0] + 1)
   ends.grow_by(2 * places.size, 0)
-  for place in places[1..] {
+  for i, place in places[1..] {
+    invariant size + 2 * (places.size - i) <= ends.size and gap_start == start + places[i] + 1
+    invariant are_right_before(ends[..size], sorted, gap_start)
+      and not has_ended_at(ends[..size], gap_start)
+    invariant open_allele(ends[..size]) != usual
+
     at = u32(start + place)
+    spec (done, with_gap) = (ends[..size], ends[..size] + [gap_start] + [at])
+    proof if at == gap_start {
+      run_ends.extend_run(done, sorted, at, at + 1)
+    } else {
+      run_ends.end_run(done, sorted, gap_start)
+      run_ends.extend_run(done + [gap_start], sorted, gap_start, at)
+      run_ends.end_run(done + [gap_start], sorted, at)
+      run_ends.extend_run(with_gap, sorted, at, at + 1)
+    }
+
     ends[size] = gap_start
     ends[size + 1] = at
+    prove ends[..size] == done and ends[..size + 2] == with_gap
     size += 2 * Int(at != gap_start)
     gap_start = at + 1
   }
 
+  spec closed = ends[..size] + [gap_start]
+  proof run_ends.end_run(ends[..size], sorted, gap_start)
+  proof run_ends.extend_run(closed, sorted, gap_start, end)
   ends[size] = gap_start
   ends.truncate(size + 1)
+  prove ends == closed
 }
 
 // Two switches at one place cancel out.
-inline fn switch_allele(edit ends: List<u32>, at: Int) {
+inline fn switch_allele(edit ends: List<u32>, at: Int, sorted: ProofOnly<List<Bool>>) {
+  proved require 0 <= at < 1 << 32, are_right_before(ends, sorted, at)
+  claim are_right_before(ends, sorted, at), open_allele(ends) != open_allele(old ends)
+
+  proof if has_ended_at(ends, at) {
+    run_ends.reopen_run(ends, sorted, at)
+  } else {
+    run_ends.end_run(ends, sorted, u32(at))
+  }
+
   if ends.last() == u32(at) { ends.pop() } else { ends.push(u32(at)) }
 }
 
-inline fn end_last_run(edit ends: List<u32>, haplotypes: Size) {
-  if ends.last() != u32(haplotypes) { ends.push(u32(haplotypes)) }
+inline fn end_last_run(edit ends: List<u32>, site: [Bool], rows: ProofOnly<List<u32>>) {
+  proved require rows.size == site.size < 1 << 32,
+    are_right_before(ends, in_order(rows, site), site.size)
+  claim transform.are_run_ends(ends, site.size), transform.follows_runs(rows, site, ends, 0)
+
+  proof if not has_ended_at(ends, site.size) {
+    run_ends.end_run(ends, in_order(rows, site), u32(site.size))
+  }
+
+  if ends.last() != u32(site.size) { ends.push(u32(site.size)) }
+  proof run_ends.finish(ends, rows, site)
 }
 
 // Makes the parts into the new groups, by joining the neighbors that have agreed for long enough.
