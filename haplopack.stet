@@ -79,6 +79,7 @@ pub unique type Packer {
   finder: RunFinder,
   ends: List<u32> = [],
 }
+  claim @finder.is_consistent()
 
 pub fn Packer.new(haplotypes: Haplotypes) -> Packer {
   Packer { writer: blocks.Writer.new(u32(haplotypes)), finder: RunFinder.new(haplotypes) }

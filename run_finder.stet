@@ -20,6 +20,8 @@ import ./roster { Roster, Seat }
 import ./strays { StrayFinder }
 import ./transform { Haplotypes, Order, is_true, rows_with }
 
+part proofs/run_finder
+
 const loose: Label = 0
 
 // A bit for each label that a family can have.
@@ -38,6 +40,7 @@ type Group {
   history: u32,  // The last alleles, with the latest in the lowest bit.
   size: u32,
   label: Label,
+  rows: ProofOnly<List<u32>>,
 }
 
 // A group becomes a family at `min` rows, and stays one down to half of that.
@@ -61,16 +64,24 @@ pub type RunFinder {
 }
 
 pub fn RunFinder.new(haplotypes: Haplotypes) -> RunFinder {
+  claim result.is_consistent(), result.order.rows.size == haplotypes, result.order.sites.is_empty()
+
   // The labels are kept for the groups that hold most of the rows.
   smallest = (haplotypes / (2 * max_labels)).clamp(512, roster.max_rows / 4)
   RunFinder.with_sizes(haplotypes, FamilySizes { min: smallest, max: roster.max_rows })
 }
 
 pub fn RunFinder.with_sizes(haplotypes: Haplotypes, sizes: FamilySizes) -> RunFinder {
+  claim result.is_consistent(), result.order.rows.size == haplotypes, result.order.sites.is_empty()
+
+  order = Order.new(haplotypes)
+  groups: List<Group> = [
+    Group { history: 0, size: u32(haplotypes), label: loose, rows: proof_only(order.rows) },
+  ]
   RunFinder {
-    order: Order.new(haplotypes),
+    order,
     sizes,
-    groups: [Group { history: 0, size: u32(haplotypes), label: loose }],
+    groups,
     labels: List<Label>.filled(haplotypes, loose),
     seats: List<Seat>.filled(haplotypes, 0),
     rosters: List.filled(max_labels, Roster.new()),
@@ -81,24 +92,29 @@ pub fn RunFinder.with_sizes(haplotypes: Haplotypes, sizes: FamilySizes) -> RunFi
 // Replaces `ends` with the run ends of a site, whose alleles are in their original rows, and moves
 // the order on to the next site.
 pub fn RunFinder.find_runs(edit self, site: [Bool], edit ends: List<u32>) {
+  spec before = old @order.rows
+
   require site.size == @order.rows.size
-  tested claim if (old self).is_consistent() {
-    transform.are_run_ends(ends, site.size)
-      and transform.follows_runs(old @order.rows, site, ends, 0)
-      and @is_consistent()
-  }
+  proved require @is_consistent()
+  claim never panics
+  claim terminates
+  claim transform.are_run_ends(ends, site.size), transform.site_from(before, ends) == site
+  claim @is_consistent(), @order.rows.size == site.size, @order.sites == old @order.sites + [site]
 
   // With so few rows, keeping groups would cost more than it saves.
   if site.size < 8 * @sizes.min {
     ends.clear()
-    _ = read_loose(@order.rows, 0, site, edit ends, proof_only(in_order(@order.rows, site)))
-    end_last_run(edit ends, site, proof_only(@order.rows))
+    proof run_ends.begin(in_order(before, site))
+    _ = read_loose(@order.rows, 0, site, edit ends, proof_only(in_order(before, site)))
+    end_last_run(edit ends, site, proof_only(before))
+    proof transform.runs_decide_site(before, site, ends)
     return @order.advance(ends)
   }
 
   unusual = @guess_unusual(site)
   @mark_strays(site, unusual)
   @split_groups(site, unusual, edit ends)
+  proof transform.runs_decide_site(before, site, ends)
   @order.advance(ends)
   @join_parts()
 
@@ -113,15 +129,23 @@ pub fn RunFinder.find_runs(edit self, site: [Bool], edit ends: List<u32>) {
 
 // Returns the allele that would make a row of each family a stray. At least one row isn't.
 fn RunFinder.guess_unusual(self, site: [Bool]) -> Alleles {
-  var unusual = [strays.neither; max_labels], start: Size = 0
-  for group in @groups {
-    if group.label != loose {
-      var trues = 0
-      for k in 0..samples {
-        trues += Int(site[@order.rows[start + Int(group.size) * (2 * k + 1) / (2 * samples)]])
-      }
+  proved require are_groups_of(@groups, @order.rows, @seating()), site.size == @order.rows.size
+  claim never panics
+  claim result[loose] == strays.neither
+  claim every group in @groups { group.has_guess(site, result) }
 
-      unusual[group.label] = u8(2 * trues < samples)
+  var unusual = [strays.neither; max_labels], start: Size = 0
+  for i, group in @groups {
+    invariant start == members(@groups[..i]).size and unusual[loose] == strays.neither
+    invariant every earlier in @groups[..i] { earlier.has_guess(site, unusual) }
+
+    proof groups_split(@groups, i)
+    proof seated_means(group, @seating())
+    if group.label != loose {
+      proof holders_are_found(@groups[..i])
+      prove every earlier in @groups[..i] { earlier.label != group.label }
+      prove @order.rows[start..start + group.size] == group.rows
+      unusual[group.label] = u8(not sample(@order.rows[start..start + group.size], site))
     }
 
     start += group.size
@@ -130,62 +154,223 @@ fn RunFinder.guess_unusual(self, site: [Bool]) -> Alleles {
   unusual
 }
 
+// Returns the allele that most of a few evenly spaced rows have.
+inline fn sample(rows: [u32], site: [Bool]) -> Bool {
+  proved require not rows.is_empty(), every row in rows { row < site.size }
+  claim never panics
+  claim any row in rows { is_true(site, row) == result }
+
+  var trues = 0
+  for k in 0..samples {
+    invariant 0 <= trues <= k
+    invariant trues == 0 or any row in rows { is_true(site, row) }
+    invariant trues == k or any row in rows { not is_true(site, row) }
+
+    at = rows.size * (2 * k + 1) / (2 * samples)
+    prove at < rows.size by { cases k }
+    trues += Int(site[rows[at]])
+  }
+
+  2 * trues >= samples
+}
+
 // Marks the strays on their rosters and makes them loose, or if there are many, makes every row so.
 simd fn RunFinder.mark_strays(edit self, site: [Bool], unusual: Alleles) {
-  if @unused_labels == family_labels { return }
-  if not @strays.find(site, @labels, unusual, @seats, site.size / 8) { return @disband_families() }
-  for row in @strays.rows {
+  spec was = (old self).seating()
+
+  proved require are_groups_of(@groups, @order.rows, @seating()), site.size == @order.rows.size
+  proved require @strays.has_room_for(site.size), unusual[loose] == strays.neither
+  proved require every group in @groups { group.has_guess(site, unusual) }
+  claim never panics
+  claim terminates
+  claim cover(@groups, @order.rows, @seating()), @strays.has_room_for(site.size)
+  claim every group in @groups { group.is_ready(@seating(), @strays.rows, site, unusual) }
+
+  if @unused_labels == family_labels
+      or not @strays.find(site, @labels, unusual, @seats, site.size / 8) {
+    @disband_families()
+    prove every group in @groups { group.is_marked(@seating(), @strays.rows) } by {
+      unfold Group.is_seated
+      unfold Group.is_marked
+    }
+
+    return
+  }
+
+  prove every group in @groups { group.is_marked(was, []) } by { seated_means(group, was) }
+  for i, row in @strays.rows {
+    invariant @labels.size == site.size and @rosters.size == max_labels
+    invariant every group in @groups { group.is_marked(@seating(), @strays.rows[..i]) }
+
+    spec (before, marked, label) = (@seating(), @strays.rows[..i], was.labels[row])
+    proof {
+      prove not marked.has(row) and @strays.rows[..i + 1] == marked + [row]
+      label_finds_family(@groups, @order.rows, was, row)
+      if @groups.first_where(group => group.label == label) is some(family) {
+        can_be_marked(family, before, marked, row)
+      }
+
+      prove @labels[row] == label and @rosters[label].filled_seats().has(@seats[row])
+    }
+
     @rosters[@labels[row]].mark_leaving(@seats[row])
     @labels[row] = loose
+    prove every group in @groups { group.is_marked(@seating(), marked + [row]) } by {
+      one_more_is_marked(group, before, @seating(), marked, row, label)
+    }
+  }
+
+  prove @strays.rows[..@strays.rows.size] == @strays.rows
+  prove every group in @groups { group.is_ready(@seating(), @strays.rows, site, unusual) } by {
+    seated_means(group, was)
   }
 }
 
 // Finds each group's runs. That cuts it into a false part and a true part, and those are left in
 // `parts`, in the next site's order.
 fn RunFinder.split_groups(edit self, site: [Bool], unusual: Alleles, edit ends: List<u32>) {
+  spec rows = old @order.rows
+
+  proved require cover(@groups, rows, @seating()), site.size == rows.size
+  proved require every group in @groups { group.is_ready(@seating(), @strays.rows, site, unusual) }
+  claim never panics
+  claim terminates
+  claim transform.are_run_ends(ends, site.size), transform.follows_runs(rows, site, ends, 0)
+  claim are_groups_of(@parts, transform.next_order(rows, site), @seating())
+
   ends.clear()
   @parts.clear()
   @true_parts.clear()
   var start: Size = 0
-  for group in @groups {
-    usual = unusual[group.label] == 0
-    trues = if group.label == loose {
-      read_loose(
-        @order.rows[start..start + group.size],
-        start,
-        site,
-        edit ends,
-        proof_only(in_order(@order.rows, site)),
-      )
-    } else {
-      @rosters[group.label].remove_leaving(edit @places)
-      read_family(
-        @places,
-        start,
-        usual,
-        edit ends,
-        proof_only(in_order(@order.rows, site)),
-        proof_only(group.size),
-      )
-      if usual { group.size - @places.size } else { @places.size }
+  proof run_ends.begin(in_order(rows, site))
+  proof transform.partition_keeps_rows(rows, site)
+  for i in 0..@groups.size {
+    invariant start == members(@groups[..i]).size and @rosters.size == max_labels
+    invariant are_right_before(ends, in_order(rows, site), start)
+    invariant members(@parts) == rows_with(false, members(@groups[..i]), site)
+    invariant members(@true_parts) == rows_with(true, members(@groups[..i]), site)
+    invariant every label in 1..max_labels {
+      holders(@parts, label) + holders(@true_parts, label) == holders(@groups[..i], label)
     }
+
+    invariant every part in @parts { part.is_seated(@seating()) }
+    invariant every part in @true_parts { part.is_seated(@seating()) }
+    invariant every later in @groups[i..] { later.is_marked(@seating(), @strays.rows) }
+
+    group = @groups[i]
+    spec was = @seating()
+    proof groups_split(@groups, i)
+    proof transform.rows_with_join(members(@groups[..i]), group.rows, site)
+    proof transform.sizes_add_up(group.rows, site)
+    prove rows[start..start + group.rows.size] == group.rows
+
+    usual = unusual[group.label] == 0
+    prove group.label == loose or not rows_with(usual, group.rows, site).is_empty() by {
+      unfold rows_with
+    }
+
+    trues = @read_group(group, start, site, unusual, edit ends)
+    proof others_keep_rosters(@parts, @groups[i + 1..], group.label, was, @seating(), @strays.rows)
+    proof others_keep_rosters(@true_parts, [], group.label, was, @seating(), @strays.rows)
 
     history = group.history <<% 1
     if trues < group.size {
       label = if usual { loose } else { group.label }
-      @parts.push(Group { history, size: u32(group.size - trues), label })
+      part = Group {
+        history,
+        size: u32(group.size - trues),
+        label,
+        rows: proof_only(rows_with(false, group.rows, site)),
+      }
+
+      prove part.is_seated(@seating()) by { unfold Group.is_seated }
+      @parts.push(part)
     }
 
     if trues > 0 {
       label = if usual { group.label } else { loose }
-      @true_parts.push(Group { history: history | 1, size: u32(trues), label })
+      part = Group {
+        history: history | 1,
+        size: u32(trues),
+        label,
+        rows: proof_only(rows_with(true, group.rows, site)),
+      }
+
+      prove part.is_seated(@seating()) by { unfold Group.is_seated }
+      @true_parts.push(part)
     }
 
     start += group.size
   }
 
-  end_last_run(edit ends, site, proof_only(@order.rows))
+  prove @groups[..@groups.size] == @groups
+  end_last_run(edit ends, site, proof_only(rows))
+  proof groups_join(@parts, @true_parts)
   @parts.extend(@true_parts)
+}
+
+// Adds the run ends of a group that begins at `start`, and returns how many of its rows are true.
+inline fn RunFinder.read_group(
+  edit self,
+  group: Group,
+  start: Size,
+  site: [Bool],
+  unusual: Alleles,
+  edit ends: List<u32>,
+) -> Size {
+  spec was = (old self).seating()
+  spec sorted = in_order(old @order.rows, site)
+  spec is_usual = unusual[group.label] == 0
+
+  proved require group.is_ready(was, @strays.rows, site, unusual),
+    was.fits(@order.rows),
+    site.size == @order.rows.size
+  proved require start + group.rows.size <= site.size
+    and @order.rows[start..start + group.rows.size] == group.rows
+  proved require are_right_before(ends, sorted, start)
+  claim never panics
+  claim terminates
+  claim group.size == group.rows.size, are_right_before(ends, sorted, start + group.size)
+  claim result == rows_with(true, group.rows, site).size
+  claim group.is_part_seated(false, is_usual, site, @seating()),
+    group.is_part_seated(true, is_usual, site, @seating())
+  claim @rosters.size == max_labels and every label in 1..max_labels {
+    label == group.label or identical(@rosters[label], was.rosters[label])
+  }
+
+  prove group.size == group.rows.size by { unfold Group.is_marked }
+  prove has_rows_at(sorted, start, group.rows, site)
+  if group.label == loose {
+    proof loose_parts_are_seated(group, was, @strays.rows, site, is_usual)
+    return read_loose(
+      @order.rows[start..start + group.size],
+      start,
+      site,
+      edit ends,
+      proof_only(sorted),
+    )
+  }
+
+  usual = unusual[group.label] == 0
+  spec marks = group.rows.map(row => is_true(site, row) != usual)
+  prove @rosters[group.label].filled_seats() == roster.seats_of(group.rows, @seats) by {
+    unfold Group.is_marked
+  }
+
+  prove every row in group.rows {
+    @rosters[group.label].is_leaving(roster.seat_of(@seats, row)) == (is_true(site, row) != usual)
+  } by {
+    unfold Group.is_marked
+  }
+
+  proof strays_leave(@rosters[group.label], group.rows, @seats, site, usual)
+  @rosters[group.label].remove_leaving(edit @places)
+  prove @places == roster.places_of(marks)
+  proof family_parts_are_seated(group, was, @seating(), @strays.rows, site, unusual)
+  proof transform.sizes_add_up(group.rows, site)
+  prove every at in start..start + group.size { marks[at - start] == (sorted[at] != usual) }
+  read_family(@places, start, usual, edit ends, proof_only(sorted), proof_only(group.size))
+  if usual { group.size - @places.size } else { @places.size }
 }
 
 // Adds the run ends of some rows that begin at `start` in the order, and returns how many are true.
@@ -412,19 +597,44 @@ inline fn end_last_run(edit ends: List<u32>, site: [Bool], rows: ProofOnly<List<
 
 // Makes the parts into the new groups, by joining the neighbors that have agreed for long enough.
 fn RunFinder.join_parts(edit self) {
+  proved require are_groups_of(@parts, @order.rows, @seating())
+  claim never panics
+  claim terminates
+  claim are_groups_of(@groups, @order.rows, @seating())
+
   @groups.clear()
   var start: Size = 0
+  prove @groups + @parts[0..] == @parts
   for i in 0..@parts.size {
+    invariant are_groups_of(@groups + @parts[i..], @order.rows, @seating())
+    invariant start == members(@groups).size
+
     part = @parts[i]
+    spec (earlier, later, was) = (@groups, @parts[i + 1..], @seating())
+    prove earlier + @parts[i..] == earlier + [part] + later
+    prove part.is_seated(was)
+    proof seated_means(part, was)
+    proof window_is_slice(earlier, [part], later, @order.rows, was)
     if @groups.last() is some(last) and can_join(last, part, @sizes) {
+      spec front = earlier[..earlier.size - 1]
+      proof groups_split(earlier, earlier.size - 1)
+      prove earlier + [part] + later == front + [last, part] + later
+      prove last.is_seated(was)
+      proof seated_means(last, was)
+      proof window_is_slice(front, [last, part], later, @order.rows, was)
       both = @join(last, part, start)
+      proof rewrite(front, [last, part], later, [both], @order.rows, was, @seating())
       @groups[@groups.size - 1] = both
+      prove @groups == front + [both]
+      proof groups_join(front, [both])
     } else {
       @groups.push(part)
     }
 
     start += part.size
   }
+
+  prove @groups + @parts[@parts.size..] == @groups
 }
 
 fn can_join(front: Group, back: Group, sizes: FamilySizes) -> Bool {
@@ -435,13 +645,33 @@ fn can_join(front: Group, back: Group, sizes: FamilySizes) -> Bool {
 
 // Joins two groups that meet at `middle`. The larger family, if there is one, takes in the rest.
 fn RunFinder.join(edit self, front: Group, back: Group, middle: Size) -> Group {
+  spec was = (old self).seating()
+
+  proved require was.fits(@order.rows), front.is_seated(was), back.is_seated(was)
+  proved require front.size <= middle <= @order.rows.size - back.size
+    and @order.rows[middle - front.size..middle + back.size] == front.rows + back.rows
+  proved require roster.are_rows_of(front.rows + back.rows, @seats)
+  proved require (front.label == loose and back.label == loose)
+    or front.size + back.size <= @sizes.max
+  proved require every label in 1..max_labels {
+    holders([front, back], label) + Int(has_bit(was.unused, label)) <= 1
+  }
+
+  claim never panics
+  claim terminates
+  claim result.is_seated(@seating()), is_rewrite([front, back], was, [result], @seating())
+
+  proof unfold Group.is_seated
   rows = @order.rows[middle - front.size..middle + back.size]
+  prove rows[..front.size] == front.rows and rows[front.size..] == back.rows
+  prove members([front, back]) == rows
   history = if back.size > front.size { back.history } else { front.history }
+  both = Group { history, size: front.size + back.size, label: front.label, rows: proof_only(rows) }
   if back.label != loose and (front.label == loose or back.size > front.size) {
     set_labels(edit @labels, rows[..front.size], back.label)
     @rosters[back.label].join_front(rows, front.size, edit @seats)
     @release(front.label)
-    return Group { history, size: front.size + back.size, label: back.label }
+    return Group { ..both, label: back.label }
   }
 
   if front.label != loose {
@@ -450,13 +680,26 @@ fn RunFinder.join(edit self, front: Group, back: Group, middle: Size) -> Group {
     @release(back.label)
   }
 
-  Group { history, size: front.size + back.size, label: front.label }
+  both
 }
 
 // Makes families of large loose groups, and disbands those that have become small.
 fn RunFinder.review_families(edit self) {
+  proved require are_groups_of(@groups, @order.rows, @seating())
+  claim never panics
+  claim terminates
+  claim are_groups_of(@groups, @order.rows, @seating())
+
   var start: Size = 0, i: Size = 0
   while i < @groups.size {
+    invariant are_groups_of(@groups, @order.rows, @seating())
+    invariant i <= @groups.size and start == members(@groups[..i]).size <= @order.rows.size
+    decreases (@order.rows.size - start, @groups.size - i)
+
+    spec (front, group, back, was) = (@groups[..i], @groups[i], @groups[i + 1..], @seating())
+    proof groups_split(@groups, i)
+    proof seated_means(group, was)
+    proof window_is_slice(front, [group], back, @order.rows, was)
     Group { size, label, .. } = @groups[i]
     if label == loose {
       if size >= @sizes.min and @unused_labels != 0 { @found_family(i, start) }
@@ -464,10 +707,18 @@ fn RunFinder.review_families(edit self) {
       set_labels(edit @labels, @order.rows[start..start + size], loose)
       @release(label)
       @groups[i].label = loose
+      prove @groups == front + [@groups[i]] + back
+      prove @groups[i].is_seated(@seating()) by { unfold Group.is_seated }
+      proof rewrite(front, [group], back, [@groups[i]], @order.rows, was, @seating())
     } else if @rosters[label].seats_used() > 4 * Int(size) {
       @rosters[label].seat_all(@order.rows[start..start + size], edit @seats)
+      prove group.is_seated(@seating()) by { unfold Group.is_seated }
+      proof rewrite(front, [group], back, [group], @order.rows, was, @seating())
     }
 
+    prove @groups[..i] == front
+    proof groups_split(@groups, i)
+    proof seated_means(@groups[i], @seating())
     start += @groups[i].size
     i += 1
   }
@@ -475,50 +726,86 @@ fn RunFinder.review_families(edit self) {
 
 // If the group is too large for one family, the rest of it becomes the next group.
 fn RunFinder.found_family(edit self, i: Size, start: Size) {
+  proved require are_groups_of(@groups, @order.rows, @seating()), @unused_labels != 0
+  proved require i < @groups.size
+    and @groups[i].label == loose
+    and @groups[i].size > 0
+    and start == members(@groups[..i]).size
+  claim never panics
+  claim terminates
+  claim are_groups_of(@groups, @order.rows, @seating())
+  claim i < @groups.size and @groups[..i] == (old @groups)[..i] and @groups[i].size > 0
+
   group = @groups[i]
+  spec (front, back, was) = (@groups[..i], @groups[i + 1..], @seating())
+  proof groups_split(@groups, i)
+  proof seated_means(group, was)
+  proof window_is_slice(front, [group], back, @order.rows, was)
+
   size = if group.size > @sizes.max { u32(@sizes.max * 3 / 4) } else { group.size }
-  if size < group.size {
-    @groups.insert(i + 1, Group { ..group, size: group.size - size })
-  }
+  rest = Group { ..group, size: group.size - size, rows: proof_only(group.rows[size..]) }
+  if size < group.size { @groups.insert(i + 1, rest) }
 
   label: Label = u8(masks.first_set_bit(@unused_labels))
+  family = Group { ..group, size, label, rows: proof_only(group.rows[..size]) }
   @unused_labels = masks.clear_first_set_bit(@unused_labels)
-  @groups[i] = Group { ..group, size, label }
+  @groups[i] = family
+  prove @order.rows[start..start + size] == family.rows and group.rows == family.rows + rest.rows
   set_labels(edit @labels, @order.rows[start..start + size], label)
   @rosters[label].seat_all(@order.rows[start..start + size], edit @seats)
+
+  spec both = if size < group.size { [family] + [rest] } else { [family] }
+  proof transform.middle_is_apart([], family.rows, rest.rows)
+  prove family.is_seated(@seating()) and rest.is_seated(@seating()) by { unfold Group.is_seated }
+  prove @groups == front + both + back
+  prove is_rewrite([group], was, both, @seating()) by { cases size < group.size }
+  proof rewrite(front, [group], back, both, @order.rows, was, @seating())
 }
 
 fn RunFinder.disband_families(edit self) {
+  proved require are_groups_of(@groups, @order.rows, @seating())
+  claim never panics
+  claim are_groups_of(@groups, @order.rows, @seating())
+  claim every group in @groups { group.label == loose }
+
+  proof holders_are_found(@groups)
   if @unused_labels == family_labels { return }
   @labels.fill(loose)
   for i in 0..@groups.size {
+    invariant @groups.size == old @groups.size and cover(@groups, @order.rows, @seating())
+    invariant every j in 0..@groups.size {
+      @groups[j].size == (old @groups)[j].size and @groups[j].rows == (old @groups)[j].rows
+    }
+
+    invariant every j in 0..i { @groups[j].label == loose }
+
+    spec (front, back) = (@groups[..i], @groups[i + 1..])
+    proof groups_split(@groups, i)
     @release(@groups[i].label)
     @groups[i].label = loose
+    prove @groups[..i] == front and @groups[i + 1..] == back
+    proof groups_split(@groups, i)
+  }
+
+  prove every j in 0..@groups.size { @groups[j].is_seated(@seating()) } by {
+    seated_means((old @groups)[j], (old self).seating())
+    unfold Group.is_seated
   }
 }
 
 // The roster keeps its memory for the label's next family.
 inline fn RunFinder.release(edit self, label: Label) {
+  claim every other in 0..max_labels {
+    has_bit(@unused_labels, other)
+      == (has_bit(old @unused_labels, other) or (other == label and label != loose))
+  }
+
   if label != loose { @unused_labels |= u64(1) << Int(label) }
 }
 
 // Whether the groups cover the order, each row holds its group's label, and each family has a label
-// of its own and a roster that seats its rows in order.
-spec fn RunFinder.is_consistent(self) -> Bool {
-  row_labels = @groups.flat_map(group => range_list(0, group.size).map(_ => group.label))
-  transform.has_each_row_once(@order.rows)
-    and @labels.size == @order.rows.size
-    and @seats.size == @order.rows.size
-    and @rosters.size == max_labels
-    and @unused_labels & 1 == 0
-    and @order.rows.map(row => @labels[row]) == row_labels
-    and every label in 1..max_labels {
-      if (@unused_labels >> label) & 1 == 1 {
-        @groups.all(group => group.label != label)
-      } else {
-        @groups.count(group => group.label == label) == 1
-          and @rosters[label].filled_seats()
-            == @order.rows.filter(row => @labels[row] == label).map(row => Int(@seats[row]))
-      }
-    }
+// of its own and a roster that seats its rows in order. A small collection doesn't use its groups.
+pub spec fn RunFinder.is_consistent(self) -> Bool {
+  @order.rows.size < 8 * @sizes.min
+    or (are_groups_of(@groups, @order.rows, @seating()) and @strays.has_room_for(@order.rows.size))
 }

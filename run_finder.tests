@@ -103,9 +103,3 @@ test "a family gets new seats when it runs out of them at one end, or most of th
     expect finder.family_sizes() == [u32(haplotypes - 30)]
   }
 }
-
-// The claim on `find_runs` would say nothing if this weren't so.
-test "a new finder is consistent" (haplotypes: u8) {
-  finder = RunFinder.with_sizes(haplotypes, small)
-  claim finder.is_consistent()
-}

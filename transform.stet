@@ -43,8 +43,7 @@ pub fn Order.new(haplotypes: Haplotypes) -> Order {
 
 // Moves on to the next site, by a stable partition that puts the false runs before the true ones.
 pub simd fn Order.advance(edit self, ends: [u32]) {
-  require not ends.is_empty(), ends[ends.size - 1] == @rows.size
-  require every i in 1..ends.size { ends[i - 1] < ends[i] }
+  proved require are_run_ends(ends, @rows.size)
   claim never panics
   claim terminates
   claim @rows.size == old @rows.size
