@@ -14,11 +14,17 @@ must not panic
 import crc
 import ./refusal { Refusal }
 
+part proofs/blocks
+
 const magic = "HPK1"
 const header_size = 12
 
 // What a block adds to its payload: the size and the checksum.
 const block_overhead = 8
+
+// A block holds whole sites, and is closed once it has this many bytes. This is part of the format,
+// since a reader refuses a block that has grown further than one more site could take it.
+pub const full_block_size = 4096
 
 // Holds the bytes that have been written and not yet taken.
 pub type Writer { output: List<u8> = [], checksum: u32 = 0 }
@@ -48,7 +54,8 @@ fn Writer.put_checked(edit self, prefix: [u8], body: [u8]) {
 
 // Reads a stream that arrives in pieces. A call that fails consumes nothing, so it would fail
 // again.
-pub type Reader { input: List<u8> = [], used: Size = 0, checksum: u32 = 0 } where used <= input.size
+pub type Reader { input: List<u8> = [], used: Size = 0, pub readonly checksum: u32 = 0 }
+  where used <= input.size
 
 pub fn Reader.new() -> Reader { Reader {} }
 
@@ -81,6 +88,16 @@ pub fn Reader.read_header(edit self) -> u32? fails Refusal {
     identical(self, old self)
   }
 
+  // It also gives the right reason.
+  claim if old @checksum == 0 and succeeds {
+    header_problem(bytes) == if result is none { some(Refusal.truncated) } else { none }
+  }
+
+  claim if old @checksum == 0 and fails refusal {
+    header_problem(bytes) == refusal and refusal != :truncated
+  }
+
+  proof unfold header_problem
   if not magic.bytes.starts_with(@unread().first_items(magic.size)) { fail :unknown_format }
   if @unread().size < header_size { return none }
   haplotypes = @unread().load_le32(magic.size)
@@ -106,6 +123,17 @@ pub fn Reader.read_block(edit self, max_payload: Size) -> List<u8>? fails Refusa
     identical(self, old self)
   }
 
+  // It also gives the right reason.
+  claim if succeeds {
+    block_problem(bytes, old @checksum, max_payload)
+      == if result is none { some(Refusal.truncated) } else { none }
+  }
+
+  claim if fails refusal {
+    block_problem(bytes, old @checksum, max_payload) == refusal and refusal != :truncated
+  }
+
+  proof unfold block_problem
   size = Int(try @unread().le32(0))
 
   // Otherwise a damaged size could have gigabytes held in memory before its checksum arrived.
@@ -116,9 +144,38 @@ pub fn Reader.read_block(edit self, max_payload: Size) -> List<u8>? fails Refusa
   payload
 }
 
+// Why these bytes don't begin with a sound header, if they don't.
+pub spec fn header_problem(bytes: [u8]) -> Refusal? {
+  opaque
+
+  claim result is not none or bytes.size >= header_size
+
+  if not bytes[..min(bytes.size, 4)].is_prefix_of(magic.bytes) { return :unknown_format }
+  if bytes.size < header_size { return :truncated }
+  if is_sound(bytes[..header_size], 0) { none } else { :bad_checksum }
+}
+
+// The same for a block, given the checksum before it.
+pub spec fn block_problem(bytes: [u8], previous: u32, max_payload: Int) -> Refusal? {
+  opaque
+
+  claim result is not none or bytes.size >= number_at(bytes, 0) + block_overhead
+
+  if bytes.size < 4 { return :truncated }
+  size = number_at(bytes, 0)
+  if size > max_payload { return :malformed }
+  if bytes.size < size + block_overhead { return :truncated }
+  if is_sound(bytes[..size + block_overhead], previous) { none } else { :bad_checksum }
+}
+
+pub spec fn number_at(bytes: [u8], at: Int) -> u32 {
+  if 0 <= at <= bytes.size - 4 { bytes[at..at + 4].load_le32(0) } else { 0 }
+}
+
 // Whether a header or a block ends with the right checksum, given the checksum before it.
 spec fn is_sound(part: [u8], previous: u32) -> Bool {
-  part.size >= 4 and part.load_le32(part.size - 4) == crc.crc32c_of(previous, part[..part.size - 4])
+  part.size >= 4
+    and number_at(part, part.size - 4) == crc.crc32c_of(previous, part[..part.size - 4])
 }
 
 // Consumes `size` bytes, if their last four are the right checksum.

@@ -7,7 +7,9 @@
 pub module
 
 import system
-import ./blocks
+import ./blocks { full_block_size }
+import ./decoder { Decoder }
+import ./meaning { More }
 import ./refusal
 import ./restorer { Restorer }
 import ./run_code
@@ -25,10 +27,6 @@ WrongSiteSize is Shown {
     "a site has {@found} alleles, but there are {@expected} haplotypes"
   }
 }
-
-// A block holds whole sites, and is closed once it has this many bytes. This is part of the format,
-// since a reader refuses a block that has grown further than one more site could take it.
-const full_block_size = 4096
 
 // A whole collection in memory, at a byte for each allele.
 pub data Collection { haplotypes: Haplotypes, sites: List<List<Bool>> }
@@ -57,11 +55,29 @@ pub fn unpack(
     every site in result.sites { site.size == result.haplotypes }
   }
 
+  // It gives exactly what the bytes mean.
+  spec expected = meaning.of(stream).within(max_haplotypes)
+  claim succeeds == (expected.refusal is none and expected.sites.size <= max_sites)
+  claim if succeeds {
+    expected.haplotypes == result.haplotypes and expected.sites == result.sites
+  }
+
+  claim if fails refusal {
+    if expected.sites.size > max_sites {
+      refusal == :too_many_sites(max_sites)
+    } else {
+      expected.refusal == refusal
+    }
+  }
+
   var unpacker = Unpacker.new(max_haplotypes), sites = List<List<Bool>>()
   unpacker.push(stream)
   while unpacker.next() is some(site) {
     invariant every earlier in sites { unpacker.haplotypes is some(rows) and earlier.size == rows }
-    decreases unpacker.bytes_left()
+    invariant unpacker.meaning() == expected
+      and unpacker.sites() == sites
+      and sites.size <= max_sites
+    decreases unpacker.decoder.bytes_left()
 
     if sites.size >= max_sites { fail :too_many_sites(max_sites) }
     sites.push(site)
@@ -128,37 +144,93 @@ pub fn Packer.finish(take self) -> List<u8> {
 // returns none, and call `finish` after the last piece. Once it has refused a stream, it always
 // does.
 pub unique type Unpacker {
-  max_haplotypes: Size,
-  reader: blocks.Reader,
   pub readonly haplotypes: Haplotypes? = none,  // It's none until `next` has read the header.
-  block: List<u8> = [],
-  block_used: Size = 0,
-  has_ended: Bool = false,
+  decoder: Decoder,
   restorer: Restorer,
-  ends: List<u32> = [],
-} where block_used <= block.size
-  claim @restorer.is_consistent()
+  pub readonly pushed: ProofOnly<List<u8>> = proof_only([]),  // All the bytes so far.
+}
+  claim @restorer.is_consistent(), @decoder.fits(@haplotypes)
+  claim @sites().is_empty()
+    or (@haplotypes == @restorer.order.rows.size
+      and @restorer.order.rows.size <= @decoder.max_haplotypes)
+  // Whatever is pushed next, reading on from here gives the same as reading from the start.
+  claim every more: More {
+    @decoder.outlook(@haplotypes, @sites(), more.bytes)
+      == meaning.of(@pushed + more.bytes).within(@decoder.max_haplotypes)
+  }
 
 // The stream says how many haplotypes to make room for, so set the limit if you don't trust it.
 pub fn Unpacker.new(max_haplotypes: Size = system.default_decode_limit) -> Unpacker {
-  Unpacker { max_haplotypes, reader: blocks.Reader.new(), restorer: Restorer.new(0) }
+  claim result.pushed.is_empty(),
+    result.sites().is_empty(),
+    result.max_haplotypes() == max_haplotypes
+
+  Unpacker { decoder: Decoder.new(max_haplotypes), restorer: Restorer.new(0) }
 }
 
 // Adds the next piece of the stream, which can be of any size.
-pub fn Unpacker.push(edit self, bytes: [u8]) { @reader.push(bytes) }
+pub fn Unpacker.push(edit self, bytes: [u8]) {
+  claim @pushed == old @pushed + bytes,
+    @sites() == (old self).sites(),
+    @max_haplotypes() == (old self).max_haplotypes()
+
+  @decoder.push(bytes)
+  @pushed = proof_only(@pushed + bytes)
+  prove every more: More {
+    @decoder.outlook(@haplotypes, @sites(), more.bytes)
+      == meaning.of(@pushed + more.bytes).within(@decoder.max_haplotypes)
+  } by {
+    both = More { bytes: bytes + more.bytes }
+    prove (old @decoder).outlook(@haplotypes, @sites(), both.bytes)
+      == meaning.of(old @pushed + both.bytes).within(@decoder.max_haplotypes)
+    prove @pushed + more.bytes == old @pushed + both.bytes
+    prove @decoder.reader.unread() + more.bytes == (old @decoder).reader.unread() + both.bytes
+  }
+}
 
 // Returns the next site, with its alleles in their original rows, or none if the bytes so far hold
 // no more. A site is only returned once its block's checksum has passed.
 pub fn Unpacker.next(edit self) -> List<Bool>? fails Refusal {
+  spec expected = (old self).meaning()
+
   claim never panics
   claim terminates
+  claim @pushed == old @pushed, @max_haplotypes() == (old self).max_haplotypes()
 
-  haplotypes = try @read_runs()
+  // It gives each site that the bytes hold, in turn, and then says whether they're damaged.
+  claim @sites().is_prefix_of(expected.sites)
+  claim if succeeds and result is some(site) {
+    @sites() == (old self).sites() + [site]
+      and @haplotypes == site.size
+      and site.size <= @max_haplotypes()
+      and @decoder.bytes_left() < (old @decoder).bytes_left()
+  } else {
+    @sites() == (old self).sites() and @sites() == expected.sites
+  }
+
+  claim if succeeds and result is none {
+    (expected.refusal is none or expected.refusal == :truncated)
+      and @haplotypes == expected.haplotypes
+  }
+
+  claim if fails refusal { expected.refusal == refusal and refusal != :truncated }
+  claim old @haplotypes is none or @haplotypes == old @haplotypes
+
+  spec nothing = More { bytes: [] }
+  prove @decoder.outlook(@haplotypes, @sites(), nothing.bytes) == expected by {
+    prove @pushed + nothing.bytes == @pushed
+  }
+
+  haplotypes = try @decoder.read_runs(edit @haplotypes, proof_only(@sites()))
 
   // This waits for the first site, so that a header alone can't cost gigabytes.
-  if @order().size != haplotypes { @restorer = Restorer.new(haplotypes) }
+  if @restorer.order.rows.size != haplotypes { @restorer = Restorer.new(haplotypes) }
 
-  @restorer.restore(@ends)
+  site = @restorer.restore(@decoder.ends)
+  prove @sites()
+    == (old self).sites() + [meaning.next_site(haplotypes, (old self).sites(), @decoder.ends)]
+  prove @decoder.outlook(@haplotypes, @sites(), nothing.bytes) == expected
+  site
 }
 
 // The rows, sorted by the sites so far read backwards, with ties in original order. It's empty
@@ -173,50 +245,36 @@ pub fn Unpacker.order(self) -> [u32] {
 // The sites that `next` has returned.
 pub spec fn Unpacker.sites(self) -> [List<Bool>] { @restorer.order.sites }
 
+// What the bytes that have been pushed mean.
+internal spec fn Unpacker.meaning(self) -> meaning.Meaning {
+  meaning.of(@pushed).within(@max_haplotypes())
+}
+
+pub spec fn Unpacker.max_haplotypes(self) -> Size { @decoder.max_haplotypes }
+
 // Fails unless the whole stream has arrived, and is sound. Only this call can notice that a stream
 // is cut short. Any sites that `next` hasn't returned are checked, and dropped.
 pub fn Unpacker.finish(take self) fails Refusal {
+  spec expected = (old self).meaning()
+
   claim never panics
   claim terminates
+  claim if fails refusal { expected.refusal == refusal } else { expected.refusal is none }
 
-  while @read_runs() is not none {
-    decreases @bytes_left()
+  spec nothing = More { bytes: [] }
+  spec var sites = @sites()
+  prove @decoder.outlook(@haplotypes, sites, nothing.bytes) == expected by {
+    prove @pushed + nothing.bytes == @pushed
   }
 
-  if not @has_ended { fail :truncated }
+  var rest = take @decoder, haplotypes: Haplotypes? = copy @haplotypes
+  while rest.read_runs(edit haplotypes, proof_only(sites)) is some(rows) {
+    invariant sites.is_empty() or (haplotypes is some(count) and count <= rest.max_haplotypes)
+    invariant rest.fits(haplotypes) and rest.outlook(haplotypes, sites, nothing.bytes) == expected
+    decreases rest.bytes_left()
+
+    spec sites = sites + [meaning.next_site(rows, sites, rest.ends)]
+  }
+
+  if not rest.has_ended { fail :truncated }
 }
-
-// Reads the next site's runs into `ends`, and returns how many rows they cover. Returns none if the
-// bytes so far hold no more sites.
-fn Unpacker.read_runs(edit self) -> Haplotypes? fails Refusal {
-  claim never panics
-  claim if succeeds and result is some(haplotypes) {
-    transform.are_run_ends(@ends, haplotypes)
-      and @haplotypes == haplotypes
-      and haplotypes <= @max_haplotypes
-      and @bytes_left() < (old self).bytes_left()
-  }
-
-  if @haplotypes is none { @haplotypes = Int(try @reader.read_header()) }
-  haplotypes = try @haplotypes
-  if haplotypes > @max_haplotypes { fail :too_many_haplotypes(@max_haplotypes) }
-
-  if @block_used == @block.size and not @has_ended {
-    block = try @reader.read_block(full_block_size - 1 + run_code.max_size(haplotypes))
-    @block_used = 0
-    @block = block
-    @has_ended = @block.is_empty()
-  }
-
-  if @has_ended {
-    if not @reader.unread().is_empty() { fail :trailing_bytes }
-    return none
-  }
-
-  size = run_code.read(@block[@block_used..], haplotypes, edit @ends) else fail :malformed
-  @block_used += size
-  haplotypes
-}
-
-// How much of the stream has been pushed and not yet decoded. Each site uses some of it up.
-spec fn Unpacker.bytes_left(self) -> Int { @reader.unread().size + @block.size - @block_used }

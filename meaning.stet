@@ -1,0 +1,78 @@
+// What any bytes mean as a stream: the sites that they hold, and why they're refused, if they are.
+// The Packer and the Unpacker are each proved against this. None of it is compiled.
+
+import ./blocks
+import ./refusal { Refusal }
+import ./run_code
+import ./transform { Haplotypes }
+
+// The sites are those before any damage. There are no haplotypes unless the header is sound.
+pub spec data Meaning { haplotypes: Int?, sites: List<List<Bool>>, refusal: Refusal? }
+
+// Any bytes at all, for a claim about whatever comes next.
+pub spec data More { bytes: List<u8> }
+
+pub spec fn of(stream: [u8]) -> Meaning {
+  opaque
+  if blocks.header_problem(stream) is some(refusal) {
+    return Meaning { haplotypes: none, sites: [], refusal }
+  }
+
+  of_blocks(stream[12..], blocks.number_at(stream, 8), blocks.number_at(stream, 4), [])
+}
+
+// The same, for a reader that has a limit.
+pub spec fn Meaning.within(self, max_haplotypes: Size) -> Meaning {
+  if @haplotypes is some(haplotypes) and haplotypes > max_haplotypes {
+    return Meaning { haplotypes, sites: [], refusal: :too_many_haplotypes(max_haplotypes) }
+  }
+
+  self
+}
+
+// Reads on from the start of a block, given the checksum and the sites before it.
+pub spec fn of_blocks(
+  bytes: [u8],
+  checksum: u32,
+  haplotypes: Haplotypes,
+  sites: [List<Bool>],
+) -> Meaning {
+  decreases bytes.size
+  claim result.haplotypes == haplotypes, sites.is_prefix_of(result.sites)
+
+  if blocks.block_problem(bytes, checksum, max_payload(haplotypes)) is some(refusal) {
+    return Meaning { haplotypes, sites, refusal }
+  }
+
+  size = blocks.number_at(bytes, 0)
+  if size == 0 { return of_end(bytes[8..], haplotypes, sites) }
+  payload = of_payload(bytes[4..4 + size], haplotypes, sites)
+  if payload.refusal is not none { return payload }
+  of_blocks(bytes[size + 8..], blocks.number_at(bytes, 4 + size), haplotypes, payload.sites)
+}
+
+// Reads the sites of one block.
+pub spec fn of_payload(bytes: [u8], haplotypes: Haplotypes, sites: [List<Bool>]) -> Meaning {
+  decreases bytes.size
+  claim result.haplotypes == haplotypes, sites.is_prefix_of(result.sites)
+  claim result.refusal is none or result.refusal == :malformed
+
+  if bytes.is_empty() { return Meaning { haplotypes, sites, refusal: none } }
+  runs = run_code.runs_in(bytes, haplotypes)
+    else return Meaning { haplotypes, sites, refusal: :malformed }
+  of_payload(bytes[runs.size..], haplotypes, sites + [next_site(haplotypes, sites, runs.ends)])
+}
+
+// Reads what follows the empty block.
+pub spec fn of_end(bytes: [u8], haplotypes: Haplotypes, sites: [List<Bool>]) -> Meaning {
+  Meaning { haplotypes, sites, refusal: if bytes.is_empty() { none } else { :trailing_bytes } }
+}
+
+pub spec fn next_site(haplotypes: Int, sites: [List<Bool>], ends: [u32]) -> [Bool] {
+  transform.site_from(transform.order_after(haplotypes, sites), ends)
+}
+
+// A block is closed at 4,096 bytes, so one more site is as far past that as it can get.
+pub spec fn max_payload(haplotypes: Haplotypes) -> Int {
+  4095 + (3 * (haplotypes + 1)).ceil_div(16)
+}
