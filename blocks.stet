@@ -27,18 +27,24 @@ const block_overhead = 8
 pub const full_block_size = 4096
 
 // Holds the bytes that have been written and not yet taken.
-pub type Writer { output: List<u8> = [], checksum: u32 = 0 }
+pub type Writer { pub readonly output: List<u8> = [], pub readonly checksum: u32 = 0 }
 
 // Starts a stream by writing its header.
 pub fn Writer.new(haplotypes: u32) -> Writer {
+  claim is_header(result.output, haplotypes, result.checksum)
+
   var writer = Writer {}
   writer.put_checked(magic, haplotypes.le_bytes())
+  prove writer.output[..header_size] == writer.output and writer.output[..4] == magic.bytes
+  proof unfold header_problem
   writer
 }
 
 // Writes a block. An empty one ends the stream.
 pub fn Writer.put_block(edit self, payload: [u8]) {
   require payload.size < 1 << 32
+  claim (old @output).is_prefix_of(@output)
+    and is_block(@output[old @output.size..], payload, old @checksum, @checksum)
 
   @put_checked(u32(payload.size).le_bytes(), payload)
 }
@@ -46,10 +52,20 @@ pub fn Writer.put_block(edit self, payload: [u8]) {
 pub fn Writer.take_output(edit self) -> List<u8> { @output.take() }
 
 fn Writer.put_checked(edit self, prefix: [u8], body: [u8]) {
+  spec size = prefix.size + body.size
+
+  claim @output.size == old @output.size + size + 4, (old @output).is_prefix_of(@output)
+  claim @output[old @output.size..][..prefix.size] == prefix,
+    @output[old @output.size..][prefix.size..size] == body
+  claim number_at(@output[old @output.size..], size) == @checksum,
+    is_sound(@output[old @output.size..], old @checksum)
+
+  proof crc_joins(@checksum, prefix, body)
   @checksum = crc.crc32c(crc.crc32c(@checksum, prefix), body)
   @output.extend(prefix)
   @output.extend(body)
   @output.put_le32(@checksum)
+  prove @output[old @output.size..][..size] == prefix + body
 }
 
 // Reads a stream that arrives in pieces. A call that fails consumes nothing, so it would fail
@@ -166,6 +182,23 @@ pub spec fn block_problem(bytes: [u8], previous: u32, max_payload: Int) -> Refus
   if size > max_payload { return :malformed }
   if bytes.size < size + block_overhead { return :truncated }
   if is_sound(bytes[..size + block_overhead], previous) { none } else { :bad_checksum }
+}
+
+// Whether these bytes are just a sound header, with this number and this checksum.
+pub spec fn is_header(bytes: [u8], haplotypes: Int, checksum: u32) -> Bool {
+  bytes.size == header_size
+    and header_problem(bytes) is none
+    and number_at(bytes, 4) == haplotypes
+    and number_at(bytes, 8) == checksum
+}
+
+// Whether these bytes are just a sound block, with this payload, between these two checksums.
+pub spec fn is_block(bytes: [u8], payload: [u8], previous: u32, checksum: u32) -> Bool {
+  bytes.size == payload.size + block_overhead
+    and number_at(bytes, 0) == payload.size
+    and bytes[4..4 + payload.size] == payload
+    and number_at(bytes, 4 + payload.size) == checksum
+    and is_sound(bytes, previous)
 }
 
 pub spec fn number_at(bytes: [u8], at: Int) -> u32 {

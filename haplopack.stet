@@ -33,8 +33,23 @@ pub data Collection { haplotypes: Haplotypes, sites: List<List<Bool>> }
 
 // Packs a whole collection. To keep only one site in memory, use a Packer.
 pub fn pack(collection: Collection) -> List<u8> fails WrongSiteSize {
+  claim never panics
+  claim terminates
+  claim succeeds == every site in collection.sites { site.size == collection.haplotypes }
+  claim if succeeds {
+    meaning.of(result).is_whole(collection.haplotypes, collection.sites)
+  }
+
   var packer = Packer.new(collection.haplotypes), stream = List<u8>()
-  for site in collection.sites { stream.append(packer.add(site)) }
+  for i, site in collection.sites {
+    invariant packer.order().size == collection.haplotypes
+      and packer.returned == stream
+      and packer.sites() == collection.sites[..i]
+    invariant every earlier in collection.sites[..i] { earlier.size == collection.haplotypes }
+
+    stream.append(packer.add(site))
+  }
+
   stream + packer.finish()
 }
 
@@ -94,11 +109,26 @@ pub unique type Packer {
   block: List<u8> = [],
   finder: RunFinder,
   ends: List<u32> = [],
+  pub readonly returned: ProofOnly<List<u8>> = proof_only([]),  // All that `add` has returned.
+  closed_sites: ProofOnly<List<List<Bool>>> = proof_only([]),   // The sites before `block`.
 }
-  claim @finder.is_consistent()
+  claim @finder.is_consistent(), @block.size < full_block_size
+  claim meaning.begins_stream(
+    @returned + @writer.output,
+    @writer.checksum,
+    @finder.order.rows.size,
+    @closed_sites,
+  )
+  claim meaning.holds_sites(@block, @finder.order.rows.size, @closed_sites, @sites())
 
 pub fn Packer.new(haplotypes: Haplotypes) -> Packer {
-  Packer { writer: blocks.Writer.new(u32(haplotypes)), finder: RunFinder.new(haplotypes) }
+  claim result.order().size == haplotypes, result.returned.is_empty(), result.sites().is_empty()
+
+  writer = blocks.Writer.new(u32(haplotypes))
+  proof meaning.header_begins_stream(writer.output, writer.checksum, haplotypes)
+  proof meaning.empty_holds_nothing(haplotypes, [])
+  prove [] + writer.output == writer.output
+  Packer { writer, finder: RunFinder.new(haplotypes) }
 }
 
 // Packs the next site, and returns the stream's next bytes, of which there are often none yet.
@@ -106,20 +136,83 @@ pub fn Packer.new(haplotypes: Haplotypes) -> Packer {
 pub fn Packer.add(edit self, site: [Bool]) -> List<u8> fails WrongSiteSize {
   claim fails == (site.size != (old self).order().size)
   claim if fails { identical(self, old self) }
+  claim if succeeds {
+    @sites() == (old self).sites() + [site] and @returned == old @returned + result
+  }
+
+  claim @order().size == (old self).order().size
+  claim never panics
+  claim terminates
 
   haplotypes = @finder.order.rows.size
   if site.size != haplotypes {
     fail WrongSiteSize { expected: haplotypes, found: site.size }
   }
 
+  spec (earlier, payload) = (@sites(), @block)
   @finder.find_runs(site, edit @ends)
   run_code.write(@ends, edit @block)
+  prove @block == payload + @block[payload.size..]
+  proof meaning.code_adds_site(
+    payload,
+    @block[payload.size..],
+    @ends,
+    haplotypes,
+    @closed_sites,
+    earlier,
+  )
   if @block.size >= full_block_size {
-    @writer.put_block(@block)
+    put_sites(
+      edit @writer,
+      @block,
+      @returned,
+      proof_only(haplotypes),
+      @closed_sites,
+      @finder.order.sites,
+    )
     @block.clear()
+    @closed_sites = @finder.order.sites
+    proof meaning.empty_holds_nothing(haplotypes, @closed_sites)
   }
 
-  @writer.take_output()
+  output = @writer.take_output()
+  @returned = proof_only(@returned + output)
+  prove @returned + @writer.output == @returned
+  output
+}
+
+// Writes the block that takes the stream from one list of sites to the next.
+inline fn put_sites(
+  edit writer: blocks.Writer,
+  payload: [u8],
+  returned: ProofOnly<List<u8>>,
+  haplotypes: ProofOnly<Haplotypes>,
+  before: ProofOnly<List<List<Bool>>>,
+  after: ProofOnly<List<List<Bool>>>,
+) {
+  proved require meaning.begins_stream(
+    returned + writer.output,
+    writer.checksum,
+    haplotypes,
+    before,
+  )
+  proved require meaning.holds_sites(payload, haplotypes, before, after),
+    0 < payload.size <= meaning.max_payload(haplotypes)
+  claim meaning.begins_stream(returned + writer.output, writer.checksum, haplotypes, after)
+
+  writer.put_block(payload)
+  spec block = writer.output[old writer.output.size..]
+  prove returned + writer.output == returned + old writer.output + block
+  proof meaning.block_adds_sites(
+    returned + old writer.output,
+    block,
+    payload,
+    old writer.checksum,
+    writer.checksum,
+    haplotypes,
+    before,
+    after,
+  )
 }
 
 // The rows, sorted by the sites so far read backwards, with ties in original order.
@@ -135,9 +228,37 @@ pub spec fn Packer.sites(self) -> [List<Bool>] { @finder.order.sites }
 
 // Returns the stream's last bytes. Without them it's refused as truncated.
 pub fn Packer.finish(take self) -> List<u8> {
-  if not @block.is_empty() { @writer.put_block(@block) }
-  @writer.put_block([])
-  @writer.take_output()
+  claim never panics
+  claim meaning.of(old @returned + result).is_whole((old self).order().size, (old self).sites())
+
+  spec (haplotypes, returned, closed, sites) =
+    (@finder.order.rows.size, @returned, @closed_sites, @sites())
+  proof meaning.payload_is_read(@block, haplotypes, closed, sites)
+  var writer = take @writer
+  if not @block.is_empty() {
+    put_sites(
+      edit writer,
+      @block,
+      proof_only(returned),
+      proof_only(haplotypes),
+      proof_only(closed),
+      proof_only(sites),
+    )
+  }
+
+  spec before = writer
+  writer.put_block([])
+  spec end = writer.output[before.output.size..]
+  prove returned + writer.output == returned + before.output + end
+  proof meaning.empty_block_ends_stream(
+    returned + before.output,
+    end,
+    before.checksum,
+    writer.checksum,
+    haplotypes,
+    sites,
+  )
+  writer.take_output()
 }
 
 // Unpacks one site at a time. Give it each piece of the stream with `push`, call `next` until it

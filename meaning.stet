@@ -6,6 +6,8 @@ import ./refusal { Refusal }
 import ./run_code
 import ./transform { Haplotypes }
 
+part proofs/meaning
+
 // The sites are those before any damage. There are no haplotypes unless the header is sound.
 pub spec data Meaning { haplotypes: Int?, sites: List<List<Bool>>, refusal: Refusal? }
 
@@ -21,7 +23,12 @@ pub spec fn of(stream: [u8]) -> Meaning {
   of_blocks(stream[12..], blocks.number_at(stream, 8), blocks.number_at(stream, 4), [])
 }
 
-// The same, for a reader that has a limit.
+// Whether it's a sound stream of just these sites.
+pub spec fn Meaning.is_whole(self, haplotypes: Int, sites: [List<Bool>]) -> Bool {
+  @haplotypes == haplotypes and @sites == sites and @refusal is none
+}
+
+// What it means to a reader that has a limit.
 pub spec fn Meaning.within(self, max_haplotypes: Size) -> Meaning {
   if @haplotypes is some(haplotypes) and haplotypes > max_haplotypes {
     return Meaning { haplotypes, sites: [], refusal: :too_many_haplotypes(max_haplotypes) }

@@ -2,6 +2,15 @@
 
 part of blocks
 
+proof fn crc_joins(previous: u32, a: [u8], b: [u8]) {
+  claim crc.crc32c_of(crc.crc32c_of(previous, a), b) == crc.crc32c_of(previous, a + b)
+
+  prove (a + b)[..a.size] == a and (a + b)[a.size..] == b
+
+  crc.register_after_prefix(~previous, 0x82f6_3b78, a + b, a.size, a.size)
+  crc.register_after_split(~previous, 0x82f6_3b78, a + b, a.size, b.size)
+}
+
 proof fn number_is_kept(bytes: [u8], more: [u8], at: Int) {
   require 0 <= at, at + 4 <= bytes.size
   claim number_at(bytes + more, at) == number_at(bytes, at)
@@ -45,4 +54,18 @@ pub proof fn block_is_decided(bytes: [u8], more: [u8], previous: u32, max_payloa
     prove (bytes + more)[..size + 8] == bytes[..size + 8]
     number_is_kept(bytes, more, 4 + size)
   }
+}
+
+pub proof fn block_is_accepted(
+  block: [u8],
+  payload: [u8],
+  previous: u32,
+  checksum: u32,
+  max_payload: Int,
+) {
+  require is_block(block, payload, previous, checksum), payload.size <= max_payload
+  claim block_problem(block, previous, max_payload) is none
+
+  unfold block_problem
+  prove block[..block.size] == block
 }
