@@ -271,6 +271,7 @@ pub unique type Unpacker {
   pub readonly pushed: ProofOnly<List<u8>> = proof_only([]),  // All the bytes so far.
 }
   claim @restorer.is_consistent(), @decoder.fits(@haplotypes)
+  claim not @sites().is_empty() or @restorer.order.rows.is_empty()
   claim @sites().is_empty()
     or (@haplotypes == @restorer.order.rows.size
       and @restorer.order.rows.size <= @decoder.max_haplotypes)
@@ -357,6 +358,7 @@ pub fn Unpacker.next(edit self) -> List<Bool>? fails Refusal {
 // The rows, sorted by the sites so far read backwards, with ties in original order. It's empty
 // until `next` has returned a site.
 pub fn Unpacker.order(self) -> [u32] {
+  claim if @sites().is_empty() { result.is_empty() } else { @haplotypes == result.size }
   claim transform.is_slow_sort(result, @sites())
 
   proof transform.order_is_slow_sort(@restorer.order.rows.size, @sites())

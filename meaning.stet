@@ -83,3 +83,15 @@ pub spec fn next_site(haplotypes: Int, sites: [List<Bool>], ends: [u32]) -> [Boo
 pub spec fn max_payload(haplotypes: Haplotypes) -> Int {
   4095 + (3 * (haplotypes + 1)).ceil_div(16)
 }
+
+// Whether a position in a sound stream is one of the four bytes that give a block's size.
+pub spec fn is_block_size(stream: [u8], at: Int) -> Bool {
+  12 <= at < stream.size and is_size_in_blocks(stream[12..], at - 12)
+}
+
+spec fn is_size_in_blocks(bytes: [u8], at: Int) -> Bool {
+  decreases bytes.size
+
+  next = blocks.number_at(bytes, 0) + 8
+  at < 4 or (next <= at < bytes.size and is_size_in_blocks(bytes[next..], at - next))
+}

@@ -69,3 +69,57 @@ pub proof fn block_is_accepted(
   unfold block_problem
   prove block[..block.size] == block
 }
+
+// A checksum always notices one changed byte.
+proof fn changed_part(part: [u8], at: Int, byte: u8, previous: u32) {
+  require is_sound(part, previous), 0 <= at < part.size, byte != part[at]
+  claim not is_sound(part.with_item_at(at, byte), previous)
+
+  changed = part.with_item_at(at, byte)
+  end = part.size - 4
+  if at < end {
+    prove changed[..end] == part[..end].with_item_at(at, byte)
+      and changed[end..end + 4] == part[end..end + 4]
+    crc.crc32c_shows_change(previous, part[..end], at, byte)
+  } else {
+    prove changed[..end] == part[..end]
+      and changed[end..end + 4][at - end] != part[end..end + 4][at - end]
+    prove number_at(changed, end) != number_at(part, end) by { cases at - end }
+  }
+}
+
+// What becomes of a sound header if the bytes are cut at some position, or changed there.
+pub proof fn changed_header(bytes: [u8], at: Int, byte: u8) {
+  require header_problem(bytes) is none, 0 <= at < bytes.size, byte != bytes[at]
+  claim (header_problem(bytes[..at]) is none) == (at >= header_size)
+  claim at >= header_size or header_problem(bytes.with_item_at(at, byte)) is not none
+
+  unfold header_problem
+  if at < header_size {
+    prove bytes.with_item_at(at, byte)[..header_size] == bytes[..header_size].with_item_at(at, byte)
+    changed_part(bytes[..header_size], at, byte, 0)
+  } else {
+    prove bytes[..at][..header_size] == bytes[..header_size] and bytes[..at][..4] == bytes[..4]
+  }
+}
+
+// The same for a block, after its size.
+pub proof fn changed_block(bytes: [u8], at: Int, byte: u8, previous: u32, max_payload: Int) {
+  spec end = number_at(bytes, 0) + block_overhead
+
+  require block_problem(bytes, previous, max_payload) is none,
+    4 <= at < bytes.size,
+    byte != bytes[at]
+
+  claim (block_problem(bytes[..at], previous, max_payload) is none) == (at >= end)
+  claim at >= end or block_problem(bytes.with_item_at(at, byte), previous, max_payload) is not none
+
+  unfold block_problem
+  prove bytes[..at][0..4] == bytes[0..4] and bytes.with_item_at(at, byte)[0..4] == bytes[0..4]
+  if at < end {
+    prove bytes.with_item_at(at, byte)[..end] == bytes[..end].with_item_at(at, byte)
+    changed_part(bytes[..end], at, byte, previous)
+  } else {
+    prove bytes[..at][..end] == bytes[..end]
+  }
+}

@@ -140,3 +140,122 @@ pub proof fn empty_block_ends_stream(
   end = More { bytes: block }
   prove of(bytes + end.bytes) == of_blocks(end.bytes, previous, haplotypes, sites)
 }
+
+// How the meaning of some bytes is related to that of the same bytes with more after them.
+pub spec fn leads_to(short: Meaning, long: Meaning, is_longer: Bool) -> Bool {
+  short.sites.is_prefix_of(long.sites)
+    and (short.haplotypes is none or short.haplotypes == long.haplotypes)
+    and (short.refusal == :truncated
+      or (short.sites == long.sites
+        and long.refusal
+          == if short.refusal is none and is_longer {
+            some(Refusal.trailing_bytes)
+          } else {
+            short.refusal
+          }))
+}
+
+// More bytes never take back a site, and only mend a stream that was truncated.
+pub proof fn more_bytes(stream: [u8], more: [u8]) {
+  claim leads_to(of(stream), of(stream + more), not more.is_empty())
+
+  unfold of
+  if blocks.header_problem(stream) != :truncated { blocks.header_is_decided(stream, more) }
+  if blocks.header_problem(stream) is none {
+    more_blocks(stream[12..], more, blocks.number_at(stream, 8), blocks.number_at(stream, 4), [])
+  }
+}
+
+proof fn more_blocks(
+  bytes: [u8],
+  more: [u8],
+  checksum: u32,
+  haplotypes: Haplotypes,
+  sites: [List<Bool>],
+) {
+  decreases bytes.size
+  claim leads_to(
+    of_blocks(bytes, checksum, haplotypes, sites),
+    of_blocks(bytes + more, checksum, haplotypes, sites),
+    not more.is_empty(),
+  )
+
+  problem = blocks.block_problem(bytes, checksum, max_payload(haplotypes))
+  if problem != :truncated {
+    blocks.block_is_decided(bytes, more, checksum, max_payload(haplotypes))
+  }
+
+  if problem is none {
+    size = blocks.number_at(bytes, 0)
+    after = of_payload(bytes[4..4 + size], haplotypes, sites).sites
+    more_blocks(bytes[size + 8..], more, blocks.number_at(bytes, 4 + size), haplotypes, after)
+  }
+}
+
+pub proof fn changed_byte(stream: [u8], at: Int, byte: u8) {
+  spec changed = stream.with_item_at(at, byte)
+
+  require 0 <= at < stream.size,
+    byte != stream[at],
+    of(stream).refusal is none,
+    not is_block_size(stream, at)
+
+  claim of(changed).refusal is not none, of(changed).sites == of(stream[..at]).sites
+
+  unfold of
+  blocks.changed_header(stream, at, byte)
+  if at >= 12 {
+    prove stream == stream[..at] + stream[at..] and changed == stream[..at] + changed[at..]
+    blocks.header_is_decided(stream[..at], stream[at..])
+    blocks.header_is_decided(stream[..at], changed[at..])
+    prove changed[12..] == stream[12..].with_item_at(at - 12, byte)
+      and stream[..at][12..] == stream[12..][..at - 12]
+    changed_blocks(
+      stream[12..],
+      at - 12,
+      byte,
+      blocks.number_at(stream, 8),
+      blocks.number_at(stream, 4),
+      [],
+    )
+  }
+}
+
+proof fn changed_blocks(
+  bytes: [u8],
+  at: Int,
+  byte: u8,
+  checksum: u32,
+  haplotypes: Haplotypes,
+  sites: [List<Bool>],
+) {
+  spec changed = bytes.with_item_at(at, byte)
+
+  require 0 <= at < bytes.size, byte != bytes[at], not is_size_in_blocks(bytes, at)
+  require of_blocks(bytes, checksum, haplotypes, sites).refusal is none
+  decreases bytes.size
+
+  claim of_blocks(changed, checksum, haplotypes, sites).refusal is not none
+  claim of_blocks(changed, checksum, haplotypes, sites).sites
+    == of_blocks(bytes[..at], checksum, haplotypes, sites).sites
+
+  blocks.changed_block(bytes, at, byte, checksum, max_payload(haplotypes))
+  size = blocks.number_at(bytes, 0)
+  next = size + 8
+  if at >= next {
+    prove bytes == bytes[..at] + bytes[at..] and changed == bytes[..at] + changed[at..]
+    blocks.block_is_decided(bytes[..at], bytes[at..], checksum, max_payload(haplotypes))
+    blocks.block_is_decided(bytes[..at], changed[at..], checksum, max_payload(haplotypes))
+    prove changed[next..] == bytes[next..].with_item_at(at - next, byte)
+      and bytes[..at][next..] == bytes[next..][..at - next]
+    after = of_payload(bytes[4..4 + size], haplotypes, sites).sites
+    changed_blocks(
+      bytes[next..],
+      at - next,
+      byte,
+      blocks.number_at(bytes, 4 + size),
+      haplotypes,
+      after,
+    )
+  }
+}
