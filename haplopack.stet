@@ -6,6 +6,9 @@
 
 pub module
 
+// No input can crash a caller, in this module or in any that it imports.
+must not panic
+
 import system
 import ./blocks { full_block_size }
 import ./decoder { Decoder }
@@ -113,6 +116,7 @@ pub unique type Packer {
   closed_sites: ProofOnly<List<List<Bool>>> = proof_only([]),   // The sites before `block`.
 }
   claim @finder.is_consistent(), @block.size < full_block_size
+  // The blocks that are closed and the one that's open hold just the sites that were added.
   claim meaning.begins_stream(
     @returned + @writer.output,
     @writer.checksum,
@@ -229,6 +233,7 @@ pub spec fn Packer.sites(self) -> [List<Bool>] { @finder.order.sites }
 // Returns the stream's last bytes. Without them it's refused as truncated.
 pub fn Packer.finish(take self) -> List<u8> {
   claim never panics
+  claim terminates
   claim meaning.of(old @returned + result).is_whole((old self).order().size, (old self).sites())
 
   spec (haplotypes, returned, closed, sites) =
@@ -292,6 +297,7 @@ pub fn Unpacker.new(max_haplotypes: Size = system.default_decode_limit) -> Unpac
 
 // Adds the next piece of the stream, which can be of any size.
 pub fn Unpacker.push(edit self, bytes: [u8]) {
+  claim terminates
   claim @pushed == old @pushed + bytes,
     @sites() == (old self).sites(),
     @max_haplotypes() == (old self).max_haplotypes()

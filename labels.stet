@@ -9,11 +9,12 @@ pub type Label = u8 where it < max_labels
 pub type Alleles = [u8; max_labels]
 
 pub inline fn set_labels(edit labels: [Label], rows: [u32], label: Label) {
-  claim every row in rows { row < labels.size and labels[row] == label }
+  proved require every row in rows { row < labels.size }
+  claim every row in rows { labels[row] == label }
   claim every row in 0..labels.size { labels[row] == (old labels)[row] or rows.has(u32.wrap(row)) }
 
   for done, row in rows {
-    invariant every earlier in rows[..done] { earlier < labels.size and labels[earlier] == label }
+    invariant every earlier in rows[..done] { labels[earlier] == label }
     invariant every other in 0..labels.size {
       labels[other] == (old labels)[other] or rows.has(u32.wrap(other))
     }

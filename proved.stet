@@ -7,6 +7,7 @@ import ./meaning
 // Every allele comes back, at its site and in its original row.
 pub fn comes_back(collection: Collection) -> Bool {
   claim never panics
+  claim terminates
   claim result == every site in collection.sites { site.size == collection.haplotypes }
 
   stream = haplopack.pack(collection) catch _ { return false }

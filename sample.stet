@@ -6,6 +6,8 @@
 
 pub module
 
+must not panic
+
 import random
 import ./transform
 
@@ -27,6 +29,7 @@ pub type Breeder {
   until_crossover: Size,
   until_mutation: Size,
 }
+  claim every pair in @parents { pair.copied < @parents.size and pair.other < @parents.size }
 
 // The same seed always gives the same collection.
 pub fn Breeder.new(haplotypes: Haplotypes, seed: Int) -> Breeder {
