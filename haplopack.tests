@@ -1,5 +1,6 @@
 import codec
 import ./model { partitioned, random_sites, related_sites, run_ends, site_of, slow_order }
+import ./proved
 
 fn packed(haplotypes: Haplotypes, sites: [List<Bool>]) -> List<u8> {
   pack(Collection { haplotypes, sites })
@@ -139,6 +140,32 @@ test "damage in a later block keeps the sites before it, and gives none after" {
     == Outcome { sites: first_block, refusal: :truncated }
   stream[stream.size / 2] ^= 1
   expect streamed(stream) == Outcome { sites: first_block, refusal: :bad_checksum }
+}
+
+// The proof about a changed byte leaves these out.
+test "any bit flipped in any block's size is refused, after just the sites of the blocks before" {
+  set_time_limit(120s)
+  sites = random_sites(400, 400, 1)
+  var stream = packed(400, sites), at: Size = 12, blocks_seen = 0
+  while at < stream.size {
+    before = streamed(stream[..at]).sites
+    for bit in 0..32 {
+      stream[at + bit / 8] ^= u8(1) << (bit % 8)
+      outcome = streamed(stream)
+      expect outcome.refusal is not none and outcome.sites == before
+      stream[at + bit / 8] ^= u8(1) << (bit % 8)
+    }
+
+    at += Int(stream.load_le32(at)) + 8
+    blocks_seen += 1
+  }
+
+  expect blocks_seen >= 4
+}
+
+test "the proved laws hold when they're run" (haplotypes: u8, seed: Int, piece_sizes: List<Size>) {
+  collection = Collection { haplotypes, sites: random_sites(haplotypes, 8, seed) }
+  expect proved.comes_back(collection) and proved.comes_back_in_pieces(collection, piece_sizes)
 }
 
 test "a refusal is repeated by every later call" {
