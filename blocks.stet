@@ -35,8 +35,6 @@ pub fn Writer.new(haplotypes: u32) -> Writer {
 
   var writer = Writer {}
   writer.put_checked(magic, haplotypes.le_bytes())
-  prove writer.output[..header_size] == writer.output and writer.output[..4] == magic.bytes
-  proof unfold header_problem
   writer
 }
 
@@ -60,12 +58,10 @@ fn Writer.put_checked(edit self, prefix: [u8], body: [u8]) {
   claim number_at(@output[old @output.size..], size) == @checksum,
     is_sound(@output[old @output.size..], old @checksum)
 
-  proof crc_joins(@checksum, prefix, body)
   @checksum = crc.crc32c(crc.crc32c(@checksum, prefix), body)
   @output.extend(prefix)
   @output.extend(body)
   @output.put_le32(@checksum)
-  prove @output[old @output.size..][..size] == prefix + body
 }
 
 // Reads a stream that arrives in pieces. A call that fails consumes nothing, so it would fail
@@ -113,7 +109,6 @@ pub fn Reader.read_header(edit self) -> u32? fails Refusal {
     header_problem(bytes) == refusal and refusal != :truncated
   }
 
-  proof unfold header_problem
   if not magic.bytes.starts_with(@unread().first_items(magic.size)) { fail :unknown_format }
   if @unread().size < header_size { return none }
   haplotypes = @unread().load_le32(magic.size)
@@ -149,7 +144,6 @@ pub fn Reader.read_block(edit self, max_payload: Size) -> List<u8>? fails Refusa
     block_problem(bytes, old @checksum, max_payload) == refusal and refusal != :truncated
   }
 
-  proof unfold block_problem
   size = Int(try @unread().le32(0))
 
   // Otherwise a damaged size could have gigabytes held in memory before its checksum arrived.

@@ -48,7 +48,6 @@ pub fn pack(collection: Collection) -> List<u8> fails WrongSiteSize {
     invariant packer.order().size == collection.haplotypes
       and packer.returned == stream
       and packer.sites() == collection.sites[..i]
-    invariant every earlier in collection.sites[..i] { earlier.size == collection.haplotypes }
 
     stream.append(packer.add(site))
   }
@@ -91,7 +90,6 @@ pub fn unpack(
   var unpacker = Unpacker.new(max_haplotypes), sites = List<List<Bool>>()
   unpacker.push(stream)
   while unpacker.next() is some(site) {
-    invariant every earlier in sites { unpacker.haplotypes is some(rows) and earlier.size == rows }
     invariant unpacker.meaning() == expected
       and unpacker.sites() == sites
       and sites.size <= max_sites
@@ -130,8 +128,6 @@ pub fn Packer.new(haplotypes: Haplotypes) -> Packer {
 
   writer = blocks.Writer.new(u32(haplotypes))
   proof meaning.header_begins_stream(writer.output, writer.checksum, haplotypes)
-  proof meaning.empty_holds_nothing(haplotypes, [])
-  prove [] + writer.output == writer.output
   Packer { writer, finder: RunFinder.new(haplotypes) }
 }
 
@@ -156,7 +152,6 @@ pub fn Packer.add(edit self, site: [Bool]) -> List<u8> fails WrongSiteSize {
   spec (earlier, payload) = (@sites(), @block)
   @finder.find_runs(site, edit @ends)
   run_code.write(@ends, edit @block)
-  prove @block == payload + @block[payload.size..]
   proof meaning.code_adds_site(
     payload,
     @block[payload.size..],
@@ -176,12 +171,10 @@ pub fn Packer.add(edit self, site: [Bool]) -> List<u8> fails WrongSiteSize {
     )
     @block.clear()
     @closed_sites = @finder.order.sites
-    proof meaning.empty_holds_nothing(haplotypes, @closed_sites)
   }
 
   output = @writer.take_output()
   @returned = proof_only(@returned + output)
-  prove @returned + @writer.output == @returned
   output
 }
 
@@ -206,7 +199,6 @@ inline fn put_sites(
 
   writer.put_block(payload)
   spec block = writer.output[old writer.output.size..]
-  prove returned + writer.output == returned + old writer.output + block
   proof meaning.block_adds_sites(
     returned + old writer.output,
     block,
@@ -254,7 +246,6 @@ pub fn Packer.finish(take self) -> List<u8> {
   spec before = writer
   writer.put_block([])
   spec end = writer.output[before.output.size..]
-  prove returned + writer.output == returned + before.output + end
   proof meaning.empty_block_ends_stream(
     returned + before.output,
     end,
@@ -344,20 +335,12 @@ pub fn Unpacker.next(edit self) -> List<Bool>? fails Refusal {
   claim if fails refusal { expected.refusal == refusal and refusal != :truncated }
   claim old @haplotypes is none or @haplotypes == old @haplotypes
 
-  spec nothing = More { bytes: [] }
-  prove @decoder.outlook(@haplotypes, @sites(), nothing.bytes) == expected by {
-    prove @pushed + nothing.bytes == @pushed
-  }
-
   haplotypes = try @decoder.read_runs(edit @haplotypes, proof_only(@sites()))
 
   // This waits for the first site, so that a header alone can't cost gigabytes.
   if @restorer.order.rows.size != haplotypes { @restorer = Restorer.new(haplotypes) }
 
   site = @restorer.restore(@decoder.ends)
-  prove @sites()
-    == (old self).sites() + [meaning.next_site(haplotypes, (old self).sites(), @decoder.ends)]
-  prove @decoder.outlook(@haplotypes, @sites(), nothing.bytes) == expected
   site
 }
 
@@ -392,13 +375,9 @@ pub fn Unpacker.finish(take self) fails Refusal {
 
   spec nothing = More { bytes: [] }
   spec var sites = @sites()
-  prove @decoder.outlook(@haplotypes, sites, nothing.bytes) == expected by {
-    prove @pushed + nothing.bytes == @pushed
-  }
 
   var rest = take @decoder, haplotypes: Haplotypes? = copy @haplotypes
   while rest.read_runs(edit haplotypes, proof_only(sites)) is some(rows) {
-    invariant sites.is_empty() or (haplotypes is some(count) and count <= rest.max_haplotypes)
     invariant rest.fits(haplotypes) and rest.outlook(haplotypes, sites, nothing.bytes) == expected
     decreases rest.bytes_left()
 

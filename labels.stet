@@ -13,12 +13,5 @@ pub inline fn set_labels(edit labels: [Label], rows: [u32], label: Label) {
   claim every row in rows { labels[row] == label }
   claim every row in 0..labels.size { labels[row] == (old labels)[row] or rows.has(u32.wrap(row)) }
 
-  for done, row in rows {
-    invariant every earlier in rows[..done] { labels[earlier] == label }
-    invariant every other in 0..labels.size {
-      labels[other] == (old labels)[other] or rows.has(u32.wrap(other))
-    }
-
-    labels[row] = label
-  }
+  for row in rows { labels[row] = label }
 }

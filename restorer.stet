@@ -23,7 +23,7 @@ type Group {
   history: u8,  // The last five alleles, with the latest in the lowest bit.
   size: u32,
   label: Label?,  // It's none from when the group splits off until its rows have been labeled.
-  rows: ProofOnly<List<u32>>,
+  rows: ProofOnly<List<u32>>,  // Its stretch of the order.
 }
 
 pub type Restorer {
@@ -66,7 +66,6 @@ pub fn Restorer.restore(edit self, ends: [u32]) -> List<Bool> {
   proof {
     transform.falses_are_counted(before, site, ends, before.size)
     transform.rows_with_are_among(false, before, site)
-    transform.rows_with_are_among(true, before, site)
     transform.every_row_is_somewhere(@order.rows)
   }
 
@@ -149,7 +148,6 @@ fn Restorer.split_groups(edit self, ends: [u32], site: ProofOnly<List<Bool>>) {
   var at = u32(0), run: Size = 0
   for i, group in @groups {
     invariant at == members(@groups[..i]).size
-    invariant run < ends.size and transform.start_of(ends, run) <= at <= ends[run]
     invariant members(@parts) == rows_with(false, members(@groups[..i]), site)
     invariant members(@true_parts) == rows_with(true, members(@groups[..i]), site)
     invariant every part in @parts { part.is_labeled(@labels) and part.agrees_with(site) }
@@ -172,7 +170,6 @@ fn Restorer.split_groups(edit self, ends: [u32], site: ProofOnly<List<Bool>>) {
       ranks_follow(group.history)
       transform.rows_with_join(members(@groups[..i]), group.rows, site)
       transform.sizes_add_up(group.rows, site)
-      transform.rows_with_are_among(false, group.rows, site)
       transform.rows_with_are_among(true, group.rows, site)
       prove before[at..at + group.size] == group.rows
     }
@@ -196,7 +193,6 @@ fn Restorer.split_groups(edit self, ends: [u32], site: ProofOnly<List<Bool>>) {
   }
 
   proof members_join(@parts, @true_parts)
-  prove @groups[..@groups.size] == @groups
   @parts.extend(@true_parts)
 }
 
@@ -227,7 +223,6 @@ inline fn count_true(
 
     proof transform.run_has_one_allele(ends, rows.size, run)
     proof transform.same_allele(rows[at..ends[run]], site, run % 2 == 1)
-    proof transform.rows_with_split(rows, site, start, at, ends[run])
     trues += u32(run % 2) * (ends[run] - at)
     at = ends[run]
     run += 1
@@ -235,7 +230,6 @@ inline fn count_true(
 
   proof transform.run_has_one_allele(ends, rows.size, run)
   proof transform.same_allele(rows[at..end], site, run % 2 == 1)
-  proof transform.rows_with_split(rows, site, start, at, end)
   trues + u32(run % 2) * (end - at)
 }
 
@@ -267,6 +261,7 @@ fn Restorer.join_parts(edit self, site: ProofOnly<List<Bool>>) {
       i > 0 and rank(group.history) <= rank(@parts[i - 1].history)
     }
 
+    // Each group either has a higher rank than the one before, or is large. Under 32 can be large.
     invariant large >= 0 and large * (rows.size / max_large_groups + 1) <= start
     invariant if @groups.last() is some(last) { @groups.size <= rank(last.history) + 1 + large }
 
@@ -297,6 +292,8 @@ fn Restorer.join_parts(edit self, site: ProofOnly<List<Bool>>) {
   }
 
   prove @parts[..@parts.size] == @parts
+
+  // That leaves a label to spare.
   prove large < max_large_groups
 }
 
@@ -310,8 +307,6 @@ inline fn join(front: Group, back: Group, rows: [u32], edit labels: [Label]) -> 
   claim result.label == front.label or result.label == back.label
   claim every row in 0..labels.size { labels[row] == (old labels)[row] or rows.has(u32.wrap(row)) }
 
-  prove rows[..front.size] == front.rows and rows[front.size..] == back.rows
-  proof transform.middle_is_apart([], front.rows, back.rows)
   var both = Group { ..front, size: front.size + back.size, rows: proof_only(rows) }
   if back.label is some(label) and (front.label is none or back.size > front.size) {
     set_labels(edit labels, rows[..front.size], label)
@@ -401,15 +396,12 @@ fn scatter(rows: [u32], falses: Size, expected: ProofOnly<List<Bool>>) -> List<B
   rarer = 2 * falses >= rows.size
   scattered = if rarer { rows[falses..] } else { rows[..falses] }
   var site = List.filled(rows.size, not rarer)
-  for done, row in scattered {
-    invariant site.size == rows.size
-    invariant every earlier in scattered[..done] { site[earlier] == rarer }
+  for row in scattered {
     invariant every other in 0..site.size { site[other] != rarer or expected[other] == rarer }
 
     site[row] = rarer
   }
 
   proof transform.every_row_is_somewhere(rows)
-  prove every row in rows { site[row] == expected[row] }
   site
 }

@@ -52,7 +52,6 @@ pub fn Roster.seat_all(edit self, rows: [u32], edit seats: [Seat]) {
   @first = (block_seats * @blocks.size - rows.size) / 2
   @end = @first + rows.size
   spec empty = @blocks
-  prove every seat in 0..max_seats { not is_filled(empty, seat) and not is_leaving(empty, seat) }
   @fill(@first, rows, edit seats)
   proof nobody_sits(empty, 0, max_seats)
   proof seats_with_front(empty, @blocks, @first, @end, max_seats)
@@ -69,12 +68,9 @@ pub fn Roster.join_front(edit self, rows: [u32], count: Size, edit seats: [Seat]
 
   if count > @first { return @seat_all(rows, edit seats) }
   @first -= count
-  prove rows == rows[..count] + rows[count..]
   @fill(@first, rows[..count], edit seats)
   proof seats_with_front(old @blocks, @blocks, @first, old @first, max_seats)
-  proof transform.middle_is_apart([], rows[..count], rows[count..])
   proof seats_are_kept(rows[count..], old seats, seats)
-  prove seats_of(rows, seats) == seats_of(rows[..count], seats) + seats_of(rows[count..], seats)
 }
 
 // Like `join_front`, for the last `count` of the rows.
@@ -89,12 +85,9 @@ pub fn Roster.join_back(edit self, rows: [u32], count: Size, edit seats: [Seat])
 
   if @end + count > block_seats * @blocks.size { return @seat_all(rows, edit seats) }
   @end += count
-  prove rows == rows[..stayed] + rows[stayed..]
   @fill(@end - count, rows[rows.size - count..], edit seats)
   proof seats_with_back(old @blocks, @blocks, old @end, @end, max_seats)
-  proof transform.middle_is_apart(rows[..stayed], rows[stayed..], [])
   proof seats_are_kept(rows[..stayed], old seats, seats)
-  prove seats_of(rows, seats) == seats_of(rows[..stayed], seats) + seats_of(rows[stayed..], seats)
 }
 
 // This counts the seats that have been emptied too.
@@ -110,7 +103,6 @@ pub inline fn Roster.mark_leaving(edit self, seat: Seat) {
 
   proof seats_rise(@blocks, max_seats)
   @blocks[seat / block_seats].mark_leaving(seat / 64 % 64, seat % 64)
-  proof same_seats(old @blocks, @blocks, max_seats)
 }
 
 inline fn Block.mark_leaving(edit self, word: Lane64, bit: Lane64) {
@@ -242,7 +234,6 @@ inline fn list_places(
   claim terminates
   claim places == places_before(blocks, base + 64)
 
-  proof seats_of_word(blocks, index, at)
   var left = leaving
   spec var from = 0
   while left != 0 {
@@ -273,10 +264,6 @@ inline fn sum_before(counts: [u8; 64], end: u8) -> Int {
 
   var wanted = [u8(0); 64], sum = 0
   for k in 0..64 {
-    invariant every j in 0..k {
-      wanted[j] == if j < end { counts[j] } else { 0 }
-    }
-
     wanted[k] = if u8(k) < end { counts[k] } else { 0 }
   }
 
@@ -304,9 +291,6 @@ fn Roster.fill(edit self, first_seat: Size, rows: [u32], edit seats: [Seat]) {
   }
 
   for i, row in rows {
-    invariant every j in 0..i { seats[rows[j]] == first_seat + j }
-    invariant changes_only(rows, old seats, seats)
-
     // Seats are seldom touched, so they've often left the cache.
     if i + 16 < rows.size { seats.prefetch(rows[i + 16]) }
     seats[row] = u16(first_seat + i)

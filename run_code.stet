@@ -104,7 +104,6 @@ pub fn read(bytes: [u8], haplotypes: Haplotypes, edit ends: List<u32>) -> Size? 
       and end <= haplotypes
       and position <= 8 * bytes.size
       and (end < 0 or position > 0)
-    invariant every i in 1..ends.size { ends[i - 1] < ends[i] }
     invariant runs_from(bytes, haplotypes, position, ends) == runs_in(bytes, haplotypes)
 
     proof zeros_are_found(bits_at(bytes, position), bytes, position)
@@ -148,10 +147,6 @@ inline fn PendingBits.put(
     low_bits.stored_word_matches(word, out, @at)
     word_has_bits(word, out, 8 * @at, 64)
     same_bytes_same_bits(old out, out, @at)
-    prove every i in 0..8 * @at + @count { is_set(out, i) == is_set(old out, i) }
-    prove has_bits(out, 8 * first, earlier)
-    prove has_bits(out, 8 * @at + @count, low_bits_of(value, width))
-    bits_split(out, 8 * first, earlier, low_bits_of(value, width))
   }
 
   @at += count / 8
@@ -172,9 +167,6 @@ inline fn bits_at(bytes: [u8], position: Size) -> u64 {
     } else {
       low_bits.padded_load_matches(word, bytes, at)
     }
-
-    low_bits.right_shift_matches(word, bytes, 8 * at, 64, position % 8)
-    word_has_bits(word >> (position % 8), bytes, position, 57)
   }
 
   word >> (position % 8)

@@ -40,7 +40,7 @@ type Group {
   history: u32,  // The last alleles, with the latest in the lowest bit.
   size: u32,
   label: Label,
-  rows: ProofOnly<List<u32>>,
+  rows: ProofOnly<List<u32>>,  // Its stretch of the order.
 }
 
 // A group becomes a family at `min` rows, and stays one down to half of that.
@@ -104,7 +104,6 @@ pub fn RunFinder.find_runs(edit self, site: [Bool], edit ends: List<u32>) {
   // With so few rows, keeping groups would cost more than it saves.
   if site.size < 8 * @sizes.min {
     ends.clear()
-    proof run_ends.begin(in_order(before, site))
     _ = read_loose(@order.rows, 0, site, edit ends, proof_only(in_order(before, site)))
     end_last_run(edit ends, site, proof_only(before))
     proof transform.runs_decide_site(before, site, ends)
@@ -114,7 +113,6 @@ pub fn RunFinder.find_runs(edit self, site: [Bool], edit ends: List<u32>) {
   unusual = @guess_unusual(site)
   @mark_strays(site, unusual)
   @split_groups(site, unusual, edit ends)
-  proof transform.runs_decide_site(before, site, ends)
   @order.advance(ends)
   @join_parts()
 
@@ -143,8 +141,6 @@ fn RunFinder.guess_unusual(self, site: [Bool]) -> Alleles {
     proof seated_means(group, @seating())
     if group.label != loose {
       proof holders_are_found(@groups[..i])
-      prove every earlier in @groups[..i] { earlier.label != group.label }
-      prove @order.rows[start..start + group.size] == group.rows
       unusual[group.label] = u8(not sample(@order.rows[start..start + group.size], site))
     }
 
@@ -162,12 +158,7 @@ inline fn sample(rows: [u32], site: [Bool]) -> Bool {
 
   var trues = 0
   for k in 0..samples {
-    invariant 0 <= trues <= k
-    invariant trues == 0 or any row in rows { is_true(site, row) }
-    invariant trues == k or any row in rows { not is_true(site, row) }
-
     at = rows.size * (2 * k + 1) / (2 * samples)
-    prove at < rows.size by { cases k }
     trues += Int(site[rows[at]])
   }
 
@@ -189,15 +180,10 @@ simd fn RunFinder.mark_strays(edit self, site: [Bool], unusual: Alleles) {
   if @unused_labels == family_labels
       or not @strays.find(site, @labels, unusual, @seats, site.size / 8) {
     @disband_families()
-    prove every group in @groups { group.is_marked(@seating(), @strays.rows) } by {
-      unfold Group.is_seated
-      unfold Group.is_marked
-    }
 
     return
   }
 
-  prove every group in @groups { group.is_marked(was, []) } by { seated_means(group, was) }
   for i, row in @strays.rows {
     invariant @labels.size == site.size and @rosters.size == max_labels
     invariant every group in @groups { group.is_marked(@seating(), @strays.rows[..i]) }
@@ -220,7 +206,6 @@ simd fn RunFinder.mark_strays(edit self, site: [Bool], unusual: Alleles) {
     }
   }
 
-  prove @strays.rows[..@strays.rows.size] == @strays.rows
   prove every group in @groups { group.is_ready(@seating(), @strays.rows, site, unusual) } by {
     seated_means(group, was)
   }
@@ -246,7 +231,6 @@ fn RunFinder.split_groups(edit self, site: [Bool], unusual: Alleles, edit ends: 
   proof transform.partition_keeps_rows(rows, site)
   for i in 0..@groups.size {
     invariant start == members(@groups[..i]).size and @rosters.size == max_labels
-    invariant are_right_before(ends, in_order(rows, site), start)
     invariant members(@parts) == rows_with(false, members(@groups[..i]), site)
     invariant members(@true_parts) == rows_with(true, members(@groups[..i]), site)
     invariant every label in 1..max_labels {
@@ -255,19 +239,15 @@ fn RunFinder.split_groups(edit self, site: [Bool], unusual: Alleles, edit ends: 
 
     invariant every part in @parts { part.is_seated(@seating()) }
     invariant every part in @true_parts { part.is_seated(@seating()) }
-    invariant every later in @groups[i..] { later.is_marked(@seating(), @strays.rows) }
 
     group = @groups[i]
     spec was = @seating()
     proof groups_split(@groups, i)
     proof transform.rows_with_join(members(@groups[..i]), group.rows, site)
     proof transform.sizes_add_up(group.rows, site)
-    prove rows[start..start + group.rows.size] == group.rows
 
     usual = unusual[group.label] == 0
-    prove group.label == loose or not rows_with(usual, group.rows, site).is_empty() by {
-      unfold rows_with
-    }
+    prove group.label == loose or not rows_with(usual, group.rows, site).is_empty()
 
     trues = @read_group(group, start, site, unusual, edit ends)
     proof others_keep_rosters(@parts, @groups[i + 1..], group.label, was, @seating(), @strays.rows)
@@ -283,7 +263,6 @@ fn RunFinder.split_groups(edit self, site: [Bool], unusual: Alleles, edit ends: 
         rows: proof_only(rows_with(false, group.rows, site)),
       }
 
-      prove part.is_seated(@seating()) by { unfold Group.is_seated }
       @parts.push(part)
     }
 
@@ -296,14 +275,12 @@ fn RunFinder.split_groups(edit self, site: [Bool], unusual: Alleles, edit ends: 
         rows: proof_only(rows_with(true, group.rows, site)),
       }
 
-      prove part.is_seated(@seating()) by { unfold Group.is_seated }
       @true_parts.push(part)
     }
 
     start += group.size
   }
 
-  prove @groups[..@groups.size] == @groups
   end_last_run(edit ends, site, proof_only(rows))
   proof groups_join(@parts, @true_parts)
   @parts.extend(@true_parts)
@@ -338,7 +315,7 @@ inline fn RunFinder.read_group(
     label == group.label or identical(@rosters[label], was.rosters[label])
   }
 
-  prove group.size == group.rows.size by { unfold Group.is_marked }
+  prove group.size == group.rows.size
   prove has_rows_at(sorted, start, group.rows, site)
   if group.label == loose {
     proof loose_parts_are_seated(group, was, @strays.rows, site, is_usual)
@@ -353,15 +330,7 @@ inline fn RunFinder.read_group(
 
   usual = unusual[group.label] == 0
   spec marks = group.rows.map(row => is_true(site, row) != usual)
-  prove @rosters[group.label].filled_seats() == roster.seats_of(group.rows, @seats) by {
-    unfold Group.is_marked
-  }
-
-  prove every row in group.rows {
-    @rosters[group.label].is_leaving(roster.seat_of(@seats, row)) == (is_true(site, row) != usual)
-  } by {
-    unfold Group.is_marked
-  }
+  prove @rosters[group.label].filled_seats() == roster.seats_of(group.rows, @seats)
 
   proof strays_leave(@rosters[group.label], group.rows, @seats, site, usual)
   @rosters[group.label].remove_leaving(edit @places)
@@ -374,6 +343,7 @@ inline fn RunFinder.read_group(
 }
 
 // Adds the run ends of some rows that begin at `start` in the order, and returns how many are true.
+// Here and below, `sorted` is the whole site, read in the current order.
 simd fn read_loose(
   rows: [u32],
   start: Size,
@@ -413,7 +383,6 @@ simd fn read_loose(
       invariant are_right_before(ends, sorted, start + done)
         and not has_ended_at(ends, start + done)
       invariant done == rows.size or previous == ends.size % 2
-      invariant trues == rows_with(true, rows[..done], site).size
 
       spec count = min(64, batch.size - at)
       in_batch = u64.max_value() >> max(0, at + 64 - batch.size)
@@ -428,16 +397,12 @@ simd fn read_loose(
       proof bits.changes_compare_neighbors(word, previous, in_batch)
       push_changes(changes, start + batch_start + at, edit ends, sorted, proof_only(count))
       previous = word >> 63
-      prove previous == Int(has_bit(word, 63))
       prove count < 64 or has_bit(word, 63) == open_allele(ends)
       spec done += count
       prove at % 64 == 0
-      prove done == rows.size or count == 64
-      prove count < 64 or previous == ends.size % 2 by { cases has_bit(word, 63) }
     }
   }
 
-  prove rows[..done] == rows
   trues
 }
 
@@ -465,7 +430,6 @@ inline fn push_changes(
   var left = changes
   spec var from = 0
   while left != 0 {
-    invariant 0 <= from <= count
     invariant are_right_before(ends, sorted, start + from) and not has_ended_at(ends, start + from)
     invariant open_allele(ends)
       == if from == 0 { open_allele(old ends) } else { sorted[start + from - 1] }
@@ -480,8 +444,6 @@ inline fn push_changes(
 
       run_ends.no_changes(sorted, start + from, at, open_allele(ends))
       run_ends.extend_run(ends, sorted, start + from, at)
-      run_ends.end_run(ends, sorted, u32(at))
-      prove sorted[at] != open_allele(ends)
       run_ends.extend_run(ends + [u32(at)], sorted, at, at + 1)
     }
 
@@ -490,12 +452,7 @@ inline fn push_changes(
     spec from = at + 1 - start
   }
 
-  prove every i in start + from..start + count {
-    not has_bit(left, i - start) and not has_bit(changes, i - start)
-  }
-
   proof run_ends.no_changes(sorted, start + from, start + count, open_allele(ends))
-  proof run_ends.extend_run(ends, sorted, start + from, start + count)
 }
 
 // Adds the run ends of a family that begins at `start`, given its strays' places within it.
@@ -523,12 +480,6 @@ fn read_family(
   claim are_right_before(ends, sorted, end)
 
   if (ends.size % 2 == 1) != usual { switch_allele(edit ends, start, sorted) }
-  proof run_ends.extend_run(
-    ends,
-    sorted,
-    start,
-    if places.is_empty() { end } else { start + places[0] },
-  )
   if places.is_empty() { return }
   switch_allele(edit ends, start + places[0], sorted)
   proof run_ends.extend_run(ends, sorted, start + places[0], start + places[0] + 1)
@@ -549,35 +500,25 @@ fn read_family(
     } else {
       run_ends.end_run(done, sorted, gap_start)
       run_ends.extend_run(done + [gap_start], sorted, gap_start, at)
-      run_ends.end_run(done + [gap_start], sorted, at)
       run_ends.extend_run(with_gap, sorted, at, at + 1)
     }
 
     ends[size] = gap_start
     ends[size + 1] = at
-    prove ends[..size] == done and ends[..size + 2] == with_gap
     size += 2 * Int(at != gap_start)
     gap_start = at + 1
   }
 
   spec closed = ends[..size] + [gap_start]
-  proof run_ends.end_run(ends[..size], sorted, gap_start)
   proof run_ends.extend_run(closed, sorted, gap_start, end)
   ends[size] = gap_start
   ends.truncate(size + 1)
-  prove ends == closed
 }
 
 // Two switches at one place cancel out.
 inline fn switch_allele(edit ends: List<u32>, at: Int, sorted: ProofOnly<List<Bool>>) {
   proved require 0 <= at < 1 << 32, are_right_before(ends, sorted, at)
   claim are_right_before(ends, sorted, at), open_allele(ends) != open_allele(old ends)
-
-  proof if has_ended_at(ends, at) {
-    run_ends.reopen_run(ends, sorted, at)
-  } else {
-    run_ends.end_run(ends, sorted, u32(at))
-  }
 
   if ends.last() == u32(at) { ends.pop() } else { ends.push(u32(at)) }
 }
@@ -587,12 +528,7 @@ inline fn end_last_run(edit ends: List<u32>, site: [Bool], rows: ProofOnly<List<
     are_right_before(ends, in_order(rows, site), site.size)
   claim transform.are_run_ends(ends, site.size), transform.follows_runs(rows, site, ends, 0)
 
-  proof if not has_ended_at(ends, site.size) {
-    run_ends.end_run(ends, in_order(rows, site), u32(site.size))
-  }
-
   if ends.last() != u32(site.size) { ends.push(u32(site.size)) }
-  proof run_ends.finish(ends, rows, site)
 }
 
 // Makes the parts into the new groups, by joining the neighbors that have agreed for long enough.
@@ -604,22 +540,17 @@ fn RunFinder.join_parts(edit self) {
 
   @groups.clear()
   var start: Size = 0
-  prove @groups + @parts[0..] == @parts
   for i in 0..@parts.size {
     invariant are_groups_of(@groups + @parts[i..], @order.rows, @seating())
     invariant start == members(@groups).size
 
     part = @parts[i]
     spec (earlier, later, was) = (@groups, @parts[i + 1..], @seating())
-    prove earlier + @parts[i..] == earlier + [part] + later
-    prove part.is_seated(was)
     proof seated_means(part, was)
     proof window_is_slice(earlier, [part], later, @order.rows, was)
     if @groups.last() is some(last) and can_join(last, part, @sizes) {
       spec front = earlier[..earlier.size - 1]
       proof groups_split(earlier, earlier.size - 1)
-      prove earlier + [part] + later == front + [last, part] + later
-      prove last.is_seated(was)
       proof seated_means(last, was)
       proof window_is_slice(front, [last, part], later, @order.rows, was)
       both = @join(last, part, start)
@@ -633,8 +564,6 @@ fn RunFinder.join_parts(edit self) {
 
     start += part.size
   }
-
-  prove @groups + @parts[@parts.size..] == @groups
 }
 
 fn can_join(front: Group, back: Group, sizes: FamilySizes) -> Bool {
@@ -661,10 +590,8 @@ fn RunFinder.join(edit self, front: Group, back: Group, middle: Size) -> Group {
   claim terminates
   claim result.is_seated(@seating()), is_rewrite([front, back], was, [result], @seating())
 
-  proof unfold Group.is_seated
   rows = @order.rows[middle - front.size..middle + back.size]
   prove rows[..front.size] == front.rows and rows[front.size..] == back.rows
-  prove members([front, back]) == rows
   history = if back.size > front.size { back.history } else { front.history }
   both = Group { history, size: front.size + back.size, label: front.label, rows: proof_only(rows) }
   if back.label != loose and (front.label == loose or back.size > front.size) {
@@ -738,7 +665,6 @@ fn RunFinder.found_family(edit self, i: Size, start: Size) {
 
   group = @groups[i]
   spec (front, back, was) = (@groups[..i], @groups[i + 1..], @seating())
-  proof groups_split(@groups, i)
   proof seated_means(group, was)
   proof window_is_slice(front, [group], back, @order.rows, was)
 
@@ -756,9 +682,9 @@ fn RunFinder.found_family(edit self, i: Size, start: Size) {
 
   spec both = if size < group.size { [family] + [rest] } else { [family] }
   proof transform.middle_is_apart([], family.rows, rest.rows)
-  prove family.is_seated(@seating()) and rest.is_seated(@seating()) by { unfold Group.is_seated }
+  prove family.is_seated(@seating()) and rest.is_seated(@seating())
   prove @groups == front + both + back
-  prove is_rewrite([group], was, both, @seating()) by { cases size < group.size }
+  prove is_rewrite([group], was, both, @seating())
   proof rewrite(front, [group], back, both, @order.rows, was, @seating())
 }
 
@@ -773,23 +699,9 @@ fn RunFinder.disband_families(edit self) {
   @labels.fill(loose)
   for i in 0..@groups.size {
     invariant @groups.size == old @groups.size and cover(@groups, @order.rows, @seating())
-    invariant every j in 0..@groups.size {
-      @groups[j].size == (old @groups)[j].size and @groups[j].rows == (old @groups)[j].rows
-    }
 
-    invariant every j in 0..i { @groups[j].label == loose }
-
-    spec (front, back) = (@groups[..i], @groups[i + 1..])
-    proof groups_split(@groups, i)
     @release(@groups[i].label)
     @groups[i].label = loose
-    prove @groups[..i] == front and @groups[i + 1..] == back
-    proof groups_split(@groups, i)
-  }
-
-  prove every j in 0..@groups.size { @groups[j].is_seated(@seating()) } by {
-    seated_means((old @groups)[j], (old self).seating())
-    unfold Group.is_seated
   }
 }
 

@@ -28,7 +28,7 @@ pub spec fn are_run_ends(ends: [u32], haplotypes: Int) -> Bool {
 pub type Order {
   pub readonly rows: List<u32>,
   waiting: List<u32> = [],  // Rows that `advance` has set aside. At most half of them ever are.
-  pub readonly sites: ProofOnly<List<List<Bool>>> = proof_only([]),
+  pub readonly sites: ProofOnly<List<List<Bool>>> = proof_only([]),  // The sites so far.
 } where rows.size < 1 << 32
   claim has_each_row_once(@rows)
   claim @rows == order_after(@rows.size, @sites)
@@ -71,18 +71,12 @@ inline fn Order.partition<width>(edit self, ends: [u32]) {
   proof {
     falses_are_counted(before, site, ends, before.size)
     rows_with_split(before, site, 0, falses, before.size)
-    sizes_add_up(before[..falses], site)
-    sizes_add_up(before[falses..], site)
     partition_keeps_rows(before, site)
   }
 
   close_up_front<width>(edit @rows, ends, falses, edit @waiting, proof_only(site))
-  prove @rows[falses..] == before[falses..]
   close_up_back<width>(edit @rows, ends, falses, @waiting.size, proof_only(site))
-  prove @rows[..falses] == rows_with(false, before, site)
   @rows[falses..falses + @waiting.size].copy_from(@waiting)
-  prove @rows[falses..] == rows_with(true, before, site)
-  prove @rows == next_order(before, site)
   @sites = proof_only(@sites + [site])
 }
 
@@ -94,7 +88,6 @@ pub inline fn count_false(ends: [u32]) -> Size {
   for run in 0..ends.size by 2 {
     invariant falses == falses_before(ends, start_of(ends, min(run, ends.size)))
 
-    proof falses_in_run(ends, ends[ends.size - 1], run)
     proof if run + 1 < ends.size { falses_in_run(ends, ends[ends.size - 1], run + 1) }
     falses += ends[run] - run_start(ends, run)
   }
@@ -126,8 +119,6 @@ inline fn close_up_front<width>(
   while start < middle {
     invariant to <= start <= middle and to + waiting.size == start and 0 <= run <= ends.size
     invariant start == min(start_of(ends, run), middle)
-    invariant rows[..to] == rows_with(false, before[..start], site)
-    invariant waiting == rows_with(true, before[..start], site)
     invariant every at in start..rows.size { rows[at] == before[at] }
     decreases ends.size - run
 
@@ -135,8 +126,6 @@ inline fn close_up_front<width>(
     end = min(Int(ends[run]), middle)
     proof same_allele(before[start..end], site, run % 2 == 1)
     proof rows_with_split(before, site, 0, start, end)
-    prove rows[start..end] == before[start..end]
-    spec done = rows[..to]
 
     length = end - start
     is_short = length <= width and start + width <= rows.size
@@ -148,7 +137,6 @@ inline fn close_up_front<width>(
       }
 
       to += length
-      prove rows[..to] == done + before[start..end]
     } else if is_short {
       waiting.extend(rows[start..start + width])
       waiting.truncate(end - to)
@@ -181,12 +169,10 @@ inline fn close_up_back<width>(
 
   var end: Size = rows.size, true_to: Size = rows.size, false_to: Size = middle, run = ends.size - 1
   while end > middle {
-    invariant middle - gap <= false_to <= middle <= end <= true_to <= rows.size
     invariant true_to - end == middle - false_to
     invariant -1 <= run < ends.size and end == max(start_of(ends, run + 1), middle)
     invariant rows[false_to..middle] == rows_with(false, before[end..], site)
     invariant rows[true_to..] == rows_with(true, before[end..], site)
-    invariant every at in 0..middle - gap { rows[at] == before[at] }
     invariant every at in middle..end { rows[at] == before[at] }
     decreases run + 1
 
@@ -194,8 +180,6 @@ inline fn close_up_back<width>(
     start = max(run_start(ends, run), middle)
     proof same_allele(before[start..end], site, run % 2 == 1)
     proof rows_with_split(before, site, start, end, rows.size)
-    proof rows_with_split(before, site, middle, start, rows.size)
-    spec (falses, trues) = (rows[false_to..middle], rows[true_to..])
 
     length = end - start
     is_short = length <= width and end >= width
@@ -207,7 +191,6 @@ inline fn close_up_back<width>(
       }
 
       true_to -= length
-      prove rows[true_to..] == before[start..end] + trues and rows[false_to..middle] == falses
     } else {
       if is_short and middle - gap + width <= false_to {
         move_vectors<width>(edit rows, end - width, false_to - width)
@@ -216,7 +199,6 @@ inline fn close_up_back<width>(
       }
 
       false_to -= length
-      prove rows[false_to..middle] == before[start..end] + falses and rows[true_to..] == trues
     }
 
     end = start

@@ -29,12 +29,6 @@ pub spec fn begins_stream(
   }
 }
 
-pub proof fn empty_holds_nothing(haplotypes: Haplotypes, sites: [List<Bool>]) {
-  claim holds_sites([], haplotypes, sites, sites)
-
-  unfold holds_sites
-}
-
 pub proof fn code_adds_site(
   payload: [u8],
   code: [u8],
@@ -50,31 +44,20 @@ pub proof fn code_adds_site(
 
   claim holds_sites(payload + code, haplotypes, before, after)
 
-  unfold holds_sites
   prove every more: More {
     of_payload(payload + code + more.bytes, haplotypes, before)
       == of_payload(more.bytes, haplotypes, after)
   } by {
     both = More { bytes: code + more.bytes }
-    prove payload + code + more.bytes == payload + both.bytes
     prove of_payload(payload + both.bytes, haplotypes, before)
       == of_payload(both.bytes, haplotypes, sites)
     run_code.reads_back(code, more.bytes, haplotypes, ends)
-    prove both.bytes[code.size..] == more.bytes
   }
 }
 
 pub proof fn header_begins_stream(header: [u8], checksum: u32, haplotypes: Haplotypes) {
   require blocks.is_header(header, haplotypes, checksum)
   claim begins_stream(header, checksum, haplotypes, [])
-
-  unfold begins_stream
-  prove every more: More {
-    of(header + more.bytes) == of_blocks(more.bytes, checksum, haplotypes, [])
-  } by {
-    blocks.header_is_decided(header, more.bytes)
-    unfold of
-  }
 }
 
 pub proof fn block_adds_sites(
@@ -95,14 +78,11 @@ pub proof fn block_adds_sites(
 
   payload_is_read(payload, haplotypes, before, after)
   blocks.block_is_accepted(block, payload, previous, checksum, max_payload(haplotypes))
-  unfold begins_stream
   prove every more: More {
     of(bytes + block + more.bytes) == of_blocks(more.bytes, checksum, haplotypes, after)
   } by {
     both = More { bytes: block + more.bytes }
-    prove bytes + block + more.bytes == bytes + both.bytes
     prove of(bytes + both.bytes) == of_blocks(both.bytes, previous, haplotypes, before)
-    blocks.block_is_decided(block, more.bytes, previous, max_payload(haplotypes))
   }
 }
 
@@ -115,12 +95,6 @@ pub proof fn payload_is_read(
   require holds_sites(payload, haplotypes, before, after)
   claim of_payload(payload, haplotypes, before)
     == Meaning { haplotypes, sites: after, refusal: none }
-
-  unfold holds_sites
-  nothing = More { bytes: [] }
-  prove of_payload(payload + nothing.bytes, haplotypes, before)
-    == of_payload(nothing.bytes, haplotypes, after)
-  prove payload + nothing.bytes == payload
 }
 
 pub proof fn empty_block_ends_stream(
@@ -159,8 +133,6 @@ pub spec fn leads_to(short: Meaning, long: Meaning, is_longer: Bool) -> Bool {
 pub proof fn more_bytes(stream: [u8], more: [u8]) {
   claim leads_to(of(stream), of(stream + more), not more.is_empty())
 
-  unfold of
-  if blocks.header_problem(stream) != :truncated { blocks.header_is_decided(stream, more) }
   if blocks.header_problem(stream) is none {
     more_blocks(stream[12..], more, blocks.number_at(stream, 8), blocks.number_at(stream, 4), [])
   }
@@ -181,9 +153,6 @@ proof fn more_blocks(
   )
 
   problem = blocks.block_problem(bytes, checksum, max_payload(haplotypes))
-  if problem != :truncated {
-    blocks.block_is_decided(bytes, more, checksum, max_payload(haplotypes))
-  }
 
   if problem is none {
     size = blocks.number_at(bytes, 0)
@@ -202,14 +171,8 @@ pub proof fn changed_byte(stream: [u8], at: Int, byte: u8) {
 
   claim of(changed).refusal is not none, of(changed).sites == of(stream[..at]).sites
 
-  unfold of
   blocks.changed_header(stream, at, byte)
   if at >= 12 {
-    prove stream == stream[..at] + stream[at..] and changed == stream[..at] + changed[at..]
-    blocks.header_is_decided(stream[..at], stream[at..])
-    blocks.header_is_decided(stream[..at], changed[at..])
-    prove changed[12..] == stream[12..].with_item_at(at - 12, byte)
-      and stream[..at][12..] == stream[12..][..at - 12]
     changed_blocks(
       stream[12..],
       at - 12,
@@ -245,9 +208,6 @@ proof fn changed_blocks(
   if at >= next {
     prove bytes == bytes[..at] + bytes[at..] and changed == bytes[..at] + changed[at..]
     blocks.block_is_decided(bytes[..at], bytes[at..], checksum, max_payload(haplotypes))
-    blocks.block_is_decided(bytes[..at], changed[at..], checksum, max_payload(haplotypes))
-    prove changed[next..] == bytes[next..].with_item_at(at - next, byte)
-      and bytes[..at][next..] == bytes[next..][..at - next]
     after = of_payload(bytes[4..4 + size], haplotypes, sites).sites
     changed_blocks(
       bytes[next..],

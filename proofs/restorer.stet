@@ -7,10 +7,6 @@ proof fn members_split(groups: [Group], i: Int) {
   claim members(groups[..i + 1]) == members(groups[..i]) + groups[i].rows
   claim members(groups[i..]) == groups[i].rows + members(groups[i + 1..])
   claim members(groups) == members(groups[..i]) + groups[i].rows + members(groups[i + 1..])
-
-  prove groups[..i + 1] == groups[..i] + [groups[i]]
-  prove groups[i..] == [groups[i]] + groups[i + 1..]
-  prove groups == groups[..i] + groups[i..]
 }
 
 proof fn holders_split(groups: [Group], i: Int) {
@@ -21,23 +17,9 @@ proof fn holders_split(groups: [Group], i: Int) {
         + Int(groups[i].label is some(held) and held == label)
         + holders(groups[i + 1..], label)
   }
-
-  prove groups == groups[..i] + [groups[i]] + groups[i + 1..]
 }
 
 proof fn members_join(a: [Group], b: [Group]) { claim members(a + b) == members(a) + members(b) }
-
-proof fn members_include(groups: [Group]) {
-  claim every group in groups {
-    every row in group.rows { members(groups).has(row) }
-  }
-
-  prove every i in 0..groups.size {
-    every row in groups[i].rows { members(groups).has(row) }
-  } by {
-    members_split(groups, i)
-  }
-}
 
 proof fn members_are_in_groups(groups: [Group]) {
   claim every row in members(groups) {
@@ -61,10 +43,6 @@ proof fn others_stay_labeled(
   require every group in back { group.is_labeled(was) }
   claim every group in front { group.is_labeled(now) }
   claim every group in back { group.is_labeled(now) }
-
-  transform.middle_is_apart(members(front), changed, members(back))
-  members_include(front)
-  members_include(back)
 }
 
 proof fn ranks_follow(history: u8) {
@@ -73,23 +51,14 @@ proof fn ranks_follow(history: u8) {
   require history < histories
 
   claim next % 2 == 0, (next | 1) % 2 == 1, (next | 1) < histories
-  claim rank(next) == rank(history) / 2 by {
-    unfold rank
-    cases history
-  }
+  claim rank(next) == rank(history) / 2
 
-  claim rank(next | 1) == 16 + rank(history) / 2 by {
-    unfold rank
-    cases history
-  }
+  claim rank(next | 1) == 16 + rank(history) / 2
 }
 
 proof fn ranks_differ(a: u8, b: u8) {
   require a < histories, b < histories, a != b
-  claim rank(a) != rank(b) by {
-    unfold rank
-    cases a
-  }
+  claim rank(a) != rank(b)
 }
 
 // While there are fewer groups than labels, some label is unused.
@@ -100,7 +69,7 @@ proof fn a_label_is_unused(groups: [Group], unused: u64) {
 
   if unused == 0 {
     held = groups.map(group => if group.label is some(label) { Int(label) } else { -1 })
-    prove every label in 0..max_labels { held.has(label) } by { unfold holders }
+    prove every label in 0..max_labels { held.has(label) }
     pigeonhole(range_list(0, max_labels), label => label, held)
   }
 }

@@ -17,14 +17,6 @@ proof fn places_step(blocks: [Block], seat: Int) {
       } else {
         []
       }
-
-  unfold places_before
-  marks = filled_before(blocks, seat).map(it => is_leaving(blocks, it))
-  if is_filled(blocks, seat) {
-    prove filled_before(blocks, seat + 1).map(it => is_leaving(blocks, it))
-      == marks + [is_leaving(blocks, seat)]
-    prove (marks + [is_leaving(blocks, seat)])[..marks.size] == marks
-  }
 }
 
 proof fn nobody_leaves(blocks: [Block], from: Int, to: Int) {
@@ -33,10 +25,7 @@ proof fn nobody_leaves(blocks: [Block], from: Int, to: Int) {
   claim places_before(blocks, to) == places_before(blocks, from)
   decreases to - from
 
-  if from < to {
-    nobody_leaves(blocks, from, to - 1)
-    places_step(blocks, to - 1)
-  }
+  if from < to { nobody_leaves(blocks, from, to - 1) }
 }
 
 proof fn nobody_sits(blocks: [Block], from: Int, to: Int) {
@@ -57,10 +46,7 @@ proof fn count_in_word(blocks: [Block], block: Int, word: Int, end: Int) {
 
   decreases end
 
-  if end > 0 {
-    count_in_word(blocks, block, word, end - 1)
-    seats_of_word(blocks, block, word)
-  }
+  if end > 0 { count_in_word(blocks, block, word, end - 1) }
 }
 
 proof fn count_in_block(blocks: [Block], block: Int, end: Int) {
@@ -94,11 +80,6 @@ proof fn nobody_leaves_words(blocks: [Block], block: Int, from: Int, to: Int) {
     == places_before(blocks, block_seats * block + 64 * from)
 
   nobody_leaves(blocks, block_seats * block + 64 * from, block_seats * block + 64 * to)
-}
-
-proof fn same_seats(was: [Block], now: [Block], end: Int) {
-  require every seat in 0..end { is_filled(now, seat) == is_filled(was, seat) }
-  claim filled_before(now, end) == filled_before(was, end)
 }
 
 proof fn seats_after_leaving(was: [Block], now: [Block], end: Int) {
@@ -149,7 +130,6 @@ pub proof fn rows_have_own_seats(roster: Roster, rows: [u32], seats: [Seat]) {
   }
 
   seats_rise(roster.blocks, max_seats)
-  prove every i in 0..rows.size { roster.filled_seats()[i] == seat_of(seats, rows[i]) }
 }
 
 proof fn seats_rise(blocks: [Block], end: Int) {

@@ -7,7 +7,7 @@ proof fn widths_bound(number: u64) {
 
   require 1 <= number <= 1 << 32
 
-  claim 0 <= zeros <= max_zeros, 2 * (2 * zeros + 1) <= 3 * number by { cases number.bit_width() }
+  claim 0 <= zeros <= max_zeros, 2 * (2 * zeros + 1) <= 3 * number
 }
 
 // How `write` puts a code together, in one piece or in two.
@@ -20,9 +20,6 @@ proof fn pieces_are_code(number: u64) {
   claim 0 <= zeros <= max_zeros
   claim top_bit >> (zeros + 1) == 0, (number ^ top_bit) >> zeros == 0
   claim code_of(number) == low_bits_of(top_bit, zeros + 1) + low_bits_of(number ^ top_bit, zeros)
-
-  prove every k in 0..64 { has_bit(top_bit, k) == (k == zeros) }
-  prove every k in 0..zeros { has_bit(number ^ top_bit, k) == has_bit(number, k) }
 }
 
 proof fn pieces_join(low: u64, low_width: Int, high: u64, high_width: Int) {
@@ -63,23 +60,16 @@ proof fn word_drops_bytes(word: u64, count: Int) {
 proof fn same_bytes_same_bits(a: [u8], b: [u8], size: Int) {
   require 0 <= size <= a.size, size <= b.size, a[..size] == b[..size]
   claim every i in 0..8 * size { is_set(a, i) == is_set(b, i) }
-
-  unfold is_set
-  prove every i in 0..size { a[i] == b[i] }
 }
 
 proof fn slice_has_bits(bytes: [u8], from: Int, to: Int) {
   require 0 <= from <= to <= bytes.size
   claim every i in 0..8 * (to - from) { is_set(bytes[from..to], i) == is_set(bytes, 8 * from + i) }
-
-  unfold is_set
 }
 
 proof fn word_has_bits(word: u64, bytes: [u8], position: Int, count: Int) {
   require low_bits.word_matches(word, bytes, position, 0, count)
   claim every k in 0..count { has_bit(word, k) == is_set(bytes, position + k) }
-
-  unfold is_set
 }
 
 // What `read` works out from two words is the code at this position.
@@ -88,7 +78,6 @@ proof fn zeros_are_found(word: u64, bytes: [u8], position: Int) {
   claim zeros_at(bytes, position)
     == if word.trailing_zeros() > max_zeros { none } else { some(word.trailing_zeros()) }
 
-  prove word.trailing_zeros() == 64 or has_bit(word, word.trailing_zeros())
   prove every k in 0..word.trailing_zeros() { not has_bit(word, k) }
 }
 
@@ -100,9 +89,7 @@ proof fn number_is_found(word: u64, bytes: [u8], position: Int, zeros: Int) {
 
   claim top_bit | (word & (top_bit - 1)) == number_at(bytes, position, zeros)
 
-  unfold number_at
   low_bits.word_at_matches(bytes, position)
-  word_has_bits(low_bits.word_at(bytes, position), bytes, position, 64)
   same_low_bits(word, low_bits.word_at(bytes, position), zeros)
 }
 
@@ -111,10 +98,7 @@ proof fn same_low_bits(a: u64, b: u64, count: Int) {
   claim a & ((u64(1) << count) - 1) == b & ((u64(1) << count) - 1)
   decreases count
 
-  if count > 0 {
-    same_low_bits(a, b, count - 1)
-    prove has_bit(a, count - 1) == has_bit(b, count - 1)
-  }
+  if count > 0 { same_low_bits(a, b, count - 1) }
 }
 
 proof fn zeros_end_at_one(bytes: [u8], position: Int, zeros: Int) {
@@ -132,21 +116,9 @@ proof fn code_reads_back(bytes: [u8], position: Int, number: u64) {
 
   claim zeros_at(bytes, position) == zeros, number_at(bytes, position + zeros + 1, zeros) == number
 
-  widths_bound(number)
-  prove every k in 0..zeros { not code_of(number)[k] and not is_set(bytes, position + k) }
-  prove code_of(number)[zeros] and is_set(bytes, position + zeros)
   zeros_end_at_one(bytes, position, zeros)
-  prove every k in 0..zeros { code_of(number)[zeros + 1 + k] == has_bit(number, k) }
   number_is_found(number, bytes, position + zeros + 1, zeros)
   prove (u64(1) << zeros) | (number & ((u64(1) << zeros) - 1)) == number
-}
-
-proof fn bits_split(bytes: [u8], position: Int, front: [Bool], back: [Bool]) {
-  claim has_bits(bytes, position, front + back)
-    == (has_bits(bytes, position, front) and has_bits(bytes, position + front.size, back))
-
-  prove every i in 0..front.size { (front + back)[i] == front[i] }
-  prove every i in 0..back.size { (front + back)[front.size + i] == back[i] }
 }
 
 proof fn runs_read_back(bytes: [u8], haplotypes: Int, ends: [u32], count: Int) {
@@ -163,11 +135,8 @@ proof fn runs_read_back(bytes: [u8], haplotypes: Int, ends: [u32], count: Int) {
     transform.ends_rise(ends, haplotypes)
     number = number_of(ends, count - 1)
     position = bits_of(ends, count - 1).size
-    prove number == ends[count - 1] - last_end(ends[..count - 1])
-    bits_split(bytes, 0, bits_of(ends, count - 1), code_of(number))
     runs_read_back(bytes, haplotypes, ends, count - 1)
     code_reads_back(bytes, position, number)
-    prove ends[..count] == ends[..count - 1] + [ends[count - 1]]
   }
 }
 
@@ -178,7 +147,5 @@ pub proof fn reads_back(code: [u8], later: [u8], haplotypes: Int, ends: [u32]) {
     and runs.ends == ends
     and runs.size == code.size
 
-  same_bytes_same_bits(code + later, code, code.size)
   runs_read_back(code + later, haplotypes, ends, ends.size)
-  prove ends[..ends.size] == ends
 }

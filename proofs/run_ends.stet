@@ -26,34 +26,22 @@ pub proof fn extend_run(ends: [u32], alleles: [Bool], from: Int, to: Int) {
   require are_right_before(ends, alleles, from), 0 <= from <= to <= alleles.size
   require every at in from..to { alleles[at] == open_allele(ends) }
   claim are_right_before(ends, alleles, to), from == to or not has_ended_at(ends, to)
-
-  unfold are_right_before
-  prove every at in from..to { ends.count(end => end <= at) == ends.size }
 }
 
 pub proof fn end_run(ends: [u32], alleles: [Bool], at: u32) {
   require are_right_before(ends, alleles, at), not has_ended_at(ends, at)
   claim are_right_before(ends + [at], alleles, at)
-
-  unfold are_right_before
-  prove every i in 0..at { allele_at(ends + [at], i) == allele_at(ends, i) }
 }
 
 pub proof fn reopen_run(ends: [u32], alleles: [Bool], at: Int) {
   require are_right_before(ends, alleles, at), has_ended_at(ends, at)
   claim are_right_before(ends[..ends.size - 1], alleles, at),
     not has_ended_at(ends[..ends.size - 1], at)
-
-  unfold are_right_before
-  prove ends == ends[..ends.size - 1] + [ends[ends.size - 1]]
-  prove every i in 0..at { allele_at(ends[..ends.size - 1], i) == allele_at(ends, i) }
 }
 
 pub proof fn finish(ends: [u32], rows: [u32], site: [Bool]) {
   require are_right_before(ends, in_order(rows, site), rows.size), has_ended_at(ends, rows.size)
   claim transform.are_run_ends(ends, rows.size), transform.follows_runs(rows, site, ends, 0)
-
-  unfold are_right_before
 }
 
 // A site's alleles, in the order of these rows.
@@ -81,11 +69,7 @@ pub proof fn word_counts_trues(rows: [u32], site: [Bool], from: Int, word: u64, 
     == rows_with(true, rows[..from], site).size + bits.ones_below(word, count)
   decreases count
 
-  if count > 0 {
-    word_counts_trues(rows, site, from, word, count - 1)
-    transform.rows_with_split(rows, site, 0, from + count - 1, from + count)
-    transform.same_allele(rows[from + count - 1..from + count], site, has_bit(word, count - 1))
-  }
+  if count > 0 { word_counts_trues(rows, site, from, word, count - 1) }
 }
 
 // Where no allele differs from the one before it, they're all the same.

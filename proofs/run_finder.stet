@@ -142,33 +142,12 @@ proof fn groups_split(groups: [Group], i: Int) {
         + Int(groups[i].label == label)
         + holders(groups[i + 1..], label)
   }
-
-  prove groups[..i + 1] == groups[..i] + [groups[i]]
-  prove groups == groups[..i] + [groups[i]] + groups[i + 1..]
 }
 
 proof fn groups_join(a: [Group], b: [Group]) {
   claim members(a + b) == members(a) + members(b)
   claim every label in 0..max_labels {
     holders(a + b, label) == holders(a, label) + holders(b, label)
-  }
-}
-
-proof fn members_include(groups: [Group]) {
-  claim every group in groups {
-    every row in group.rows { members(groups).has(row) }
-  }
-
-  prove every i in 0..groups.size {
-    every row in groups[i].rows { members(groups).has(row) }
-  } by {
-    groups_split(groups, i)
-  }
-}
-
-proof fn members_are_in_groups(groups: [Group]) {
-  claim every row in members(groups) {
-    any group in groups { group.rows.has(row) }
   }
 }
 
@@ -194,10 +173,6 @@ proof fn window_is_slice(
   claim every label in 1..max_labels {
     holders(window, label) + Int(has_bit(seating.unused, label)) <= 1
   }
-
-  groups_join(front, window)
-  groups_join(front + window, back)
-  prove every i in 0..members(window).size { members(window)[i] == rows[start + i] }
 }
 
 proof fn stays_seated(group: Group, was: Seating, now: Seating) {
@@ -213,9 +188,6 @@ proof fn stays_seated(group: Group, was: Seating, now: Seating) {
   require group.label == loose
     or identical(now.rosters.get(group.label), was.rosters.get(group.label))
   claim group.is_seated(now)
-
-  unfold Group.is_seated
-  roster.seats_are_kept(group.rows, was.seats, now.seats)
 }
 
 // Rewriting some neighboring groups leaves the others as they were.
@@ -234,9 +206,6 @@ proof fn rewrite(
 
   groups_join(front, window)
   groups_join(front + window, back)
-  groups_join(front, rewritten)
-  groups_join(front + rewritten, back)
-  transform.middle_is_apart(members(front), members(window), members(back))
   others_stay_seated(front, window, was, rewritten, now)
   others_stay_seated(back, window, was, rewritten, now)
 }
@@ -253,8 +222,6 @@ proof fn others_stay_seated(
   require every label in 1..max_labels { holders(others, label) + holders(rewritten, label) <= 1 }
   claim every group in others { group.is_seated(now) }
 
-  members_include(others)
-  holders_are_found(others)
   prove every group in others { group.is_seated(now) } by { stays_seated(group, was, now) }
 }
 
@@ -266,9 +233,6 @@ proof fn seated_means(group: Group, seating: Seating) {
   }
 
   claim group.is_marked(seating, [])
-
-  unfold Group.is_seated
-  unfold Group.is_marked
 }
 
 // A row that has a family's label is in that family, and in no other.
@@ -279,14 +243,10 @@ proof fn label_finds_family(groups: [Group], rows: [u32], seating: Seating, row:
   claim every group in groups { group.rows.has(row) == (group.label == seating.labels[row]) }
 
   transform.every_row_is_somewhere(rows)
-  members_are_in_groups(groups)
   prove every group in groups {
     not group.rows.has(row) or group.label == seating.labels[row]
-  } by {
-    seated_means(group, seating)
   }
 
-  prove rows.has(row)
   if groups.find_where(group => group.rows.has(row)) is some(i) {
     groups_split(groups, i)
     holders_are_found(groups[..i])
@@ -302,9 +262,6 @@ proof fn can_be_marked(group: Group, seating: Seating, marked: [u32], row: u32) 
   claim row < seating.labels.size and seating.labels[row] == group.label
   claim group.label < seating.rosters.size
     and seating.rosters[group.label].filled_seats().has(roster.seat_of(seating.seats, row))
-
-  unfold Group.is_marked
-  roster.rows_have_own_seats(seating.rosters[group.label], group.rows, seating.seats)
 }
 
 // Marking one more row, on the roster of its label.
@@ -335,23 +292,9 @@ proof fn one_more_is_marked(
 
   claim group.is_marked(now, marked + [row])
 
-  unfold Group.is_marked
   if group.label == label {
     roster.rows_have_own_seats(was.rosters[label], group.rows, was.seats)
   }
-}
-
-proof fn stays_marked(group: Group, was: Seating, now: Seating, marked: [u32]) {
-  require group.is_marked(was, marked),
-    now.max == was.max,
-    now.labels == was.labels,
-    now.seats == was.seats
-  require now.rosters.size == was.rosters.size
-  require group.label == loose
-    or identical(now.rosters.get(group.label), was.rosters.get(group.label))
-  claim group.is_marked(now, marked)
-
-  unfold Group.is_marked
 }
 
 // Changing one label's roster leaves alone the groups that don't have that label.
@@ -376,13 +319,6 @@ proof fn others_keep_rosters(
   require every group in unread { group.is_marked(was, marked) }
   claim every group in seated { group.is_seated(now) }
   claim every group in unread { group.is_marked(now, marked) }
-
-  holders_are_found(seated)
-  holders_are_found(unread)
-  prove every group in seated { group.is_seated(now) } by { stays_seated(group, was, now) }
-  prove every group in unread { group.is_marked(now, marked) } by {
-    stays_marked(group, was, now, marked)
-  }
 }
 
 // A loose group's parts are loose.
@@ -396,12 +332,6 @@ proof fn loose_parts_are_seated(
   require group.is_marked(seating, marked), group.label == loose
   claim group.is_part_seated(false, usual, site, seating),
     group.is_part_seated(true, usual, site, seating)
-
-  unfold Group.is_marked
-  unfold Group.is_seated
-  transform.sizes_add_up(group.rows, site)
-  transform.rows_with_are_among(false, group.rows, site)
-  transform.rows_with_are_among(true, group.rows, site)
 }
 
 // What a roster's answers say about the rows, when its strays are the ones that leave.
@@ -450,10 +380,4 @@ proof fn family_parts_are_seated(
   require now.rosters[group.label].holds(rows_with(usual, group.rows, site), now.seats)
 
   claim group.is_part_seated(false, usual, site, now), group.is_part_seated(true, usual, site, now)
-
-  unfold Group.is_marked
-  unfold Group.is_seated
-  transform.sizes_add_up(group.rows, site)
-  transform.rows_with_are_among(false, group.rows, site)
-  transform.rows_with_are_among(true, group.rows, site)
 }

@@ -94,8 +94,6 @@ proof fn mask_has_strays(
     } else {
       mask_has_strays(site, labels, unusual, word, mask, from + 1)
     }
-  } else {
-    prove mask == 0
   }
 }
 

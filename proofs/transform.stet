@@ -19,11 +19,6 @@ pub proof fn run_has_one_allele(ends: [u32], haplotypes: Int, run: Int) {
   claim every at in start_of(ends, run)..ends[run] { allele_at(ends, at) == (run % 2 == 1) }
 
   ends_rise(ends, haplotypes)
-  prove every at in start_of(ends, run)..ends[run] { ends.count(end => end <= at) == run } by {
-    prove ends == ends[..run] + ends[run..]
-    prove ends[..run].count(end => end <= at) == run
-    prove ends[run..].count(end => end <= at) == 0
-  }
 }
 
 pub proof fn same_allele(rows: [u32], site: [Bool], allele: Bool) {
@@ -38,8 +33,6 @@ pub proof fn rows_with_split(rows: [u32], site: [Bool], from: Int, middle: Int, 
     == rows_with(false, rows[from..middle], site) + rows_with(false, rows[middle..to], site)
   claim rows_with(true, rows[from..to], site)
     == rows_with(true, rows[from..middle], site) + rows_with(true, rows[middle..to], site)
-
-  prove rows[from..to] == rows[from..middle] + rows[middle..to]
 }
 
 pub proof fn sizes_add_up(rows: [u32], site: [Bool]) {
@@ -51,10 +44,7 @@ pub proof fn falses_are_counted(rows: [u32], site: [Bool], ends: [u32], end: Int
   claim rows_with(false, rows[..end], site).size == falses_before(ends, end)
   decreases end
 
-  if end > 0 {
-    falses_are_counted(rows, site, ends, end - 1)
-    rows_with_split(rows, site, 0, end - 1, end)
-  }
+  if end > 0 { falses_are_counted(rows, site, ends, end - 1) }
 }
 
 pub proof fn falses_in_run(ends: [u32], haplotypes: Int, run: Int) {
@@ -64,7 +54,6 @@ pub proof fn falses_in_run(ends: [u32], haplotypes: Int, run: Int) {
       + if run % 2 == 0 { ends[run] - start_of(ends, run) } else { 0 }
 
   run_has_one_allele(ends, haplotypes, run)
-  range_list_join(0, start_of(ends, run), ends[run])
 }
 
 pub proof fn every_row_is_somewhere(rows: [u32]) {
@@ -89,8 +78,6 @@ pub proof fn partition_keeps_rows(rows: [u32], site: [Bool]) {
   claim next_order(rows, site).size == rows.size, has_each_row_once(next_order(rows, site))
 
   permutation_partition(rows, row => is_true(site, row) == false, row => is_true(site, row) == true)
-  permutation_distinct(next_order(rows, site), rows, row => row)
-  permutation_size(next_order(rows, site), rows)
 }
 
 // Partitioning at each site in turn is the slow sort.
@@ -105,7 +92,6 @@ pub proof fn order_is_slow_sort(haplotypes: Int, sites: [List<Bool>]) {
     order_is_slow_sort(haplotypes, earlier)
     partition_keeps_rows(rows, latest)
     rows_with_are_sorted(false, rows, latest, earlier)
-    rows_with_are_sorted(true, rows, latest, earlier)
   }
 }
 
@@ -120,19 +106,12 @@ proof fn rows_with_are_sorted(allele: Bool, rows: [u32], site: [Bool], earlier: 
   claim every j in 0..part.size {
     every i in 0..j { sorts_before(part[i], part[j], earlier) }
   }
-
-  unfold rows_with
 }
 
 pub proof fn middle_is_apart(front: [u32], middle: [u32], back: [u32]) {
   require (front + middle + back).all_distinct(row => row)
   claim every row in front { not middle.has(row) }
   claim every row in back { not middle.has(row) }
-
-  all = front + middle + back
-  prove every i in 0..front.size { all[i] == front[i] }
-  prove every i in 0..middle.size { all[front.size + i] == middle[i] }
-  prove every i in 0..back.size { all[front.size + middle.size + i] == back[i] }
 }
 
 pub proof fn rows_with_join(a: [u32], b: [u32], site: [Bool]) {
