@@ -7,7 +7,14 @@ import haplopack/sample { Breeder }
 
 // Each checksum is of the stream that the package wrote before it was tuned, when it read and moved
 // every row at every site.
-data Trial { name: Text, haplotypes: Haplotypes, sites: Size, max_bits: F64, checksum: u32 }
+data Trial {
+  name: Text,
+  haplotypes: Haplotypes,
+  sites: Size,
+  max_bits: F64,
+  checksum: u32,
+  max_time: Duration = forever,  // This is for each end's own calls.
+}
 
 // The order is compared with a plain partition at this many sites, which is slow.
 const plain_sites = 400
@@ -25,6 +32,7 @@ fn main() {
     sites: 3_000,
     max_bits: 0.05,
     checksum: 0xa045fff6,
+    max_time: 5s,  // It takes about 0.1 s, so a busy machine has room.
   })
 
   // This has more rows than the packer's families can hold.
@@ -77,9 +85,12 @@ fn round_trip(trial: Trial, make: fn() -> List<Bool>, remake: fn() -> List<Bool>
   start = Clock.monotonic()
   var packer = Packer.new(haplotypes), unpacker = Unpacker.new(), size = 0, restored = 0
   var checksum = u32(0), plain_order = List.filled_by(haplotypes, row => u32(row))
+  var packing = 0s, unpacking = 0s
   for i in 0..sites {
     site = make()
+    before = Clock.monotonic()
     piece = packer.add(site)
+    packing += Clock.monotonic() - before
     if i < plain_sites {
       plain_order = plain_order.filter(row => not site[row]) + plain_order.filter(row => site[row])
       if packer.order() != plain_order { fail Failed { reason: "{name}: the order is wrong" } }
@@ -87,13 +98,13 @@ fn round_trip(trial: Trial, make: fn() -> List<Bool>, remake: fn() -> List<Bool>
 
     checksum = crc.crc32c(checksum, piece)
     size += piece.size
-    restored += compare_sites(edit unpacker, piece, remake)
+    restored += compare_sites(edit unpacker, piece, edit unpacking, remake)
   }
 
   order = copy packer.order()
   last_piece = packer.finish()
   size += last_piece.size
-  restored += compare_sites(edit unpacker, last_piece, remake)
+  restored += compare_sites(edit unpacker, last_piece, edit unpacking, remake)
   if unpacker.order() != order {
     fail Failed { reason: "{name}: the two ends' orders differ" }
   }
@@ -109,16 +120,27 @@ fn round_trip(trial: Trial, make: fn() -> List<Bool>, remake: fn() -> List<Bool>
   bits = 8.0 * F64(size) / F64(haplotypes * sites)
   Console.print("{name}: {bits.to_fixed(4)} bits for each allele, in {Clock.monotonic() - start}")
   if bits > max_bits { fail Failed { reason: "{name}: the stream is too large" } }
+  if max(packing, unpacking) > trial.max_time {
+    fail Failed { reason: "{name}: packing took {packing}, and unpacking {unpacking}" }
+  }
 }
 
 // Unpacks a piece, checks each site that it completes, and returns how many there were.
-fn compare_sites(edit unpacker: Unpacker, piece: [u8], remake: fn() -> List<Bool>) -> Int {
-  var count = 0
+fn compare_sites(
+  edit unpacker: Unpacker,
+  piece: [u8],
+  edit spent: Duration,
+  remake: fn() -> List<Bool>,
+) -> Int {
+  var count = 0, start = Clock.monotonic()
   unpacker.push(piece)
   while unpacker.next() is some(site) {
+    spent += Clock.monotonic() - start
     if site != remake() { fail Failed { reason: "a site came back changed" } }
     count += 1
+    start = Clock.monotonic()
   }
 
+  spent += Clock.monotonic() - start
   count
 }
