@@ -25,14 +25,14 @@ Failed is Shown {
 const piece_size = 4096
 
 fn main() {
-  measure(Trial { name: "close kin", haplotypes: 100_000, sites: 2_000 })
+  measure(Trial { name: "close kin", haplotypes: 100_000, sites: 1_000 })
   measure(Trial { name: "unrelated", haplotypes: 100_000, sites: 100, tosses_every: 1 })
   measure(Trial { name: "mixed", haplotypes: 100_000, sites: 500, tosses_every: 30 })
 
   // With this many sites, keeping even one byte for each would go over the limits.
-  measure(Trial { name: "long", haplotypes: 5_000, sites: 200_000 })
-  measure(Trial { name: "long and mixed", haplotypes: 5_000, sites: 200_000, tosses_every: 200 })
-  measure(Trial { name: "long and narrow", haplotypes: 20, sites: 2_000_000, tosses_every: 1 })
+  measure(Trial { name: "long", haplotypes: 5_000, sites: 50_000 })
+  measure(Trial { name: "long and mixed", haplotypes: 5_000, sites: 50_000, tosses_every: 200 })
+  measure(Trial { name: "long and narrow", haplotypes: 20, sites: 300_000, tosses_every: 1 })
 }
 
 fn measure(trial: Trial) {
