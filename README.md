@@ -51,21 +51,32 @@ The benchmark gave the times above. Its `--kind` can be `kin`, `tosses`, `rare`,
     tmp/load --haplotypes 100000 --sites 40000 --kind kin
 
 ## How it works
-The stream is a header and then checksummed blocks (blocks.stet), which hold run lengths as Elias gamma codes (run_code.stet). transform.stet does the sorting, in place.
+The stream is a header and then checksummed blocks (blocks.stet), which hold run lengths as Elias gamma codes (run_code.stet). decoder.stet reads those, and transform.stet does the sorting, in place.
 
 Reading or writing a site in sorted order would jump about in memory for every row. So each row holds a label that it shares with its close kin, a site is one vector pass over those labels, and only the few rows that differ from their kin are handled singly. run_finder.stet does that for packing, and restorer.stet for unpacking. About half of the remaining time is spent moving the order, which `order()` has to have ready after every site.
 
 ## What's proved
-- A header or a block is accepted exactly when it has all arrived and its checksum is right, a header begins with the format's name, and a block is within the size limit that it's read with. What's handed on is the bytes that were checked.
-- No bytes can make the reading of headers, blocks and runs panic, and `unpack` and an Unpacker's `finish` always end.
-- Whatever the bytes are, the runs that are accepted for a site cover each row exactly once.
+These hold for every input, and for the tuned code as it's shipped. meaning.stet says what any bytes mean as a stream, and each end is proved against it. proved.stet has the laws that follow, and proofs/ has the lemmas.
+
+- **Every allele comes back,** at its site and in its original row. That's so for `pack` and `unpack`, and for a Packer and an Unpacker however the stream is cut into pieces, as long as it's within the limits that you set.
+- **`order()` is the slow sort** of all the rows by the sites so far read backwards, with ties in original order, at both ends. An Unpacker's is empty until it has given a site.
+- **A sound stream that's cut short anywhere is refused** as `:truncated`, and the sites that you got before that are right. One with anything after its end is refused as `:trailing_bytes`.
+- **A site only comes from a whole block whose checksum is right,** and only if the header's and every earlier block's are too. A stream that fails a checksum is refused. If any one byte of a sound stream is changed, other than in a block's size, it's refused, and you get just the sites of the blocks before that byte.
+- **Nothing in the package can panic,** whatever the bytes or the sites are. That includes the reader's 64 labels never running out. `pack`, `unpack`, `add`, `push`, `next` and both `finish` calls always end.
 - What `unpack` returns is within the caller's limits, and each of its sites has one allele for each haplotype.
-- `add` refuses a site exactly when it's the wrong size, and then changes nothing.
+- `add` and `pack` refuse a site exactly when it's the wrong size, and `add` then changes nothing.
+- A site's code takes at most 1.5 bits for each allele and 1.5 more, rounded up to a whole byte.
+
+The proofs stop here:
+- They don't cover running out of memory, or how long a call takes. A forged stream can ask for gigabytes unless you set the limits.
+- A checksum has 32 bits, so damage to several bytes, or to a block's size, could pass by chance. A forger can always make it pass.
+- They take the compiler on trust, with its vector code, and the claims of Stet's own libraries, such as the checksum's.
 
 ## What's only tested
-- That every allele comes back in its original row: on generated collections, and on related and unrelated ones of the size above.
-- That the order matches a slow sort, and the runs those of a plain reading of each row (model.tests).
-- That a whole stream is refused if it's cut at any byte or has any one bit flipped, and that a lost or repeated block is noticed.
-- The written format, against a bit-by-bit version, a stored stream and the checksums of full-size streams, and the compression.
+- That a flipped bit in a block's size is refused, and that a lost or repeated block is noticed.
+- That the format is the one that stored streams have: against a bit-by-bit version, a stored stream and the checksums of full-size streams. The proofs would allow a change that was made to both ends and to meaning.stet.
+- That working memory doesn't grow with the sites. test/memory.stet runs each end under a limit on its heap, for up to 300,000 sites. The limit counts room that's reserved, and is 18 bytes a haplotype for a Packer and 13 for an Unpacker, plus 48 KB.
+- The compression, and that 3,000 sites of 100,000 close kin pack and unpack within five seconds each (test/full_size.stet).
+- That the sample collection is of close kin, and that a seed decides it.
 
-The indexes in the sorting, in finding runs, in restoring sites and in the run writer are checked at run time. The times and the memory were measured by hand.
+The round trip and the order are also tested against plain versions (model.tests), on both sides of the 4,096 haplotypes at which the tuned paths begin, and on forged streams of that size. The times in the table, and the memory figures under "Using it", were measured by hand.
