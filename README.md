@@ -62,7 +62,7 @@ These hold for every input, and for the tuned code as it's shipped. meaning.stet
 - **`order()` is the slow sort** of all the rows by the sites so far read backwards, with ties in original order, at both ends. An Unpacker's is empty until it has given a site.
 - **A sound stream that's cut short anywhere is refused** as `:truncated`, and the sites that you got before that are right. One with anything after its end is refused as `:trailing_bytes`.
 - **A site only comes from a whole block whose checksum is right,** and only if the header's and every earlier block's are too. A stream that fails a checksum is refused. If any one byte of a sound stream is changed, other than in a block's size, it's refused, and you get just the sites of the blocks before that byte.
-- **Nothing in the package can panic,** whatever the bytes or the sites are. That includes the reader's 64 labels never running out. `pack`, `unpack`, `add`, `push`, `next` and both `finish` calls always end.
+- **Nothing in the package can panic,** whatever the bytes or the sites are. That includes the reader's 64 labels never running out. `pack`, `unpack`, `add`, `push`, `next` and both `finish` calls always end. (`stet add` still says that two loops may not, since it doesn't run the proofs.)
 - What `unpack` returns is within the caller's limits, and each of its sites has one allele for each haplotype.
 - `add` and `pack` refuse a site exactly when it's the wrong size, and `add` then changes nothing.
 - A site's code takes at most 1.5 bits for each allele and 1.5 more, rounded up to a whole byte.
