@@ -33,6 +33,9 @@ fn main() {
   measure(Trial { name: "long", haplotypes: 5_000, sites: 50_000 })
   measure(Trial { name: "long and mixed", haplotypes: 5_000, sites: 50_000, tosses_every: 200 })
   measure(Trial { name: "long and narrow", haplotypes: 20, sites: 300_000, tosses_every: 1 })
+
+  // This has room for dozens of the packer's families, and time for them to come and go.
+  measure(Trial { name: "long and wide", haplotypes: 20_000, sites: 30_000 })
 }
 
 fn measure(trial: Trial) {
