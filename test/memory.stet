@@ -5,13 +5,24 @@ import random
 import tasks
 import haplopack/sample { Breeder }
 
-// One site in `tosses_every` is coin tosses, and the rest are bred.
-data Trial { name: Text, haplotypes: Haplotypes, sites: Size, tosses_every: Int? = none }
+// One site in `tosses_every` is coin tosses, and the rest come from the ancestry.
+data Trial {
+  name: Text,
+  haplotypes: Haplotypes,
+  sites: Size,
+  ancestry: Ancestry = :bred,
+  tosses_every: Int? = none,
+}
+
+type Ancestry =
+  | bred           // The sample collection.
+  | shifting(Int)  // Who is kin to whom keeps changing, as this seed decides.
 
 // These are bytes for each haplotype, and count the room that lists have reserved.
 const packer_limit = 18
 const unpacker_limit = 13
 const breeder_limit = 9
+const clans_limit = 2
 
 // This covers a block, a piece of the stream and the tables, whatever the collection's size.
 const fixed_limit = 48_000
@@ -36,14 +47,22 @@ fn main() {
 
   // This has room for dozens of the packer's families, and time for them to come and go.
   measure(Trial { name: "long and wide", haplotypes: 20_000, sites: 30_000 })
+
+  // Whatever shapes a collection has had before, only its present one may cost memory.
+  for seed in 0..12 {
+    var rng = random.new(seed)
+    haplotypes = 10_000 + rng.below(50_000)
+    measure(Trial { name: "shifting {seed}", haplotypes, sites: 1_000, ancestry: :shifting(seed) })
+  }
 }
 
 fn measure(trial: Trial) {
   var stream = List<u8>()
   pack_all(trial, piece => stream.extend(piece))
 
+  source_limit = if trial.ancestry is :bred { breeder_limit } else { clans_limit }
   tasks.isolated(
-    limits: limit(trial, packer_limit + breeder_limit),
+    limits: limit(trial, packer_limit + source_limit),
     () => pack_all(trial, _ => {}),
   ) catch e {
     fail Failed { reason: "{trial.name}: packing stopped: {e}" }
@@ -61,10 +80,22 @@ fn limit(trial: Trial, bytes_per_haplotype: Int) -> tasks.Limits {
 }
 
 fn pack_all(trial: Trial, put: fn([u8])) {
-  var breeder = Breeder.new(trial.haplotypes, 1), rng = random.new(1)
-  var packer = Packer.new(trial.haplotypes)
+  match trial.ancestry {
+    :bred => {
+      var breeder = Breeder.new(trial.haplotypes, 1)
+      pack_sites(trial, () => breeder.next_site(), put)
+    }
+    :shifting(seed) => {
+      var clans = Clans { rng: random.new(seed), of_row: List.filled(trial.haplotypes, 0) }
+      pack_sites(trial, () => clans.next_site(), put)
+    }
+  }
+}
+
+fn pack_sites(trial: Trial, next_site: fn() -> List<Bool>, put: fn([u8])) {
+  var packer = Packer.new(trial.haplotypes), rng = random.new(1)
   for _ in 0..trial.sites {
-    var site = breeder.next_site()
+    var site = next_site()
     if trial.tosses_every is some(interval) and rng.below(interval) == 0 {
       for edit allele in site { allele = rng.chance(0.5) }
     }
@@ -73,6 +104,27 @@ fn pack_all(trial: Trial, put: fn([u8])) {
   }
 
   put(packer.finish())
+}
+
+// The rows of a clan have the same alleles. Now and then they're all dealt into new clans.
+type Clans { rng: random.Rng, of_row: List<u8> }
+
+const max_clans = 64
+const sites_per_deal = 30
+
+fn Clans.next_site(edit self) -> List<Bool> {
+  if @rng.below(sites_per_deal) == 0 { @deal() }
+  alleles = List.filled_by(max_clans, _ => @rng.chance(0.5))
+  @of_row.map(clan => alleles[clan])
+}
+
+// One clan is given a random share of the rows, and the rest are spread evenly.
+fn Clans.deal(edit self) {
+  count = 1 + @rng.below(max_clans)
+  (largest, share) = (@rng.below(count), @rng.below(@of_row.size))
+  for row in 0..@of_row.size {
+    @of_row[row] = u8(if row < share { largest } else { row % count })
+  }
 }
 
 fn unpack_all(stream: [u8]) {
