@@ -47,8 +47,8 @@ pub fn Roster.seat_all(edit self, rows: [u32], edit seats: [Seat]) {
   claim never panics
   claim @holds(rows, seats), changes_only(rows, old seats, seats)
 
-  @blocks.clear()
-  @blocks.grow_to(min(4 * rows.size, max_seats).ceil_div(block_seats), Block {})
+  // Reusing the list would keep the room of the most rows that it had ever seated.
+  @blocks = List.filled(min(4 * rows.size, max_seats).ceil_div(block_seats), Block {})
   @first = (block_seats * @blocks.size - rows.size) / 2
   @end = @first + rows.size
   spec empty = @blocks

@@ -705,14 +705,16 @@ fn RunFinder.disband_families(edit self) {
   }
 }
 
-// The roster keeps its memory for the label's next family.
+// Frees a label and its roster, so that only the families that there are now cost memory.
 inline fn RunFinder.release(edit self, label: Label) {
   claim every other in 0..max_labels {
     has_bit(@unused_labels, other)
       == (has_bit(old @unused_labels, other) or (other == label and label != loose))
   }
 
-  if label != loose { @unused_labels |= u64(1) << Int(label) }
+  if label == loose { return }
+  @unused_labels |= u64(1) << Int(label)
+  @rosters[label] = Roster.new()
 }
 
 // Whether the groups cover the order, each row holds its group's label, and each family has a label

@@ -127,7 +127,8 @@ spec fn is_rewrite(window: [Group], was: Seating, rewritten: [Group], now: Seati
     and every label in 1..max_labels {
       holders(rewritten, label) + Int(has_bit(now.unused, label))
           == holders(window, label) + Int(has_bit(was.unused, label))
-        and (holders(rewritten, label) > 0 or identical(now.rosters[label], was.rosters[label]))
+        and (holders(window, label) + holders(rewritten, label) > 0
+          or identical(now.rosters[label], was.rosters[label]))
     }
 }
 
@@ -219,7 +220,10 @@ proof fn others_stay_seated(
 ) {
   require is_rewrite(window, was, rewritten, now), every group in others { group.is_seated(was) }
   require every row in members(others) { not members(window).has(row) }
-  require every label in 1..max_labels { holders(others, label) + holders(rewritten, label) <= 1 }
+  require every label in 1..max_labels {
+    holders(others, label) == 0 or holders(window, label) + holders(rewritten, label) == 0
+  }
+
   claim every group in others { group.is_seated(now) }
 
   prove every group in others { group.is_seated(now) } by { stays_seated(group, was, now) }
