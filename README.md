@@ -37,7 +37,7 @@ fn main() {
 - `add` and `pack` fail with `WrongSiteSize` if a site doesn't have one allele for each haplotype.
 - `next`, `finish` and `unpack` fail with a `Refusal`, such as `:truncated` or `:bad_checksum`. `next` gives a site only after its block's checksum has passed, so you get the sites of the blocks before the damage. `unpack` gives everything or nothing.
 - `order()`, on a Packer or an Unpacker, is the rows sorted by the sites so far read backwards, with ties in original order.
-- For close kin, a Packer holds about 12 bytes for each haplotype and an Unpacker about 7, plus what you've pushed and not yet read, however many sites there are. Unrelated data takes up to 8 more.
+- For close kin, a Packer's heap peaks at about 15 bytes for each haplotype and an Unpacker's at about 11, however many sites there are. Sites with the most runs possible take about 6 more. An Unpacker also keeps room for the most bytes that you've ever pushed ahead of your reading, so push small pieces and read after each.
 - A few bytes can stand for billions of alleles. For a stream that you don't trust, set `max_haplotypes`, and on `unpack` also `max_sites`. Checksums catch accidents, and not forgery.
 
 The demo draws what the sorting does, and then times a round trip of the sample collection:
@@ -69,13 +69,14 @@ These hold for every input, and for the tuned code as it's shipped. meaning.stet
 
 The proofs stop here:
 - They don't cover running out of memory, or how long a call takes. A forged stream can ask for gigabytes unless you set the limits.
-- A checksum has 32 bits, so damage to several bytes, or to a block's size, could pass by chance. A forger can always make it pass.
+- A checksum has 32 bits, so damage to several bytes, or to a block's size, passes about one time in four billion. `next` can then give wrong sites, even if the stream is refused further on. A forger can always make it pass.
+- Only `finish` and `unpack` refuse a stream that's cut short, and nothing makes you call `finish`.
 - They take the compiler on trust, with its vector code, and the claims of Stet's own libraries, such as the checksum's.
 
 ## What's only tested
-- That a flipped bit in a block's size is refused, and that a lost or repeated block is noticed.
+- That a flipped bit in a block's size is refused, barring that chance, and that a lost or repeated block is noticed.
 - That the format is the one that stored streams have: against a bit-by-bit version, a stored stream and the checksums of full-size streams. The proofs would allow a change that was made to both ends and to meaning.stet.
-- That working memory doesn't grow with the sites. test/memory.stet runs each end under a limit on its heap, for up to 300,000 sites. The limit counts room that's reserved, and is 18 bytes a haplotype for a Packer and 13 for an Unpacker, plus 48 KB.
+- That working memory doesn't grow with the sites. test/memory.stet runs each end under a limit on its heap, for up to 300,000 sites, of close kin, of unrelated plants and of plants whose kinship keeps shifting. The limit counts room that's reserved, and is 18 bytes a haplotype for a Packer and 13 for an Unpacker, plus 48 KB. That's for those collections, and isn't a bound for all.
 - The compression, and that 3,000 sites of 100,000 close kin pack and unpack within five seconds each (test/full_size.stet).
 - That the sample collection is of close kin, and that a seed decides it.
 
