@@ -176,21 +176,6 @@ proof fn window_is_slice(
   }
 }
 
-proof fn stays_seated(group: Group, was: Seating, now: Seating) {
-  require group.is_seated(was),
-    now.max == was.max,
-    now.labels.size == was.labels.size,
-    now.rosters.size == was.rosters.size
-  require every row in group.rows { now.labels.get(row) == was.labels.get(row) }
-  require every row in group.rows {
-    roster.seat_of(now.seats, row) == roster.seat_of(was.seats, row)
-  }
-
-  require group.label == loose
-    or identical(now.rosters.get(group.label), was.rosters.get(group.label))
-  claim group.is_seated(now)
-}
-
 // Rewriting some neighboring groups leaves the others as they were.
 proof fn rewrite(
   front: [Group],
@@ -225,8 +210,6 @@ proof fn others_stay_seated(
   }
 
   claim every group in others { group.is_seated(now) }
-
-  prove every group in others { group.is_seated(now) } by { stays_seated(group, was, now) }
 }
 
 proof fn seated_means(group: Group, seating: Seating) {
