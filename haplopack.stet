@@ -114,6 +114,7 @@ pub unique type Packer {
   closed_sites: ProofOnly<List<List<Bool>>> = proof_only([]),   // The sites before `block`.
 }
   claim @finder.is_consistent(), @block.size < full_block_size
+  claim @finder.order.start == transform.original_order(@finder.order.rows.size)
   // The blocks that are closed and the one that's open hold just the sites that were added.
   claim meaning.begins_stream(
     @returned + @writer.output,
@@ -267,6 +268,7 @@ pub unique type Unpacker {
   pub readonly pushed: ProofOnly<List<u8>> = proof_only([]),  // All the bytes so far.
 }
   claim @restorer.is_consistent(), @decoder.fits(@haplotypes)
+  claim @restorer.order.start == transform.original_order(@restorer.order.rows.size)
   claim not @sites().is_empty() or @restorer.order.rows.is_empty()
   claim @sites().is_empty()
     or (@haplotypes == @restorer.order.rows.size

@@ -35,11 +35,21 @@ pub type Restorer {
   true_parts: List<Group> = [],
 } where labels.size == order.rows.size
 
-// With fewer rows than `min_grouped`, keeping groups would cost more than it saves.
-pub fn Restorer.new(haplotypes: Haplotypes, min_grouped: Size = 4096) -> Restorer {
-  claim result.is_consistent(), result.order.rows.size == haplotypes, result.order.sites.is_empty()
+// With fewer rows than this, keeping groups would cost more than it saves.
+const usual_min_grouped = 4096
 
-  order = Order.new(haplotypes)
+pub fn Restorer.new(haplotypes: Haplotypes, min_grouped: Size = usual_min_grouped) -> Restorer {
+  claim result.is_consistent(), result.order.rows.size == haplotypes, result.order.sites.is_empty()
+  claim result.order.start == transform.original_order(haplotypes)
+
+  Restorer.of(Order.new(haplotypes), min_grouped)
+}
+
+// Carries on from any order. The rows begin as one group, which the next sites split.
+pub fn Restorer.of(take order: Order, min_grouped: Size = usual_min_grouped) -> Restorer {
+  claim result.is_consistent(), identical(result.order, old order)
+
+  haplotypes = order.rows.size
   groups: List<Group> = [
     Group { history: 0, size: u32(haplotypes), label: 0, rows: proof_only(order.rows) },
   ]
@@ -59,7 +69,7 @@ pub fn Restorer.restore(edit self, ends: [u32]) -> List<Bool> {
   proved require @is_consistent(), transform.are_run_ends(ends, @order.rows.size)
   claim never panics
   claim terminates
-  claim @is_consistent(), @order.rows.size == before.size
+  claim @is_consistent(), @order.rows.size == before.size, @order.start == old @order.start
   claim result.size == before.size, result == site, @order.sites == old @order.sites + [site]
 
   @order.advance(ends)

@@ -1,4 +1,4 @@
-import ./model { partitioned, related_sites, run_ends }
+import ./model { partitioned, related_sites, run_ends, slow_order }
 
 // Restores the sites in turn, and returns the most groups that there were.
 fn most_groups(haplotypes: Haplotypes, sites: [List<Bool>]) -> Int {
@@ -42,4 +42,15 @@ test "the labels last when there are as many groups as there can be" {
   })
 
   expect most_groups(haplotypes, sites + sites) == 62
+}
+
+test "a restorer carries on from the order at any site" (haplotypes: u8, skipped: u8, seed: Int) {
+  sites = related_sites(haplotypes, 24, seed)
+  var rows = slow_order(haplotypes, sites[..skipped % 24])
+  var restorer = Restorer.of(Order.of(rows) else panic("it's an order"), min_grouped: 0)
+  for site in sites[skipped % 24..] {
+    expect restorer.restore(run_ends(rows.map(row => site[row]))) == site
+    rows = partitioned(rows, site)
+    expect restorer.order.rows == rows
+  }
 }

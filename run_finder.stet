@@ -65,6 +65,7 @@ pub type RunFinder {
 
 pub fn RunFinder.new(haplotypes: Haplotypes) -> RunFinder {
   claim result.is_consistent(), result.order.rows.size == haplotypes, result.order.sites.is_empty()
+  claim result.order.start == transform.original_order(haplotypes)
 
   // The labels are kept for the groups that hold most of the rows.
   smallest = (haplotypes / (2 * max_labels)).clamp(512, roster.max_rows / 4)
@@ -73,6 +74,7 @@ pub fn RunFinder.new(haplotypes: Haplotypes) -> RunFinder {
 
 pub fn RunFinder.with_sizes(haplotypes: Haplotypes, sizes: FamilySizes) -> RunFinder {
   claim result.is_consistent(), result.order.rows.size == haplotypes, result.order.sites.is_empty()
+  claim result.order.start == transform.original_order(haplotypes)
 
   order = Order.new(haplotypes)
   groups: List<Group> = [
@@ -100,6 +102,7 @@ pub fn RunFinder.find_runs(edit self, site: [Bool], edit ends: List<u32>) {
   claim terminates
   claim transform.are_run_ends(ends, site.size), transform.site_from(before, ends) == site
   claim @is_consistent(), @order.rows.size == site.size, @order.sites == old @order.sites + [site]
+  claim @order.start == old @order.start
 
   // With so few rows, keeping groups would cost more than it saves.
   if site.size < 8 * @sizes.min {

@@ -24,20 +24,49 @@ pub spec fn are_run_ends(ends: [u32], haplotypes: Int) -> Bool {
     and every i in 1..ends.size { ends[i - 1] < ends[i] }
 }
 
-// The rows, sorted by the sites so far read backwards.
+// The rows, sorted by the sites so far read backwards, with ties in the order that they started in.
 pub type Order {
   pub readonly rows: List<u32>,
   waiting: List<u32> = [],  // Rows that `advance` has set aside. At most half of them ever are.
-  pub readonly sites: ProofOnly<List<List<Bool>>> = proof_only([]),  // The sites so far.
+  pub readonly start: ProofOnly<List<u32>>,
+  pub readonly sites: ProofOnly<List<List<Bool>>> = proof_only([]),  // The sites since the start.
 } where rows.size < 1 << 32
   claim has_each_row_once(@rows)
-  claim @rows == order_after(@rows.size, @sites)
+  claim @rows == order_from(@start, @sites)
 
 pub fn Order.new(haplotypes: Haplotypes) -> Order {
   claim result.rows.size == haplotypes, result.sites.is_empty()
+  claim result.start == original_order(haplotypes)
 
-  var order = Order { rows: List.filled_by(haplotypes, row => u32(row)) }
-  order.waiting.reserve_exact(haplotypes / 2 + short_run)
+  Order.starting_with(List.filled_by(haplotypes, row => u32(row)))
+}
+
+// Carries on from an order that was stored. Returns none unless that has each row exactly once.
+pub fn Order.of(take rows: List<u32>) -> Order? {
+  require rows.size < 1 << 32
+  claim (result is not none) == has_each_row_once(old rows)
+  claim if result is some(order) {
+    order.rows == old rows and order.start == old rows and order.sites.is_empty()
+  }
+
+  var is_seen = List.filled(rows.size, false)
+  for at, row in rows {
+    invariant is_seen.size == rows.size
+    invariant rows[..at].all(seen => seen < rows.size) and rows[..at].all_distinct(seen => seen)
+    invariant every other in 0..rows.size { is_seen[other] == rows[..at].has(u32.wrap(other)) }
+
+    if row >= rows.size or is_seen[row] { return none }
+    is_seen[row] = true
+  }
+
+  Order.starting_with(rows)
+}
+
+fn Order.starting_with(take rows: List<u32>) -> Order {
+  proved require rows.size < 1 << 32, has_each_row_once(rows)
+
+  var order = Order { start: proof_only(rows), rows }
+  order.waiting.reserve_exact(order.rows.size / 2 + short_run)
   order
 }
 
@@ -46,7 +75,7 @@ pub simd fn Order.advance(edit self, ends: [u32]) {
   proved require are_run_ends(ends, @rows.size)
   claim never panics
   claim terminates
-  claim @rows.size == old @rows.size
+  claim @rows.size == old @rows.size, @start == old @start
   claim @rows == next_order(old @rows, site_from(old @rows, ends))
   claim @sites == old @sites + [site_from(old @rows, ends)]
 
@@ -255,9 +284,17 @@ pub spec fn next_order(rows: [u32], site: [Bool]) -> [u32] {
   rows_with(false, rows, site) + rows_with(true, rows, site)
 }
 
+pub spec fn original_order(haplotypes: Int) -> [u32] {
+  range_list(0, haplotypes).map(row => u32.wrap(row))
+}
+
+pub spec fn order_from(start: [u32], sites: [List<Bool>]) -> [u32] {
+  latest = sites.last() else return start
+  next_order(order_from(start, sites[..sites.size - 1]), latest)
+}
+
 pub spec fn order_after(haplotypes: Int, sites: [List<Bool>]) -> [u32] {
-  latest = sites.last() else return range_list(0, haplotypes).map(row => u32.wrap(row))
-  next_order(order_after(haplotypes, sites[..sites.size - 1]), latest)
+  order_from(original_order(haplotypes), sites)
 }
 
 // Whether these are all the rows, sorted by the sites read backwards, with ties in original order.

@@ -76,3 +76,8 @@ test "runs of any lengths are partitioned in place" (lengths: List<u8>, first: B
   order.advance(run_ends(site))
   expect order.rows == expected and order.waiting.size <= site.size / 2
 }
+
+test "a stored order is accepted exactly if it has each row once" {
+  rows: List<u32> = [u32(each(0..4)), u32(each(0..4)), u32(each(0..4))]
+  expect Order.of(rows)?.rows == if rows.sorted() == [0, 1, 2] { some(rows) } else { none }
+}
