@@ -1,12 +1,15 @@
 // The stream's header, blocks and checksums. Numbers are 32 bits, and little-endian.
 //
-//   header   "HPK1", the number of haplotypes, a checksum
+//   header   "HPK1", or "HPL1" if there are landmarks, the number of haplotypes, a checksum
 //   block    the payload's size in bytes, the payload, a checksum
 //
 // A stream is a header and then blocks, of which the last, and only the last, is empty. Each
 // checksum is the CRC-32C of the whole stream so far, so a block that's lost, repeated or moved is
 // noticed. The earlier checksums are left out of it, because the CRC of any bytes followed by their
 // own CRC is a constant, which would break that chain.
+//
+// With no landmarks, each payload is just sites. With them, its first byte is its Kind, and one who
+// reads from the start checks every block and skips all but the sites.
 
 // This reads outside bytes.
 must not panic
@@ -16,24 +19,43 @@ import ./refusal { Refusal }
 
 part proofs/blocks
 
-const magic = "HPK1"
-const header_size = 12
+const plain_magic = "HPK1"
+const landmarks_magic = "HPL1"
+const magic_size = 4
+pub const header_size = 12
 
 // What a block adds to its payload: the size and the checksum.
-const block_overhead = 8
+pub const block_overhead = 8
 
 // A block holds whole sites, and is closed once it has this many bytes. This is part of the format,
 // since a reader refuses a block that has grown further than one more site could take it.
 pub const full_block_size = 4096
 
+pub table Kind | byte: u8 {
+  sites        | 0
+  order        | 1
+  index        | 2
+  trailer      | 3
+}
+
+// Where a payload's sites begin, which is at its end if it has none.
+pub fn start_of_sites(payload: [u8], has_landmarks: Bool) -> Size {
+  claim result <= payload.size
+
+  if not has_landmarks { return 0 }
+  if payload.first() == Kind.sites.byte { 1 } else { payload.size }
+}
+
 // Holds the bytes that have been written and not yet taken.
 pub type Writer { pub readonly output: List<u8> = [], pub readonly checksum: u32 = 0 }
 
 // Starts a stream by writing its header.
-pub fn Writer.new(haplotypes: u32) -> Writer {
+pub fn Writer.new(haplotypes: u32, has_landmarks: Bool = false) -> Writer {
   claim is_header(result.output, haplotypes, result.checksum)
+  claim says_landmarks(result.output) == has_landmarks
 
   var writer = Writer {}
+  magic = if has_landmarks { landmarks_magic } else { plain_magic }
   writer.put_checked(magic, haplotypes.le_bytes())
   writer
 }
@@ -66,13 +88,18 @@ fn Writer.put_checked(edit self, prefix: [u8], body: [u8]) {
 
 // Reads a stream that arrives in pieces. A call that fails consumes nothing, so it would fail
 // again.
-pub type Reader { input: List<u8> = [], used: Size = 0, pub readonly checksum: u32 = 0 }
-  where used <= input.size
+pub type Reader {
+  input: List<u8> = [],
+  used: Size = 0,
+  pub readonly checksum: u32 = 0,
+  pub readonly has_landmarks: Bool = false,  // The header decides this.
+} where used <= input.size
 
 pub fn Reader.new() -> Reader { Reader {} }
 
 pub fn Reader.push(edit self, bytes: [u8]) {
   claim @unread() == (old self).unread() + bytes, @checksum == old @checksum
+  claim @has_landmarks == old @has_landmarks
 
   // Waiting until half has been used keeps the cost of moving the rest linear in the stream's size.
   if @used >= @input.size - @used {
@@ -91,11 +118,14 @@ pub fn Reader.read_header(edit self) -> u32? fails Refusal {
   spec has_arrived = bytes.size >= header_size
 
   claim (succeeds and result is not none)
-    == (has_arrived and bytes.starts_with(magic) and is_sound(bytes[..header_size], old @checksum))
+    == (has_arrived
+      and (bytes.starts_with(plain_magic) or bytes.starts_with(landmarks_magic))
+      and is_sound(bytes[..header_size], old @checksum))
   claim if succeeds and result is some(haplotypes) {
     haplotypes == bytes.load_le32(4)
       and @unread() == bytes[header_size..]
       and @checksum == bytes.load_le32(8)
+      and @has_landmarks == says_landmarks(bytes)
   } else {
     identical(self, old self)
   }
@@ -109,10 +139,13 @@ pub fn Reader.read_header(edit self) -> u32? fails Refusal {
     header_problem(bytes) == refusal and refusal != :truncated
   }
 
-  if not magic.bytes.starts_with(@unread().first_items(magic.size)) { fail :unknown_format }
+  magic = @unread().first_items(magic_size)
+  has_landmarks = landmarks_magic.bytes.starts_with(magic)
+  if not has_landmarks and not plain_magic.bytes.starts_with(magic) { fail :unknown_format }
   if @unread().size < header_size { return none }
-  haplotypes = @unread().load_le32(magic.size)
+  haplotypes = @unread().load_le32(magic_size)
   @consume_checked(header_size)
+  @has_landmarks = has_landmarks
   haplotypes
 }
 
@@ -126,6 +159,7 @@ pub fn Reader.read_block(edit self, max_payload: Size) -> List<u8>? fails Refusa
   claim (succeeds and result is not none)
     == (has_arrived and stated <= max_payload and is_sound(bytes[..stated + 8], old @checksum))
   claim if succeeds and result is none { not has_arrived }
+  claim @has_landmarks == old @has_landmarks
   claim if succeeds and result is some(payload) {
     payload == bytes[4..4 + stated]
       and @unread() == bytes[stated + 8..]
@@ -160,12 +194,19 @@ pub spec fn header_problem(bytes: [u8]) -> Refusal? {
 
   claim result is not none or bytes.size >= header_size
 
-  if not bytes[..min(bytes.size, 4)].is_prefix_of(magic.bytes) { return :unknown_format }
+  magic = bytes[..min(bytes.size, 4)]
+  if not magic.is_prefix_of(plain_magic.bytes) and not magic.is_prefix_of(landmarks_magic.bytes) {
+    return :unknown_format
+  }
+
   if bytes.size < header_size { return :truncated }
   if is_sound(bytes[..header_size], 0) { none } else { :bad_checksum }
 }
 
-// The same for a block, given the checksum before it.
+// Whether a sound header is that of a stream with landmarks.
+pub spec fn says_landmarks(bytes: [u8]) -> Bool { bytes.size > 2 and bytes[2] == 'L' }
+
+// Why these bytes don't begin with a sound block, given the checksum before it.
 pub spec fn block_problem(bytes: [u8], previous: u32, max_payload: Int) -> Refusal? {
   opaque
 

@@ -76,13 +76,24 @@ pub fn Decoder.read_runs(
   prove @outlook(stated, sites, nothing.bytes) == expected
   if haplotypes > @max_haplotypes { fail :too_many_haplotypes(@max_haplotypes) }
 
-  if @block_used == @block.size and not @has_ended {
+  while @block_used == @block.size and not @has_ended {
+    invariant @fits(stated) and @max_haplotypes == old @max_haplotypes
+    invariant @bytes_left() <= (old self).bytes_left()
+    invariant every more: More {
+      @outlook(stated, sites, more.bytes) == (old self).outlook(old stated, sites, more.bytes)
+    }
+
+    decreases @reader.unread().size
+
     spec before = self
+    prove @outlook(stated, sites, nothing.bytes) == expected
     prove @reader.unread() + nothing.bytes == @reader.unread()
     block = try @reader.read_block(full_block_size - 1 + run_code.max_size(haplotypes))
     @block_used = 0
     @block = block
+    @block_used = blocks.start_of_sites(@block, @reader.has_landmarks)
     @has_ended = @block.is_empty()
+    prove @block[@block_used..] == meaning.codes_in(@block, @reader.has_landmarks)
     prove every more: More {
       @outlook(stated, sites, more.bytes) == before.outlook(stated, sites, more.bytes)
     } by {
@@ -126,5 +137,6 @@ pub spec fn Decoder.outlook(self, stated: Haplotypes?, sites: [List<Bool>], more
 
   rest = meaning.of_payload(@block[@block_used..], haplotypes, sites)
   if rest.refusal is not none { return rest.within(@max_haplotypes) }
-  meaning.of_blocks(bytes, @reader.checksum, haplotypes, rest.sites).within(@max_haplotypes)
+  meaning.of_blocks(bytes, @reader.checksum, @reader.has_landmarks, haplotypes, rest.sites)
+    .within(@max_haplotypes)
 }

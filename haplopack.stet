@@ -119,6 +119,7 @@ pub unique type Packer {
   claim meaning.begins_stream(
     @returned + @writer.output,
     @writer.checksum,
+    false,
     @finder.order.rows.size,
     @closed_sites,
   )
@@ -191,12 +192,13 @@ inline fn put_sites(
   proved require meaning.begins_stream(
     returned + writer.output,
     writer.checksum,
+    false,
     haplotypes,
     before,
   )
   proved require meaning.holds_sites(payload, haplotypes, before, after),
     0 < payload.size <= meaning.max_payload(haplotypes)
-  claim meaning.begins_stream(returned + writer.output, writer.checksum, haplotypes, after)
+  claim meaning.begins_stream(returned + writer.output, writer.checksum, false, haplotypes, after)
 
   writer.put_block(payload)
   spec block = writer.output[old writer.output.size..]
@@ -206,6 +208,7 @@ inline fn put_sites(
     payload,
     old writer.checksum,
     writer.checksum,
+    false,
     haplotypes,
     before,
     after,
@@ -252,6 +255,7 @@ pub fn Packer.finish(take self) -> List<u8> {
     end,
     before.checksum,
     writer.checksum,
+    false,
     haplotypes,
     sites,
   )

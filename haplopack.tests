@@ -26,8 +26,8 @@ fn streamed(stream: [u8], piece_size: Int = 1000) -> Outcome {
 }
 
 // A stream with good checksums around any payloads.
-fn forged(haplotypes: u32, payloads: [List<u8>]) -> List<u8> {
-  var writer = blocks.Writer.new(haplotypes)
+fn forged(haplotypes: u32, payloads: [List<u8>], has_landmarks: Bool = false) -> List<u8> {
+  var writer = blocks.Writer.new(haplotypes, has_landmarks)
   for payload in payloads { writer.put_block(payload) }
   writer.take_output()
 }
@@ -185,6 +185,13 @@ test "a refusal is repeated by every later call" {
 
   unpacker.finish() catch e { refusals.push(e) }
   expect refusals == [refusal, refusal, refusal]
+}
+
+test "with landmarks, the blocks that hold no sites are checked and skipped" {
+  var stream = forged(3, [[1, 9, 9], [0, 0b100], [2], [0, 0b100], [3, 9], []], has_landmarks: true)
+  expect streamed(stream, each(1, 1000)) == Outcome { sites: [site_of("000"), site_of("000")] }
+  stream[17] ^= 1
+  expect streamed(stream) == Outcome { sites: [], refusal: :bad_checksum }
 }
 
 test "finishing early still checks the sites that weren't taken" {

@@ -20,7 +20,13 @@ pub spec fn of(stream: [u8]) -> Meaning {
     return Meaning { haplotypes: none, sites: [], refusal }
   }
 
-  of_blocks(stream[12..], blocks.number_at(stream, 8), blocks.number_at(stream, 4), [])
+  of_blocks(
+    stream[12..],
+    blocks.number_at(stream, 8),
+    blocks.says_landmarks(stream),
+    blocks.number_at(stream, 4),
+    [],
+  )
 }
 
 // Whether it's a sound stream of just these sites.
@@ -41,6 +47,7 @@ pub spec fn Meaning.within(self, max_haplotypes: Size) -> Meaning {
 pub spec fn of_blocks(
   bytes: [u8],
   checksum: u32,
+  has_landmarks: Bool,
   haplotypes: Haplotypes,
   sites: [List<Bool>],
 ) -> Meaning {
@@ -53,9 +60,21 @@ pub spec fn of_blocks(
 
   size = blocks.number_at(bytes, 0)
   if size == 0 { return of_end(bytes[8..], haplotypes, sites) }
-  payload = of_payload(bytes[4..4 + size], haplotypes, sites)
+  payload = of_payload(codes_in(bytes[4..4 + size], has_landmarks), haplotypes, sites)
   if payload.refusal is not none { return payload }
-  of_blocks(bytes[size + 8..], blocks.number_at(bytes, 4 + size), haplotypes, payload.sites)
+  of_blocks(
+    bytes[size + 8..],
+    blocks.number_at(bytes, 4 + size),
+    has_landmarks,
+    haplotypes,
+    payload.sites,
+  )
+}
+
+// The part of a block's payload that holds sites. With landmarks, that's what follows a zero.
+pub spec fn codes_in(payload: [u8], has_landmarks: Bool) -> [u8] {
+  if not has_landmarks { return payload }
+  if payload.size > 0 and payload[0] == 0 { payload[1..] } else { [] }
 }
 
 // Reads the sites of one block.

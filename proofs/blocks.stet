@@ -9,6 +9,7 @@ pub proof fn header_is_decided(bytes: [u8], more: [u8]) {
   claim if header_problem(bytes) is none {
     number_at(bytes + more, 4) == number_at(bytes, 4)
       and number_at(bytes + more, 8) == number_at(bytes, 8)
+      and says_landmarks(bytes + more) == says_landmarks(bytes)
       and (bytes + more)[header_size..] == bytes[header_size..] + more
   }
 }

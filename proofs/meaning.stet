@@ -20,12 +20,13 @@ pub spec fn holds_sites(
 pub spec fn begins_stream(
   bytes: [u8],
   checksum: u32,
+  has_landmarks: Bool,
   haplotypes: Haplotypes,
   sites: [List<Bool>],
 ) -> Bool {
   opaque
   every more: More {
-    of(bytes + more.bytes) == of_blocks(more.bytes, checksum, haplotypes, sites)
+    of(bytes + more.bytes) == of_blocks(more.bytes, checksum, has_landmarks, haplotypes, sites)
   }
 }
 
@@ -57,7 +58,7 @@ pub proof fn code_adds_site(
 
 pub proof fn header_begins_stream(header: [u8], checksum: u32, haplotypes: Haplotypes) {
   require blocks.is_header(header, haplotypes, checksum)
-  claim begins_stream(header, checksum, haplotypes, [])
+  claim begins_stream(header, checksum, blocks.says_landmarks(header), haplotypes, [])
 }
 
 pub proof fn block_adds_sites(
@@ -66,23 +67,26 @@ pub proof fn block_adds_sites(
   payload: [u8],
   previous: u32,
   checksum: u32,
+  has_landmarks: Bool,
   haplotypes: Haplotypes,
   before: [List<Bool>],
   after: [List<Bool>],
 ) {
-  require begins_stream(bytes, previous, haplotypes, before),
-    holds_sites(payload, haplotypes, before, after)
+  require begins_stream(bytes, previous, has_landmarks, haplotypes, before),
+    holds_sites(codes_in(payload, has_landmarks), haplotypes, before, after)
   require blocks.is_block(block, payload, previous, checksum),
     0 < payload.size <= max_payload(haplotypes)
-  claim begins_stream(bytes + block, checksum, haplotypes, after)
+  claim begins_stream(bytes + block, checksum, has_landmarks, haplotypes, after)
 
-  payload_is_read(payload, haplotypes, before, after)
+  payload_is_read(codes_in(payload, has_landmarks), haplotypes, before, after)
   blocks.block_is_accepted(block, payload, previous, checksum, max_payload(haplotypes))
   prove every more: More {
-    of(bytes + block + more.bytes) == of_blocks(more.bytes, checksum, haplotypes, after)
+    of(bytes + block + more.bytes)
+      == of_blocks(more.bytes, checksum, has_landmarks, haplotypes, after)
   } by {
     both = More { bytes: block + more.bytes }
-    prove of(bytes + both.bytes) == of_blocks(both.bytes, previous, haplotypes, before)
+    prove of(bytes + both.bytes)
+      == of_blocks(both.bytes, previous, has_landmarks, haplotypes, before)
   }
 }
 
@@ -102,17 +106,18 @@ pub proof fn empty_block_ends_stream(
   block: [u8],
   previous: u32,
   checksum: u32,
+  has_landmarks: Bool,
   haplotypes: Haplotypes,
   sites: [List<Bool>],
 ) {
-  require begins_stream(bytes, previous, haplotypes, sites),
+  require begins_stream(bytes, previous, has_landmarks, haplotypes, sites),
     blocks.is_block(block, [], previous, checksum)
   claim of(bytes + block) == Meaning { haplotypes, sites, refusal: none }
 
   blocks.block_is_accepted(block, [], previous, checksum, max_payload(haplotypes))
   unfold begins_stream
   end = More { bytes: block }
-  prove of(bytes + end.bytes) == of_blocks(end.bytes, previous, haplotypes, sites)
+  prove of(bytes + end.bytes) == of_blocks(end.bytes, previous, has_landmarks, haplotypes, sites)
 }
 
 // How the meaning of some bytes is related to that of the same bytes with more after them.
@@ -134,7 +139,14 @@ pub proof fn more_bytes(stream: [u8], more: [u8]) {
   claim leads_to(of(stream), of(stream + more), not more.is_empty())
 
   if blocks.header_problem(stream) is none {
-    more_blocks(stream[12..], more, blocks.number_at(stream, 8), blocks.number_at(stream, 4), [])
+    more_blocks(
+      stream[12..],
+      more,
+      blocks.number_at(stream, 8),
+      blocks.says_landmarks(stream),
+      blocks.number_at(stream, 4),
+      [],
+    )
   }
 }
 
@@ -142,13 +154,14 @@ proof fn more_blocks(
   bytes: [u8],
   more: [u8],
   checksum: u32,
+  has_landmarks: Bool,
   haplotypes: Haplotypes,
   sites: [List<Bool>],
 ) {
   decreases bytes.size
   claim leads_to(
-    of_blocks(bytes, checksum, haplotypes, sites),
-    of_blocks(bytes + more, checksum, haplotypes, sites),
+    of_blocks(bytes, checksum, has_landmarks, haplotypes, sites),
+    of_blocks(bytes + more, checksum, has_landmarks, haplotypes, sites),
     not more.is_empty(),
   )
 
@@ -156,8 +169,15 @@ proof fn more_blocks(
 
   if problem is none {
     size = blocks.number_at(bytes, 0)
-    after = of_payload(bytes[4..4 + size], haplotypes, sites).sites
-    more_blocks(bytes[size + 8..], more, blocks.number_at(bytes, 4 + size), haplotypes, after)
+    after = of_payload(codes_in(bytes[4..4 + size], has_landmarks), haplotypes, sites).sites
+    more_blocks(
+      bytes[size + 8..],
+      more,
+      blocks.number_at(bytes, 4 + size),
+      has_landmarks,
+      haplotypes,
+      after,
+    )
   }
 }
 
@@ -178,6 +198,7 @@ pub proof fn changed_byte(stream: [u8], at: Int, byte: u8) {
       at - 12,
       byte,
       blocks.number_at(stream, 8),
+      blocks.says_landmarks(stream),
       blocks.number_at(stream, 4),
       [],
     )
@@ -189,18 +210,19 @@ proof fn changed_blocks(
   at: Int,
   byte: u8,
   checksum: u32,
+  has_landmarks: Bool,
   haplotypes: Haplotypes,
   sites: [List<Bool>],
 ) {
   spec changed = bytes.with_item_at(at, byte)
 
   require 0 <= at < bytes.size, byte != bytes[at], not is_size_in_blocks(bytes, at)
-  require of_blocks(bytes, checksum, haplotypes, sites).refusal is none
+  require of_blocks(bytes, checksum, has_landmarks, haplotypes, sites).refusal is none
   decreases bytes.size
 
-  claim of_blocks(changed, checksum, haplotypes, sites).refusal is not none
-  claim of_blocks(changed, checksum, haplotypes, sites).sites
-    == of_blocks(bytes[..at], checksum, haplotypes, sites).sites
+  claim of_blocks(changed, checksum, has_landmarks, haplotypes, sites).refusal is not none
+  claim of_blocks(changed, checksum, has_landmarks, haplotypes, sites).sites
+    == of_blocks(bytes[..at], checksum, has_landmarks, haplotypes, sites).sites
 
   blocks.changed_block(bytes, at, byte, checksum, max_payload(haplotypes))
   size = blocks.number_at(bytes, 0)
@@ -208,12 +230,13 @@ proof fn changed_blocks(
   if at >= next {
     prove bytes == bytes[..at] + bytes[at..] and changed == bytes[..at] + changed[at..]
     blocks.block_is_decided(bytes[..at], bytes[at..], checksum, max_payload(haplotypes))
-    after = of_payload(bytes[4..4 + size], haplotypes, sites).sites
+    after = of_payload(codes_in(bytes[4..4 + size], has_landmarks), haplotypes, sites).sites
     changed_blocks(
       bytes[next..],
       at - next,
       byte,
       blocks.number_at(bytes, 4 + size),
+      has_landmarks,
       haplotypes,
       after,
     )
