@@ -47,7 +47,11 @@ pub fn start_of_sites(payload: [u8], has_landmarks: Bool) -> Size {
 }
 
 // Holds the bytes that have been written and not yet taken.
-pub type Writer { pub readonly output: List<u8> = [], pub readonly checksum: u32 = 0 }
+pub type Writer {
+  pub readonly output: List<u8> = [],
+  pub readonly checksum: u32 = 0,
+  pub readonly position: u64 = 0,  // The stream's size so far, in the 64 bits that an index has.
+}
 
 // Starts a stream by writing its header.
 pub fn Writer.new(haplotypes: u32, has_landmarks: Bool = false) -> Writer {
@@ -84,6 +88,7 @@ fn Writer.put_checked(edit self, prefix: [u8], body: [u8]) {
   @output.extend(prefix)
   @output.extend(body)
   @output.put_le32(@checksum)
+  @position +%= u64(prefix.size + body.size + 4)
 }
 
 // Reads a stream that arrives in pieces. A call that fails consumes nothing, so it would fail
