@@ -12,6 +12,7 @@ must not panic
 import system
 import ./blocks { full_block_size }
 import ./decoder { Decoder }
+import ./landmarks { Marker }
 import ./meaning { More }
 import ./refusal
 import ./restorer { Restorer }
@@ -21,6 +22,9 @@ import ./transform
 
 pub type Haplotypes = transform.Haplotypes
 pub type Refusal = refusal.Refusal
+
+// How many sites there are from one landmark to the next.
+pub type Spacing = landmarks.Spacing
 
 // A site didn't have one allele for each haplotype.
 pub data WrongSiteSize { expected: Size, found: Size }
@@ -35,7 +39,7 @@ WrongSiteSize is Shown {
 pub data Collection { haplotypes: Haplotypes, sites: List<List<Bool>> }
 
 // Packs a whole collection. To keep only one site in memory, use a Packer.
-pub fn pack(collection: Collection) -> List<u8> fails WrongSiteSize {
+pub fn pack(collection: Collection, spacing: Spacing? = none) -> List<u8> fails WrongSiteSize {
   claim never panics
   claim terminates
   claim succeeds == every site in collection.sites { site.size == collection.haplotypes }
@@ -43,7 +47,7 @@ pub fn pack(collection: Collection) -> List<u8> fails WrongSiteSize {
     meaning.of(result).is_whole(collection.haplotypes, collection.sites)
   }
 
-  var packer = Packer.new(collection.haplotypes), stream = List<u8>()
+  var packer = Packer.new(collection.haplotypes, spacing), stream = List<u8>()
   for i, site in collection.sites {
     invariant packer.order().size == collection.haplotypes
       and packer.returned == stream
@@ -107,30 +111,33 @@ pub fn unpack(
 // Packs one site at a time. The stream is all that `add` and `finish` return, in order.
 pub unique type Packer {
   writer: blocks.Writer,
+  marker: Marker?,  // It's none if there are no landmarks.
   block: List<u8> = [],
   finder: RunFinder,
   ends: List<u32> = [],
   pub readonly returned: ProofOnly<List<u8>> = proof_only([]),  // All that `add` has returned.
   closed_sites: ProofOnly<List<List<Bool>>> = proof_only([]),   // The sites before `block`.
 }
-  claim @finder.is_consistent(), @block.size < full_block_size
+  claim @finder.is_consistent(), @block.size + Int(@marker is not none) < full_block_size
   claim @finder.order.start == transform.original_order(@finder.order.rows.size)
   // The blocks that are closed and the one that's open hold just the sites that were added.
   claim meaning.begins_stream(
     @returned + @writer.output,
     @writer.checksum,
-    false,
+    @marker is not none,
     @finder.order.rows.size,
     @closed_sites,
   )
   claim meaning.holds_sites(@block, @finder.order.rows.size, @closed_sites, @sites())
 
-pub fn Packer.new(haplotypes: Haplotypes) -> Packer {
+// With a spacing, the stream has landmarks, from which a Region can start reading.
+pub fn Packer.new(haplotypes: Haplotypes, spacing: Spacing? = none) -> Packer {
   claim result.order().size == haplotypes, result.returned.is_empty(), result.sites().is_empty()
 
-  writer = blocks.Writer.new(u32(haplotypes))
+  writer = blocks.Writer.new(u32(haplotypes), spacing is not none)
+  marker = spacing.map(sites => Marker.new(sites, writer.output))
   proof meaning.header_begins_stream(writer.output, writer.checksum, haplotypes)
-  Packer { writer, finder: RunFinder.new(haplotypes) }
+  Packer { writer, marker, finder: RunFinder.new(haplotypes) }
 }
 
 // Packs the next site, and returns the stream's next bytes, of which there are often none yet.
@@ -151,6 +158,8 @@ pub fn Packer.add(edit self, site: [Bool]) -> List<u8> fails WrongSiteSize {
     fail WrongSiteSize { expected: haplotypes, found: site.size }
   }
 
+  if @marker is some(marker) and marker.is_stretch_full() { @start_stretch() }
+
   spec (earlier, payload) = (@sites(), @block)
   @finder.find_runs(site, edit @ends)
   run_code.write(@ends, edit @block)
@@ -162,9 +171,13 @@ pub fn Packer.add(edit self, site: [Bool]) -> List<u8> fails WrongSiteSize {
     @closed_sites,
     earlier,
   )
-  if @block.size >= full_block_size {
+  if edit @marker is some(marker) { marker.count_site() }
+
+  // With landmarks, the block's kind takes a byte.
+  if @block.size + Int(@marker is not none) >= full_block_size {
     put_sites(
       edit @writer,
+      edit @marker,
       @block,
       @returned,
       proof_only(haplotypes),
@@ -180,9 +193,34 @@ pub fn Packer.add(edit self, site: [Bool]) -> List<u8> fails WrongSiteSize {
   output
 }
 
+fn Packer.start_stretch(edit self) {
+  @close_block()
+  if edit @marker is some(marker) { marker.put_landmark(@finder.order.rows, edit @writer) }
+}
+
+// Writes any sites that are waiting for their block to fill.
+fn Packer.close_block(edit self) {
+  claim @closed_sites == @sites()
+
+  proof meaning.payload_is_read(@block, @finder.order.rows.size, @closed_sites, @sites())
+  if @block.is_empty() { return }
+  put_sites(
+    edit @writer,
+    edit @marker,
+    @block,
+    @returned,
+    proof_only(@finder.order.rows.size),
+    @closed_sites,
+    @finder.order.sites,
+  )
+  @block.clear()
+  @closed_sites = @finder.order.sites
+}
+
 // Writes the block that takes the stream from one list of sites to the next.
 inline fn put_sites(
   edit writer: blocks.Writer,
+  edit marker: Marker?,
   payload: [u8],
   returned: ProofOnly<List<u8>>,
   haplotypes: ProofOnly<Haplotypes>,
@@ -192,13 +230,21 @@ inline fn put_sites(
   proved require meaning.begins_stream(
     returned + writer.output,
     writer.checksum,
-    false,
+    marker is not none,
     haplotypes,
     before,
   )
   proved require meaning.holds_sites(payload, haplotypes, before, after),
-    0 < payload.size <= meaning.max_payload(haplotypes)
-  claim meaning.begins_stream(returned + writer.output, writer.checksum, false, haplotypes, after)
+    0 < payload.size <= meaning.max_payload(haplotypes) - Int(marker is not none)
+  claim meaning.begins_stream(
+    returned + writer.output,
+    writer.checksum,
+    marker is not none,
+    haplotypes,
+    after,
+  )
+
+  if edit marker is some(present) { return present.put_sites(payload, edit writer) }
 
   writer.put_block(payload)
   spec block = writer.output[old writer.output.size..]
@@ -232,20 +278,10 @@ pub fn Packer.finish(take self) -> List<u8> {
   claim terminates
   claim meaning.of(old @returned + result).is_whole((old self).order().size, (old self).sites())
 
-  spec (haplotypes, returned, closed, sites) =
-    (@finder.order.rows.size, @returned, @closed_sites, @sites())
-  proof meaning.payload_is_read(@block, haplotypes, closed, sites)
-  var writer = take @writer
-  if not @block.is_empty() {
-    put_sites(
-      edit writer,
-      @block,
-      proof_only(returned),
-      proof_only(haplotypes),
-      proof_only(closed),
-      proof_only(sites),
-    )
-  }
+  @close_block()
+  spec (haplotypes, returned, sites) = (@finder.order.rows.size, @returned, @sites())
+  var writer = take @writer, marker = take @marker
+  if edit marker is some(present) { present.put_trailer(edit writer) }
 
   spec before = writer
   writer.put_block([])
@@ -255,7 +291,7 @@ pub fn Packer.finish(take self) -> List<u8> {
     end,
     before.checksum,
     writer.checksum,
-    false,
+    marker is not none,
     haplotypes,
     sites,
   )

@@ -2,8 +2,8 @@ import codec
 import ./model { partitioned, random_sites, related_sites, run_ends, site_of, slow_order }
 import ./proved
 
-fn packed(haplotypes: Haplotypes, sites: [List<Bool>]) -> List<u8> {
-  pack(Collection { haplotypes, sites })
+fn packed(haplotypes: Haplotypes, sites: [List<Bool>], spacing: Spacing? = none) -> List<u8> {
+  pack(Collection { haplotypes, sites }, spacing)
 }
 
 // What a caller sees of a stream: the sites that it's given, and then any refusal.
@@ -289,4 +289,42 @@ test "a stored stream still reads, and is still what's written" {
   collection = Collection { haplotypes: 5, sites: [site_of("10110"), site_of("01011")] }
   expect unpack(stream) == collection
   expect pack(collection) == stream
+}
+
+test "with landmarks, every allele and order comes back, however the stream is cut up" (
+  rows: u8,
+  length: u8,
+  seed: Int,
+  gap: u8,
+  cut: u8,
+) {
+  sites = random_sites(rows, length % 20, seed)
+  stream = packed(rows, sites, Int(gap % 8) + 1)
+  expect streamed(stream, Int(cut) + 1) == Outcome { sites }
+
+  var unpacker = Unpacker.new()
+  unpacker.push(stream)
+  for i, site in sites {
+    expect unpacker.next() == site and unpacker.order() == slow_order(rows, sites[..i + 1])
+  }
+}
+
+test "with landmarks, the largest block that a packer can write comes back" {
+  sites = List.filled(full_block_size - 2, site_of("000000")) + [site_of("011001")]
+  stream = packed(6, sites, Int.max_value())
+  expect stream.le32(12) == u32(full_block_size - 1 + run_code.max_size(6))
+  expect streamed(stream) == Outcome { sites }
+}
+
+test "with landmarks, a stream that's cut, extended or has a bit flipped is refused" {
+  sites = random_sites(20, 7, 1)
+  var stream = packed(20, sites, 3)
+  expect streamed(stream + [0]) == Outcome { sites, refusal: :trailing_bytes }
+  for size in 0..stream.size { expect unpack(stream[..size]) fails :truncated }
+  for bit in 0..8 * stream.size {
+    stream[bit / 8] ^= u8(1) << (bit % 8)
+    outcome = streamed(stream)
+    expect outcome.refusal is not none and sites.starts_with(outcome.sites)
+    stream[bit / 8] ^= u8(1) << (bit % 8)
+  }
 }

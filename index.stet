@@ -43,7 +43,7 @@ pub fn Entry.read(bytes: [u8]) -> Entry {
 }
 
 // This mustn't be the CRC-32C. A block ends with its own, which would cancel out its payload.
-pub fn digest_of(bytes: [u8]) -> u32 { crc.crc32(0, bytes) }
+pub fn digest_of(bytes: [u8], earlier: u32 = 0) -> u32 { crc.crc32(earlier, bytes) }
 
 // Writes a block, and returns its entry.
 pub fn put_block(edit writer: blocks.Writer, kind: Kind, body: [u8], landmark: u64) -> Entry {

@@ -1,0 +1,102 @@
+// The layout of a stream with landmarks, and the part of a Packer that writes it. After the header,
+// each stretch has these blocks (blocks.stet):
+//
+//   order     The order before the landmark's site, up to 1,000 rows to a block. Each row takes the
+//             fewest whole bytes that hold the last row's number. The first stretch has none.
+//   sites     Whole sites, as in a stream with no landmarks.
+//   index     Among and after those, a tree that lists them (index.stet).
+//
+// A second tree lists the roots of the stretches' trees. Its blocks come between stretches, so that
+// no block inside one stretch is needed to find another. Then come the trailer and the empty block.
+//
+//   trailer   The stream's size, the number of sites and the spacing (64 bits each), the entry of
+//             the second tree's root, and a digest of the header and of the trailer's block so far.
+
+import ./blocks { Kind, block_overhead }
+import ./index { Entry, Tree }
+import ./transform { Haplotypes }
+
+pub type Spacing = Int where it >= 1
+
+// At four bytes each, this many still fit in a full block.
+const rows_per_block = 1_000
+
+const trailer_fields_size = 24 + index.entry_size
+const trailer_payload_size = 1 + trailer_fields_size + 4
+
+// The trailer's block and the empty one.
+pub const tail_size = trailer_payload_size + 2 * block_overhead
+
+pub type Marker {
+  spacing: Spacing,
+  header_digest: u32,
+  sites: u64 = 0,
+  landmark: u64 = 0,  // The latest one.
+  stretch: Tree,
+  stretches: Tree,
+}
+
+pub fn Marker.new(spacing: Spacing, header: [u8]) -> Marker {
+  Marker {
+    spacing,
+    header_digest: index.digest_of(header),
+    stretch: Tree.new(),
+    stretches: Tree.new(),
+  }
+}
+
+pub fn Marker.count_site(edit self) { @sites +%= 1 }
+
+pub fn Marker.is_stretch_full(self) -> Bool { @sites -% @landmark == u64(@spacing) }
+
+pub fn Marker.put_sites(edit self, codes: [u8], edit writer: blocks.Writer) {
+  require codes.size < 1 << 31
+
+  @stretch.add(index.put_block(edit writer, :sites, codes, @landmark), edit writer)
+}
+
+// Ends a stretch whose sites have all been written, and starts the next with this order.
+pub fn Marker.put_landmark(edit self, rows: [u32], edit writer: blocks.Writer) {
+  require rows.size < 1 << 32
+
+  @end_stretch(edit writer)
+  @landmark = @sites
+  for part in rows.chunks(rows_per_block) {
+    bytes = row_bytes(part, rows.size)
+    @stretch.add(index.put_block(edit writer, :order, bytes, @landmark), edit writer)
+  }
+}
+
+// Writes all that comes between the last site and the empty block.
+pub fn Marker.put_trailer(edit self, edit writer: blocks.Writer) {
+  @end_stretch(edit writer)
+  root = @stretches.close(@landmark, edit writer)
+
+  var payload: List<u8> = [Kind.trailer.byte]
+  payload.put_le64(writer.position +% tail_size)
+  payload.put_le64(@sites)
+  payload.put_le64(u64(@spacing))
+  root.write(edit payload)
+  covered = concat([u32(trailer_payload_size).le_bytes(), payload])
+  payload.put_le32(index.digest_of(covered, @header_digest))
+  writer.put_block(payload)
+}
+
+fn Marker.end_stretch(edit self, edit writer: blocks.Writer) {
+  @stretches.add(@stretch.close(@landmark, edit writer), edit writer)
+}
+
+table row_size(haplotypes: Haplotypes) -> Size {
+  0..=0x100             => 1
+  0x101..=0x1_0000      => 2
+  0x1_0001..=0x100_0000 => 3
+  else                  => 4
+}
+
+fn row_bytes(rows: [u32], haplotypes: Haplotypes) -> List<u8> {
+  claim result.size <= 4 * rows.size
+
+  var bytes = List<u8>()
+  for row in rows { bytes.extend(row.le_bytes()[..row_size(haplotypes)]) }
+  bytes
+}
