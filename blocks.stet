@@ -91,6 +91,13 @@ fn Writer.put_checked(edit self, prefix: [u8], body: [u8]) {
   @position +%= u64(prefix.size + body.size + 4)
 }
 
+// Whether these are a stream's last twelve bytes: a checksum, and the empty block that follows it.
+pub fn is_end(bytes: [u8]) -> Bool {
+  require bytes.size == 4 + block_overhead
+
+  bytes.load_le32(4) == 0 and bytes.load_le32(8) == crc.crc32c(bytes.load_le32(0), bytes[4..8])
+}
+
 // Reads a stream that arrives in pieces. A call that fails consumes nothing, so it would fail
 // again.
 pub type Reader {

@@ -15,8 +15,8 @@ pub type Decoder {
   pub readonly ends: List<u32> = [],
 } where block_used <= block.size
 
-pub fn Decoder.new(max_haplotypes: Size) -> Decoder {
-  Decoder { max_haplotypes, reader: blocks.Reader.new() }
+pub fn Decoder.new(max_haplotypes: Size, take reader: blocks.Reader) -> Decoder {
+  Decoder { max_haplotypes, reader }
 }
 
 pub fn Decoder.push(edit self, bytes: [u8]) { @reader.push(bytes) }

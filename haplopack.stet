@@ -15,6 +15,7 @@ import ./decoder { Decoder }
 import ./landmarks { Marker }
 import ./meaning { More }
 import ./refusal
+import ./regions
 import ./restorer { Restorer }
 import ./run_code
 import ./run_finder { RunFinder }
@@ -25,6 +26,9 @@ pub type Refusal = refusal.Refusal
 
 // How many sites there are from one landmark to the next.
 pub type Spacing = landmarks.Spacing
+
+// The numbers of haplotypes and sites in a stream.
+pub type Counts = regions.Counts
 
 // A site didn't have one allele for each haplotype.
 pub data WrongSiteSize { expected: Size, found: Size }
@@ -106,6 +110,16 @@ pub fn unpack(
   haplotypes = unpacker.haplotypes else fail :truncated
   unpacker.finish()
   Collection { haplotypes, sites }
+}
+
+// Counts a stream of `stream_size` bytes. `fetch(at, size)` returns that range of it, or none if
+// it's not all there. With landmarks this reads just the two ends, and without them all of it.
+pub fn count<E>(
+  stream_size: Size,
+  fetch: fn(Size, Size) -> List<u8>? fails E,
+  max_haplotypes: Size = system.default_decode_limit,
+) -> Counts fails Refusal | E {
+  regions.count(stream_size, fetch, max_haplotypes)
 }
 
 // Packs one site at a time. The stream is all that `add` and `finish` return, in order.
@@ -325,7 +339,7 @@ pub fn Unpacker.new(max_haplotypes: Size = system.default_decode_limit) -> Unpac
     result.sites().is_empty(),
     result.max_haplotypes() == max_haplotypes
 
-  Unpacker { decoder: Decoder.new(max_haplotypes), restorer: Restorer.new(0) }
+  Unpacker { decoder: Decoder.new(max_haplotypes, blocks.Reader.new()), restorer: Restorer.new(0) }
 }
 
 // Adds the next piece of the stream, which can be of any size.

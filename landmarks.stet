@@ -14,6 +14,7 @@
 
 import ./blocks { Kind, block_overhead }
 import ./index { Entry, Tree }
+import ./refusal { Refusal }
 import ./transform { Haplotypes }
 
 pub type Spacing = Int where it >= 1
@@ -84,6 +85,29 @@ pub fn Marker.put_trailer(edit self, edit writer: blocks.Writer) {
 
 fn Marker.end_stretch(edit self, edit writer: blocks.Writer) {
   @stretches.add(@stretch.close(@landmark, edit writer), edit writer)
+}
+
+pub data Trailer { sites: Size, spacing: Spacing, root: Entry }
+
+// Reads the last `tail_size` bytes of a stream that has this header and this size.
+pub fn Trailer.read(header: [u8], tail: [u8], stream_size: Size) -> Trailer fails Refusal {
+  require tail.size == tail_size
+
+  // A damaged trailer can't be told from whatever a cut has left at the end.
+  covered = tail[..5 + trailer_fields_size]
+  digest = index.digest_of(covered, index.digest_of(header))
+  if digest != tail.load_le32(covered.size) or not blocks.is_end(tail[covered.size + 4..]) {
+    fail :truncated
+  }
+
+  fields = covered[5..]
+  if u64(stream_size) < fields.load_le64(0) { fail :truncated }
+  if u64(stream_size) > fields.load_le64(0) { fail :trailing_bytes }
+  Trailer {
+    sites: Size.of(fields.load_le64(8)) else fail :malformed,
+    spacing: Spacing.of(fields.load_le64(16)) else fail :malformed,
+    root: Entry.read(fields[24..]),
+  }
 }
 
 table row_size(haplotypes: Haplotypes) -> Size {

@@ -1,0 +1,45 @@
+// Reads a stream through from its start, which is the only way to read one with no landmarks.
+
+import ./blocks { full_block_size }
+import ./decoder { Decoder }
+import ./ranges
+import ./refusal { Refusal }
+import ./transform { Haplotypes }
+
+pub type Scan {
+  haplotypes: Haplotypes,
+  stream_size: Size,
+  asked: Size,  // How much of the stream has been asked for.
+  decoder: Decoder,
+  pub readonly sites: Size = 0,  // How many have been read.
+}
+  claim @decoder.fits(@haplotypes), @sites + @decoder.bytes_left() <= @asked <= @stream_size
+
+// `reader` has read the header, and holds nothing more.
+pub fn Scan.new(take reader: blocks.Reader, haplotypes: Haplotypes, stream_size: Size) -> Scan {
+  proved require reader.unread().is_empty(), stream_size >= blocks.header_size
+
+  decoder = Decoder.new(haplotypes, reader)
+  Scan { haplotypes, stream_size, asked: blocks.header_size, decoder }
+}
+
+// Reads the next site's runs. Returns false if the stream has ended, and all of it is sound.
+pub fn Scan.read_runs<E>(edit self, fetch: fn(Size, Size) -> List<u8>? fails E) -> Bool
+    fails Refusal | E {
+  loop {
+    var stated: Haplotypes? = @haplotypes
+    if @decoder.read_runs(edit stated, proof_only([])) is not none {
+      @sites += 1
+      return true
+    }
+
+    if @asked == @stream_size {
+      if not @decoder.has_ended { fail Refusal.truncated }
+      return false
+    }
+
+    piece = ranges.ask_for(@asked, min(@stream_size - @asked, full_block_size), fetch)
+    @decoder.push(piece)
+    @asked += piece.size
+  }
+}
