@@ -30,6 +30,10 @@ pub type Spacing = landmarks.Spacing
 // The numbers of haplotypes and sites in a stream.
 pub type Counts = regions.Counts
 
+// Reads some of a stream's sites, without unpacking all those before them if it has landmarks.
+pub type Region = regions.Region
+pub type PastTheEnd = regions.PastTheEnd
+
 // A site didn't have one allele for each haplotype.
 pub data WrongSiteSize { expected: Size, found: Size }
 

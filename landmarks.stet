@@ -124,3 +124,13 @@ fn row_bytes(rows: [u32], haplotypes: Haplotypes) -> List<u8> {
   for row in rows { bytes.extend(row.le_bytes()[..row_size(haplotypes)]) }
   bytes
 }
+
+// Undoes `row_bytes`.
+pub fn rows_in(bytes: [u8], haplotypes: Haplotypes) -> List<u32> {
+  size = row_size(haplotypes)
+  List.filled_by(bytes.size / size, i => {
+    var row = [u8(0); 4]
+    row[..size].copy_from(bytes[i * size..(i + 1) * size])
+    row.load_le32(0)
+  })
+}

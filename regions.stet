@@ -1,13 +1,25 @@
 // Answers questions about a stream that the caller holds, by asking for ranges of its bytes.
 
+import system
 import ./blocks
 import ./landmarks { Trailer }
 import ./ranges
 import ./refusal { Refusal }
+import ./restorer { Restorer }
 import ./scan { Scan }
+import ./stretches { Stretches }
 import ./transform { Haplotypes }
 
 pub data Counts { haplotypes: Haplotypes, sites: Size }
+
+// A region went past the end of a stream, which has this many sites.
+pub data PastTheEnd { sites: Size }
+
+PastTheEnd is Shown {
+  fn text(self) -> Text {
+    "the region goes past the end of the stream's {@sites.with_noun("site", "sites")}"
+  }
+}
 
 // How a stream can be read, once its header has been.
 type Layout = plain(Scan) | indexed(Trailer)
@@ -22,9 +34,94 @@ pub fn count<E>(
     :indexed(trailer) => Counts { haplotypes, sites: trailer.sites }
     :plain(start) => {
       var rest = start
-      while rest.read_runs(fetch) {}
-      Counts { haplotypes, sites: rest.sites }
+      Counts { haplotypes, sites: rest.count_all(fetch) }
     }
+  }
+}
+
+pub unique type Region {
+  pub readonly haplotypes: Haplotypes,
+  first: Size,
+  end: Int,
+  at: Int,  // The number of the next site to restore, which may be before `first`.
+  source: Source,
+  restorer: Restorer,
+}
+  claim @restorer.is_consistent()
+
+// Where a region gets each site's runs.
+type Source = plain(Scan) | indexed(Stretches)
+
+// Opens the region of `sites` sites from site `first`, in a stream of `stream_size` bytes.
+// `fetch(at, size)` returns that range of the stream, or none if it's not all there. The stream
+// says how many haplotypes to make room for, so set the limit if you don't trust it.
+pub fn Region.open<E>(
+  stream_size: Size,
+  fetch: fn(Size, Size) -> List<u8>? fails E,
+  first: Size,
+  sites: Size,
+  max_haplotypes: Size = system.default_decode_limit,
+) -> Region fails Refusal | PastTheEnd | E {
+  (haplotypes, layout) = read_layout(stream_size, fetch, max_haplotypes)
+  end = first + sites
+  var landmark: Size = 0, restorer = Restorer.new(0)
+  source: Source = match take layout {
+    :plain(start) => :plain(start)
+    :indexed(trailer) => {
+      if end > trailer.sites { fail PastTheEnd { sites: trailer.sites } }
+      landmark = first - first % trailer.spacing
+      var rest = Stretches.new(trailer.root, landmark, haplotypes, stream_size)
+      if landmark > 0 and sites > 0 { restorer = Restorer.of(rest.read_order(fetch)) }
+      :indexed(rest)
+    }
+  }
+
+  // An empty region touches no stretch, so it restores nothing.
+  Region { haplotypes, first, end, at: if sites > 0 { landmark } else { end }, source, restorer }
+}
+
+// Returns the region's next site, with its alleles in their original rows, or none after the last.
+// With no landmarks, the call after the last site checks the rest of the stream. A call that fails
+// loses no site, so it can be tried again.
+pub fn Region.next<E>(edit self, fetch: fn(Size, Size) -> List<u8>? fails E) -> List<Bool>?
+    fails Refusal | PastTheEnd | E {
+  while @at < @end {
+    @source.read_runs(fetch)
+
+    // This waits for the first site, so that a header alone can't cost gigabytes.
+    if @restorer.order.rows.size != @haplotypes { @restorer = Restorer.new(@haplotypes) }
+
+    site = @restorer.restore(@source.ends())
+    @at += 1
+    if @at > @first { return site }
+  }
+
+  if edit @source is :plain(rest) {
+    sites = rest.count_all(fetch)
+    if @end > sites { fail PastTheEnd { sites } }
+  }
+
+  none
+}
+
+// The rows, sorted by all the stream's sites up to the one that `next` last returned, read
+// backwards, with ties in original order. It's empty until `next` has returned a site.
+pub fn Region.order(self) -> [u32] {
+  if @at > @first { @restorer.order.rows } else { [] }
+}
+
+fn Source.read_runs<E>(edit self, fetch: fn(Size, Size) -> List<u8>? fails E)
+    fails Refusal | PastTheEnd | E {
+  match edit self {
+    :plain(rest) => if not rest.read_runs(fetch) { fail PastTheEnd { sites: rest.sites } }
+    :indexed(rest) => rest.read_runs(fetch)
+  }
+}
+
+fn Source.ends(self) -> [u32] {
+  match self {
+    :plain(rest) => rest.decoder.ends
+    :indexed(rest) => rest.ends
   }
 }
 

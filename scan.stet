@@ -7,10 +7,10 @@ import ./refusal { Refusal }
 import ./transform { Haplotypes }
 
 pub type Scan {
-  haplotypes: Haplotypes,
+  pub readonly haplotypes: Haplotypes,
   stream_size: Size,
   asked: Size,  // How much of the stream has been asked for.
-  decoder: Decoder,
+  pub readonly decoder: Decoder,
   pub readonly sites: Size = 0,  // How many have been read.
 }
   claim @decoder.fits(@haplotypes), @sites + @decoder.bytes_left() <= @asked <= @stream_size
@@ -26,6 +26,9 @@ pub fn Scan.new(take reader: blocks.Reader, haplotypes: Haplotypes, stream_size:
 // Reads the next site's runs. Returns false if the stream has ended, and all of it is sound.
 pub fn Scan.read_runs<E>(edit self, fetch: fn(Size, Size) -> List<u8>? fails E) -> Bool
     fails Refusal | E {
+  claim @haplotypes == old @haplotypes
+  claim if succeeds and result { transform.are_run_ends(@decoder.ends, @haplotypes) }
+
   loop {
     var stated: Haplotypes? = @haplotypes
     if @decoder.read_runs(edit stated, proof_only([])) is not none {
@@ -42,4 +45,11 @@ pub fn Scan.read_runs<E>(edit self, fetch: fn(Size, Size) -> List<u8>? fails E) 
     @decoder.push(piece)
     @asked += piece.size
   }
+}
+
+// Checks the rest of the stream, and returns how many sites it has in all.
+pub fn Scan.count_all<E>(edit self, fetch: fn(Size, Size) -> List<u8>? fails E) -> Size
+    fails Refusal | E {
+  while @read_runs(fetch) {}
+  @sites
 }

@@ -1,0 +1,69 @@
+// Reads a stream from one of its landmarks on. landmarks.stet has the layout.
+
+import ./blocks { Kind, full_block_size }
+import ./index { Entry, Walk }
+import ./landmarks
+import ./refusal { Refusal }
+import ./run_code
+import ./transform { Haplotypes, Order }
+
+pub type Stretches {
+  pub readonly haplotypes: Haplotypes,
+  walk: Walk,
+  block: List<u8> = [],
+  block_used: Size = 0,
+  pub readonly ends: List<u32> = [],
+} where block_used <= block.size
+
+pub fn Stretches.new(
+  root: Entry,
+  landmark: Size,
+  haplotypes: Haplotypes,
+  stream_size: Size,
+) -> Stretches {
+  max_payload = full_block_size - 1 + run_code.max_size(haplotypes)
+  Stretches { haplotypes, walk: Walk.new(root, u64(landmark), stream_size, max_payload) }
+}
+
+// Reads the order that a stretch begins with, unless it's the first.
+pub fn Stretches.read_order<E>(edit self, fetch: fn(Size, Size) -> List<u8>? fails E) -> Order
+    fails Refusal | E {
+  claim @haplotypes == old @haplotypes
+  claim if succeeds { result.rows.size == @haplotypes }
+
+  // Otherwise a tiny stream could have gigabytes reserved for rows that it doesn't hold.
+  if @haplotypes > @walk.allowance { fail Refusal.malformed }
+
+  var rows = List<u32>()
+  rows.reserve_exact(@haplotypes)
+  while rows.size < @haplotypes {
+    decreases @walk.allowance
+
+    payload = @walk.next(fetch)
+    if payload[0] != Kind.order.byte { fail Refusal.malformed }
+    rows.append(landmarks.rows_in(payload[1..], @haplotypes))
+  }
+
+  if rows.size > @haplotypes { fail Refusal.malformed }
+  Order.of(rows) else fail Refusal.malformed
+}
+
+// Reads the next site's runs into `ends`. The order at a later landmark is checked and skipped,
+// since the sites before it have already given that order.
+pub fn Stretches.read_runs<E>(edit self, fetch: fn(Size, Size) -> List<u8>? fails E)
+    fails Refusal | E {
+  claim @haplotypes == old @haplotypes
+  claim if succeeds { transform.are_run_ends(@ends, @haplotypes) }
+
+  while @block_used == @block.size {
+    decreases @walk.allowance
+
+    block = @walk.next(fetch)
+    @block_used = 0
+    @block = block
+    @block_used = blocks.start_of_sites(@block, has_landmarks: true)
+  }
+
+  size = run_code.read(@block[@block_used..], @haplotypes, edit @ends) else fail Refusal.malformed
+  @block_used += size
+}
