@@ -1,3 +1,6 @@
+import codec
+import crc
+import ./blocks { Kind }
 import ./haplopack { Collection, Spacing }
 import ./model { partitioned, random_sites, related_sites, site_of, slow_order }
 
@@ -159,4 +162,193 @@ test "so it is with rows of each size, groups, and stretches of many blocks" {
   for first in [0, 5, 6, 11, 13] {
     expect region_of(stream, first, 3) == Outcome { steps: steps[first..first + 3] }
   }
+}
+
+// These bytes were worked out without this package, from the description in landmarks.stet.
+test "a stored stream with landmarks still reads, and is still what's written" {
+  lines = [
+    "48504c3104000000e67eb13905000000001f2b521baaae27f00500000001020001036b2718b0040000000009",
+    "1e52a662c6bf3100000002040000000000000019000000000000000d0000006844a653040000000000000026",
+    "000000000000000c000000c1c06973395a6b19310000000200000000000000000c000000000000000d000000",
+    "6d7d44ba0400000000000000320000000000000039000000a917b8e82b9e98d53500000003e9000000000000",
+    "000700000000000000040000000000000004000000000000006b00000000000000390000004db021082ca316",
+    "24d81e9f87000000008ae44042",
+  ]
+  stream = codec.from_hex(lines.join("")) else panic("it's hex")
+  expect region_of(stream, 5, 2) == Outcome { steps: all_steps(4, sites_of_a())[5..] }
+  expect packed(4, sites_of_a(), 4) == stream
+}
+
+// Where a block of a sound stream with landmarks is, from its size to its checksum.
+data Block { kind: Kind, start: Size, end: Size }
+
+fn blocks_of(stream: [u8]) -> List<Block> {
+  var found = List<Block>(), start: Size = 12
+  while stream.load_le32(start) > 0 {
+    end = start + Int(stream.load_le32(start)) + 8
+    found.push(Block { kind: Kind.all[stream[start + 4]], start, end })
+    start = end
+  }
+
+  found
+}
+
+// Where each stretch starts, and then where the trailer does.
+fn stretch_starts(stream: [u8]) -> List<Size> {
+  var starts: List<Size> = [12], previous = Kind.sites
+  for block in blocks_of(stream).filter(found => found.kind != :index) {
+    if block.kind != :sites and previous == :sites { starts.push(block.start) }
+    previous = block.kind
+  }
+
+  starts
+}
+
+fn refused(refusal: Refusal) -> Outcome { Outcome { problem: :refused(refusal) } }
+
+test "damage to one stretch's sites stops just the regions that touch it" {
+  var stream = packed(4, sites_of_a(), 3)
+  middle = blocks_of(stream).filter(block => block.kind == :sites)[1]
+  stream[middle.start + 6] ^= 1  // Site 3 takes a byte, so this is site 4.
+  expect region_of(stream, 0, 3) == Outcome { steps: all_steps(4, sites_of_a())[..3] }
+  expect region_of(stream, 6, 1) == Outcome { steps: [step("1001", [2, 1, 0, 3])] }
+  expect region_of(stream, 4, 0) == Outcome {}
+  expect region_of(stream, each(4, 5), 1) == refused(:bad_checksum)
+  expect haplopack.unpack(stream) fails :bad_checksum
+}
+
+test "a long stretch can be wiped out, with its order and its own index, and the rest be saved" {
+  set_time_limit(120s)
+  sites = random_sites(3000, 1500, 1)
+  var stream = packed(3000, sites, 500)
+  (starts, steps) = (stretch_starts(stream), all_steps(3000, sites))
+  expect blocks_of(stream).count(block => starts[1] <= block.start < starts[2]) > 20
+  stream[starts[1]..starts[2]].fill(0)
+  expect region_of(stream, 0, 500) == Outcome { steps: steps[..500] }
+  expect region_of(stream, 1000, 500) == Outcome { steps: steps[1000..] }
+  expect region_of(stream, 499, 2) == Outcome { ..refused(:bad_checksum), steps: steps[499..500] }
+}
+
+test "a flipped bit is refused exactly if it's asked for, and never gives a wrong step" {
+  spacing = Spacing.of(each(0, 1, 3))
+  (first, sites) = each((0, 0), (0, 1), (2, 3), (4, 1), (6, 1))
+  var stream = packed(4, sites_of_a(), spacing), is_asked = List.filled(stream.size, false)
+  sound = region_by(stream.size, (at, size) => {
+    is_asked[at..at + size].fill(true)
+    stream[at..at + size]
+  }, first, sites)
+
+  expect spacing is not none or not is_asked.has(false)
+  for bit in 0..8 * stream.size {
+    stream[bit / 8] ^= u8(1) << (bit % 8)
+    outcome = region_of(stream, first, sites)
+    expect (outcome.problem is some(:refused(_))) == is_asked[bit / 8]
+    expect sound.steps.starts_with(outcome.steps)
+    stream[bit / 8] ^= u8(1) << (bit % 8)
+  }
+}
+
+test "a stream that's cut short, or has bytes after its end, gives no site of a region" {
+  stream = packed(4, sites_of_a(), 3)
+  for size in 0..stream.size {
+    expect region_of(stream[..size], 0, 1) == refused(:truncated)
+  }
+
+  expect region_of(stream + [0], 0, 1) == refused(:truncated)
+  expect region_of(stream + stream, 0, 1) == refused(:trailing_bytes)
+}
+
+test "with no landmarks, those are refused too, though the region came before them" {
+  stream = packed(4, sites_of_a(), none)
+  for size in 0..stream.size {
+    expect region_of(stream[..size], 0, 1).problem == :refused(:truncated)
+  }
+
+  expect region_of(stream + [0], 0, 1).problem == :refused(:trailing_bytes)
+}
+
+test "two stretches that have changed places are refused, even if their sites are the same" {
+  stream = packed(4, each(sites_of_a(), List.filled(7, site_of("0000"))), 2)
+  [_, a, b, c, ..] = stretch_starts(stream) else panic("there are four stretches")
+  moved = concat([stream[..a], stream[b..c], stream[a..b], stream[c..]])
+  expect region_of(moved, each(2..6), 1) == refused(:bad_checksum)
+  expect haplopack.unpack(moved) fails :bad_checksum
+}
+
+test "a stretch from a collection that differs only there is refused, with or without its index" {
+  ours = List.filled(9, site_of("0000"))
+  var theirs = copy ours
+  stretch = each(0..3)
+  theirs[3 * stretch + 1] = site_of("1111")
+
+  var stream = packed(4, ours, 3)
+  (other, starts) = (packed(4, theirs, 3), stretch_starts(stream))
+  last_sites = blocks_of(stream).filter(block => block.kind == :sites)[stretch]
+  (start, end) = (starts[stretch], each(last_sites.end, starts[stretch + 1]))
+  expect other.size == stream.size
+  stream[start..end].copy_from(other[start..end])
+  expect region_of(stream, 3 * stretch + 1, 1) == refused(:bad_checksum)
+  expect haplopack.unpack(stream) fails :bad_checksum
+}
+
+// Makes every digest and checksum right again, for blocks that are where they were.
+fn forge_checksums(edit stream: [u8], layout: [Block]) {
+  var checksum = crc.crc32c(0, stream[..8])
+  stream.store_le32(8, checksum)
+  for Block { kind, start, end } in layout {
+    if kind == :index {
+      for at in start + 5..end - 4 by 24 { forge_entry(edit stream, at) }
+    } else if kind == :trailer {
+      forge_entry(edit stream, end - 32)
+      stream.store_le32(end - 8, crc.crc32(0, stream[..12] + stream[start..end - 8]))
+    }
+
+    checksum = crc.crc32c(checksum, stream[start..end - 4])
+    stream.store_le32(end - 4, checksum)
+  }
+
+  stream.store_le32(stream.size - 4, crc.crc32c(checksum, [0, 0, 0, 0]))
+}
+
+fn forge_entry(edit stream: [u8], at: Size) {
+  start = Int(stream.load_le32(at + 8))
+  block = stream.slice(start, start + stream.load_le32(at + 16)) else return
+  stream.store_le32(at + 20, crc.crc32(0, block))
+}
+
+test "whichever byte is forged, each order has every row once, and a region has all its sites" {
+  set_time_limit(120s)
+  sound = packed(4, sites_of_a(), 3)
+  (layout, first) = (blocks_of(sound), each(0, 4))
+  var misled = 0
+  for at in 0..sound.size {
+    for byte in [0, 1, 2, 3, 0x80, 0xff, sound[at] +% 1, sound[at] -% 1] {
+      var stream = copy sound
+      stream[at] = byte
+      forge_checksums(edit stream, layout)
+      outcome = region_of(stream, first, 3, max_haplotypes: 1000)
+      expect outcome.steps.all(given => given.order.sorted() == slow_order(given.site.size, []))
+      expect outcome.problem is not none or outcome.steps.size == 3
+      misled += Int(outcome.problem is none and outcome != region_of(sound, first, 3))
+    }
+  }
+
+  expect misled > 0  // So the forgeries do get past the checksums.
+}
+
+test "a forged order that has a row twice, or one that doesn't exist, is malformed" {
+  var stream = packed(4, sites_of_a(), 3)
+  (layout, at) = (blocks_of(stream), stretch_starts(stream)[1] + 5)
+  stream[at] = each(stream[at + 1], 4)
+  forge_checksums(edit stream, layout)
+  expect region_of(stream, 3, 1) == refused(:malformed)
+}
+
+test "a forged header of four billion rows allocates nothing for a count or a landmark" {
+  var stream = packed(4, sites_of_a(), 3)
+  stream.store_le32(4, 0xffff_ffff)
+  forge_checksums(edit stream, blocks_of(stream))
+  expect counted(stream) == Counts { haplotypes: 0xffff_ffff, sites: 7 }
+  expect region_of(stream, 0, 0) == Outcome {}
+  expect region_of(stream, 3, 1) == refused(:malformed)
 }
