@@ -1,5 +1,6 @@
 import codec
 import crc
+import random
 import ./blocks { Kind }
 import ./haplopack { Collection, Spacing }
 import ./model { partitioned, random_sites, related_sites, site_of, slow_order }
@@ -351,4 +352,54 @@ test "a forged header of four billion rows allocates nothing for a count or a la
   expect counted(stream) == Counts { haplotypes: 0xffff_ffff, sites: 7 }
   expect region_of(stream, 0, 0) == Outcome {}
   expect region_of(stream, 3, 1) == refused(:malformed)
+}
+
+type Unplugged {}
+
+test "a region carries on after the caller fails, or supplies a range of the wrong size" (
+  seed: Int,
+) {
+  sites = random_sites(400, 200, 1)
+  stream = packed(400, sites, Spacing.of(seed.floor_mod(3) * 40))
+  var region = Region.open(stream.size, (at, size) => stream[at..at + size], 50, 120)
+  var rng = random.new(seed), steps = List<Step>()
+  loop {
+    given = region.next((at, size) => match rng.below(6) {
+      0 => fail Unplugged {}
+      1 => none
+      2 => some(stream[at..at + size] + [0])
+      else => some(copy stream[at..at + size])
+    }) catch e {
+      expect e is Unplugged(_) or e is Refusal(:truncated)
+      expect region.order() == (steps.last()?.order else [])
+      continue
+    }
+
+    steps.push(Step { site: given else break, order: region.order() })
+  }
+
+  expect steps == all_steps(400, sites)[50..170]
+}
+
+test "a region asks for its own stretches, each byte once, and little besides" {
+  set_time_limit(120s)
+  spacing = each(1, 7, 5000)
+  sites = List.filled_by(100_000, i => site_of((i % 8).to_radix(2, 3)))
+  stream = packed(3, sites, spacing)
+  starts = stretch_starts(stream)
+  for (first, end) in [(0, 1), (54_321, 54_323), (65_535, 75_000), (99_999, 100_000)] {
+    (low, high) = (starts[first / spacing], starts[end.ceil_div(spacing)])
+    var inside = 0, outside = 0
+    outcome = region_by(stream.size, (at, size) => {
+      if low <= at and at + size <= high { inside += size } else { outside += size }
+      stream[at..at + size]
+    }, first, end - first)
+
+    expect outcome.steps.map(given => given.site) == sites[first..end]
+    expect inside <= high - low and outside < 2_500
+    if first == 54_321 {
+      expect outcome == Outcome { steps: [step("001", [1, 0, 2]), step("010", [0, 2, 1])] }
+      expect inside + outside < 66_000
+    }
+  }
 }

@@ -1,6 +1,7 @@
-// Packs and unpacks under limits on the heap that depend on the haplotypes, and not on the sites.
+// Packs, unpacks and reads a region under limits on the heap that depend on the haplotypes, and not
+// on the sites.
 
-import haplopack { Haplotypes, Packer, Unpacker }
+import haplopack { Haplotypes, Packer, Region, Spacing, Unpacker }
 import random
 import tasks
 import haplopack/sample { Breeder }
@@ -12,15 +13,18 @@ data Trial {
   sites: Size,
   ancestry: Ancestry = :bred,
   tosses_every: Int? = none,
+  spacing: Spacing? = none,
 }
 
 type Ancestry =
   | bred           // The sample collection.
   | shifting(Int)  // Who is kin to whom keeps changing, as this seed decides.
+  | counting       // Each site is the low binary digits of its own number.
 
 // These are bytes for each haplotype, and count the room that lists have reserved.
 const packer_limit = 18
 const unpacker_limit = 13
+const landmark_limit = 8  // `add` returns a whole order at once.
 const breeder_limit = 9
 const clans_limit = 2
 
@@ -48,6 +52,26 @@ fn main() {
   // This has room for dozens of the packer's families, and time for them to come and go.
   measure(Trial { name: "long and wide", haplotypes: 20_000, sites: 30_000 })
 
+  // Nor may the index cost memory, whether it has many stretches or a few long ones.
+  measure(Trial { name: "landmarks", haplotypes: 100_000, sites: 1_000, spacing: 300 })
+  measure(Trial {
+    name: "one stretch",
+    haplotypes: 2_000,
+    sites: 50_000,
+    tosses_every: 1,
+    spacing: 50_000,
+  })
+
+  for sites in [1_000, 1_000_000] {
+    measure(Trial {
+      name: "{sites} stretches",
+      haplotypes: 3,
+      sites,
+      ancestry: :counting,
+      spacing: 1,
+    })
+  }
+
   // Whatever shapes a collection has had before, only its present one may cost memory.
   for seed in 0..12 {
     var rng = random.new(seed)
@@ -61,8 +85,9 @@ fn measure(trial: Trial) {
   pack_all(trial, piece => stream.extend(piece))
 
   source_limit = if trial.ancestry is :bred { breeder_limit } else { clans_limit }
+  order_limit = if trial.spacing is none { 0 } else { landmark_limit }
   tasks.isolated(
-    limits: limit(trial, packer_limit + source_limit),
+    limits: limit(trial, packer_limit + source_limit + order_limit),
     () => pack_all(trial, _ => {}),
   ) catch e {
     fail Failed { reason: "{trial.name}: packing stopped: {e}" }
@@ -70,6 +95,13 @@ fn measure(trial: Trial) {
 
   tasks.isolated(limits: limit(trial, unpacker_limit), () => unpack_all(stream)) catch e {
     fail Failed { reason: "{trial.name}: unpacking stopped: {e}" }
+  }
+
+  tasks.isolated(
+    limits: limit(trial, unpacker_limit),
+    () => read_second_half(stream, trial.sites),
+  ) catch e {
+    fail Failed { reason: "{trial.name}: reading a region stopped: {e}" }
   }
 
   Console.print("{trial.name}: within the limits, for a stream of {stream.size} bytes")
@@ -89,11 +121,18 @@ fn pack_all(trial: Trial, put: fn([u8])) {
       var clans = Clans { rng: random.new(seed), of_row: List.filled(trial.haplotypes, 0) }
       pack_sites(trial, () => clans.next_site(), put)
     }
+    :counting => {
+      var number = -1
+      pack_sites(trial, () => {
+        number += 1
+        List.filled_by(trial.haplotypes, row => (number >> (trial.haplotypes - 1 - row)) & 1 == 1)
+      }, put)
+    }
   }
 }
 
 fn pack_sites(trial: Trial, next_site: fn() -> List<Bool>, put: fn([u8])) {
-  var packer = Packer.new(trial.haplotypes), rng = random.new(1)
+  var packer = Packer.new(trial.haplotypes, trial.spacing), rng = random.new(1)
   for _ in 0..trial.sites {
     var site = next_site()
     if trial.tosses_every is some(interval) and rng.below(interval) == 0 {
@@ -135,4 +174,9 @@ fn unpack_all(stream: [u8]) {
   }
 
   unpacker.finish()
+}
+
+fn read_second_half(stream: [u8], sites: Size) {
+  var region = Region.open(stream.size, (at, size) => stream[at..at + size], sites / 2, sites / 2)
+  while region.next((at, size) => stream[at..at + size]) is not none {}
 }

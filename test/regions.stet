@@ -1,0 +1,51 @@
+// Reads a region of the sample collection, of the size that SPEC.md speaks of, from a real file.
+
+import haplopack { Counts, Packer, Region }
+import io
+import haplopack/sample { Breeder }
+
+const haplotypes = 100_000
+const sites = 3_000
+const first = 2_900
+
+data Step { site: List<Bool>, order: List<u32> }
+
+type Failed { reason: Text }
+
+Failed is Shown {
+  fn text(self) -> Text { @reason }
+}
+
+fn main() {
+  var breeder = Breeder.new(haplotypes, 1), packer = Packer.new(haplotypes, spacing: 500)
+  var stream = List<u8>(), expected = List<Step>()
+  for i in 0..sites {
+    site = breeder.next_site()
+    stream.append(packer.add(site))
+    if i >= first { expected.push(Step { site, order: packer.order() }) }
+  }
+
+  io.make_folders("tmp")
+  io.save("tmp/regions.hpk", stream + packer.finish())
+  file = io.open("tmp/regions.hpk")
+  io.remove("tmp/regions.hpk")
+
+  var asked = 0, steps = List<Step>()
+  counts = haplopack.count(file.size(), (at, size) => fetch(file, at, size, edit asked))
+  if counts != (Counts { haplotypes, sites }) { fail Failed { reason: "the counts are {counts}" } }
+
+  var region =
+    Region.open(file.size(), (at, size) => fetch(file, at, size, edit asked), first, sites - first)
+  while region.next((at, size) => fetch(file, at, size, edit asked)) is some(site) {
+    steps.push(Step { site, order: region.order() })
+  }
+
+  Console.print("asked for {asked} of {file.size()} bytes")
+  if steps != expected { fail Failed { reason: "the region isn't what was packed" } }
+  if 4 * asked >= file.size() { fail Failed { reason: "too much was asked for" } }
+}
+
+fn fetch(file: io.File, at: Size, size: Size, edit asked: Int) -> List<u8>? {
+  asked += size
+  file.read_exact(at, size)
+}
