@@ -36,6 +36,7 @@ pub fn Decoder.read_runs(
   claim @fits(stated),
     @max_haplotypes == old @max_haplotypes,
     old stated is none or stated == old stated
+  claim @bytes_left() <= (old self).bytes_left()
   claim if succeeds and result is some(haplotypes) {
     transform.are_run_ends(@ends, haplotypes)
       and stated == haplotypes

@@ -13,7 +13,7 @@ import system
 import ./blocks { full_block_size }
 import ./decoder { Decoder }
 import ./landmarks { Marker }
-import ./meaning { More }
+import ./meaning { More, Progress }
 import ./refusal
 import ./regions
 import ./restorer { Restorer }
@@ -213,7 +213,16 @@ pub fn Packer.add(edit self, site: [Bool]) -> List<u8> fails WrongSiteSize {
 
 fn Packer.start_stretch(edit self) {
   @close_block()
-  if edit @marker is some(marker) { marker.put_landmark(@finder.order.rows, edit @writer) }
+  spec progress = Progress {
+    taken: @returned,
+    haplotypes: @finder.order.rows.size,
+    sites: @sites(),
+  }
+
+  if edit @marker is some(marker) {
+    marker.put_landmark(@finder.order.rows, edit @writer)
+    prove progress.is_that_of(@writer)
+  }
 }
 
 // Writes any sites that are waiting for their block to fill.
@@ -262,7 +271,10 @@ inline fn put_sites(
     after,
   )
 
-  if edit marker is some(present) { return present.put_sites(payload, edit writer) }
+  if edit marker is some(present) {
+    spec progress = Progress { taken: returned, haplotypes, sites: before }
+    return present.put_sites(payload, edit writer, proof_only(progress), after)
+  }
 
   writer.put_block(payload)
   spec block = writer.output[old writer.output.size..]
@@ -299,7 +311,10 @@ pub fn Packer.finish(take self) -> List<u8> {
   @close_block()
   spec (haplotypes, returned, sites) = (@finder.order.rows.size, @returned, @sites())
   var writer = take @writer, marker = take @marker
-  if edit marker is some(present) { present.put_trailer(edit writer) }
+  if edit marker is some(present) {
+    present.put_trailer(edit writer)
+    prove Progress { taken: returned, haplotypes, sites }.is_that_of(writer)
+  }
 
   spec before = writer
   writer.put_block([])

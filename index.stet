@@ -9,7 +9,8 @@
 // collection is refused before any of it is used.
 
 import crc
-import ./blocks { Kind, block_overhead }
+import ./blocks { Kind, block_overhead, full_block_size }
+import ./meaning { adds_no_sites }
 import ./ranges
 import ./refusal { Refusal }
 
@@ -48,6 +49,16 @@ pub fn digest_of(bytes: [u8], earlier: u32 = 0) -> u32 { crc.crc32(earlier, byte
 // Writes a block, and returns its entry.
 pub fn put_block(edit writer: blocks.Writer, kind: Kind, body: [u8], landmark: u64) -> Entry {
   require 1 + body.size + block_overhead < 1 << 32
+  claim (old writer.output).is_prefix_of(writer.output)
+    and blocks.is_block(
+      writer.output[old writer.output.size..],
+      [kind.byte] + body,
+      old writer.checksum,
+      writer.checksum,
+    )
+  claim if kind != :sites and body.size < full_block_size { adds_no_sites(old writer, writer) } by {
+    meaning.block_is_skipped(old writer, writer, [kind.byte] + body)
+  }
 
   (at, start) = (writer.position, writer.output.size)
   writer.put_block([kind.byte] + body)
@@ -69,8 +80,12 @@ pub fn Tree.new() -> Tree {
 
 // Adds the block that was just written, and writes any index blocks that it fills.
 pub fn Tree.add(edit self, leaf: Entry, edit writer: blocks.Writer) {
+  claim adds_no_sites(old writer, writer)
+
   var entry = leaf
   for edit entries in @unlisted {
+    invariant adds_no_sites(old writer, writer)
+
     entry.write(edit entries)
     if entries.size < max_children * entry_size { return }
     entry = put_block(edit writer, :index, entries, leaf.landmark)
@@ -80,8 +95,12 @@ pub fn Tree.add(edit self, leaf: Entry, edit writer: blocks.Writer) {
 
 // Writes the rest of the tree, and returns its root. That leaves it empty, to be used again.
 pub fn Tree.close(edit self, landmark: u64, edit writer: blocks.Writer) -> Entry {
+  claim adds_no_sites(old writer, writer)
+
   var root: Entry? = none
   for edit entries in @unlisted {
+    invariant adds_no_sites(old writer, writer)
+
     if root is some(entry) { entry.write(edit entries) }
     if entries.size == entry_size { root = Entry.read(entries) }
     if entries.size > entry_size { root = put_block(edit writer, :index, entries, landmark) }

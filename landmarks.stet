@@ -14,6 +14,7 @@
 
 import ./blocks { Kind, block_overhead }
 import ./index { Entry, Tree }
+import ./meaning { Progress, adds_no_sites }
 import ./refusal { Refusal }
 import ./transform { Haplotypes }
 
@@ -50,19 +51,44 @@ pub fn Marker.count_site(edit self) { @sites +%= 1 }
 
 pub fn Marker.is_stretch_full(self) -> Bool { @sites -% @landmark == u64(@spacing) }
 
-pub fn Marker.put_sites(edit self, codes: [u8], edit writer: blocks.Writer) {
-  require codes.size < 1 << 31
+pub fn Marker.put_sites(
+  edit self,
+  codes: [u8],
+  edit writer: blocks.Writer,
+  before: ProofOnly<Progress>,
+  after: ProofOnly<List<List<Bool>>>,
+) {
+  proved require before.is_that_of(writer), codes.size < meaning.max_payload(before.haplotypes)
+  proved require meaning.holds_sites(codes, before.haplotypes, before.sites, after)
+  claim Progress { ..before, sites: after }.is_that_of(writer)
 
-  @stretch.add(index.put_block(edit writer, :sites, codes, @landmark), edit writer)
+  entry = index.put_block(edit writer, :sites, codes, @landmark)
+  spec block = writer.output[old writer.output.size..]
+  proof meaning.block_adds_sites(
+    before.taken + old writer.output,
+    block,
+    [Kind.sites.byte] + codes,
+    old writer.checksum,
+    writer.checksum,
+    true,
+    before.haplotypes,
+    before.sites,
+    after,
+  )
+  prove Progress { ..before, sites: after }.is_that_of(writer)
+  @stretch.add(entry, edit writer)
 }
 
 // Ends a stretch whose sites have all been written, and starts the next with this order.
 pub fn Marker.put_landmark(edit self, rows: [u32], edit writer: blocks.Writer) {
   require rows.size < 1 << 32
+  claim adds_no_sites(old writer, writer)
 
   @end_stretch(edit writer)
   @landmark = @sites
   for part in rows.chunks(rows_per_block) {
+    invariant adds_no_sites(old writer, writer)
+
     bytes = row_bytes(part, rows.size)
     @stretch.add(index.put_block(edit writer, :order, bytes, @landmark), edit writer)
   }
@@ -70,6 +96,8 @@ pub fn Marker.put_landmark(edit self, rows: [u32], edit writer: blocks.Writer) {
 
 // Writes all that comes between the last site and the empty block.
 pub fn Marker.put_trailer(edit self, edit writer: blocks.Writer) {
+  claim adds_no_sites(old writer, writer)
+
   @end_stretch(edit writer)
   root = @stretches.close(@landmark, edit writer)
 
@@ -80,10 +108,14 @@ pub fn Marker.put_trailer(edit self, edit writer: blocks.Writer) {
   root.write(edit payload)
   covered = concat([u32(trailer_payload_size).le_bytes(), payload])
   payload.put_le32(index.digest_of(covered, @header_digest))
+  spec before = writer
   writer.put_block(payload)
+  proof meaning.block_is_skipped(before, writer, payload)
 }
 
 fn Marker.end_stretch(edit self, edit writer: blocks.Writer) {
+  claim adds_no_sites(old writer, writer)
+
   @stretches.add(@stretch.close(@landmark, edit writer), edit writer)
 }
 

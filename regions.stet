@@ -47,7 +47,7 @@ pub unique type Region {
   source: Source,
   restorer: Restorer,
 }
-  claim @restorer.is_consistent()
+  claim @restorer.is_consistent(), @source.haplotypes() == @haplotypes
 
 // Where a region gets each site's runs.
 type Source = plain(Scan) | indexed(Stretches)
@@ -112,6 +112,9 @@ pub fn Region.order(self) -> [u32] {
 
 fn Source.read_runs<E>(edit self, fetch: fn(Size, Size) -> List<u8>? fails E)
     fails Refusal | PastTheEnd | E {
+  claim @haplotypes() == (old self).haplotypes()
+  claim if succeeds { transform.are_run_ends(@ends(), @haplotypes()) }
+
   match edit self {
     :plain(rest) => if not rest.read_runs(fetch) { fail PastTheEnd { sites: rest.sites } }
     :indexed(rest) => rest.read_runs(fetch)
@@ -122,6 +125,13 @@ fn Source.ends(self) -> [u32] {
   match self {
     :plain(rest) => rest.decoder.ends
     :indexed(rest) => rest.ends
+  }
+}
+
+spec fn Source.haplotypes(self) -> Int {
+  match self {
+    :plain(rest) => rest.haplotypes
+    :indexed(rest) => rest.haplotypes
   }
 }
 

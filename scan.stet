@@ -30,6 +30,8 @@ pub fn Scan.read_runs<E>(edit self, fetch: fn(Size, Size) -> List<u8>? fails E) 
   claim if succeeds and result { transform.are_run_ends(@decoder.ends, @haplotypes) }
 
   loop {
+    invariant @haplotypes == old @haplotypes
+
     var stated: Haplotypes? = @haplotypes
     if @decoder.read_runs(edit stated, proof_only([])) is not none {
       @sites += 1
@@ -50,6 +52,11 @@ pub fn Scan.read_runs<E>(edit self, fetch: fn(Size, Size) -> List<u8>? fails E) 
 // Checks the rest of the stream, and returns how many sites it has in all.
 pub fn Scan.count_all<E>(edit self, fetch: fn(Size, Size) -> List<u8>? fails E) -> Size
     fails Refusal | E {
-  while @read_runs(fetch) {}
+  claim @haplotypes == old @haplotypes
+
+  while @read_runs(fetch) {
+    invariant @haplotypes == old @haplotypes
+  }
+
   @sites
 }

@@ -90,6 +90,49 @@ pub proof fn block_adds_sites(
   }
 }
 
+// How far a stream with landmarks has got: the bytes that have left its writer, and its sites.
+pub spec data Progress { taken: List<u8>, haplotypes: Haplotypes, sites: List<List<Bool>> }
+
+pub spec fn Progress.is_that_of(self, writer: blocks.Writer) -> Bool {
+  begins_stream(@taken + writer.output, writer.checksum, true, @haplotypes, @sites)
+}
+
+// Whether a writer has only added blocks that one who reads from the start will skip.
+pub spec fn adds_no_sites(before: blocks.Writer, after: blocks.Writer) -> Bool {
+  every progress: Progress {
+    if progress.is_that_of(before) { progress.is_that_of(after) }
+  }
+}
+
+pub proof fn block_is_skipped(before: blocks.Writer, after: blocks.Writer, payload: [u8]) {
+  require before.output.is_prefix_of(after.output), 0 < payload.size <= 4096, payload[0] != 0
+  require blocks.is_block(
+    after.output[before.output.size..],
+    payload,
+    before.checksum,
+    after.checksum,
+  )
+  claim adds_no_sites(before, after)
+
+  block = after.output[before.output.size..]
+  prove every progress: Progress {
+    if progress.is_that_of(before) { progress.is_that_of(after) }
+  } by {
+    prove progress.taken + before.output + block == progress.taken + after.output
+    block_adds_sites(
+      progress.taken + before.output,
+      block,
+      payload,
+      before.checksum,
+      after.checksum,
+      true,
+      progress.haplotypes,
+      progress.sites,
+      progress.sites,
+    )
+  }
+}
+
 pub proof fn payload_is_read(
   payload: [u8],
   haplotypes: Haplotypes,

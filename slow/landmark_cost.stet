@@ -49,9 +49,10 @@ fn time_to_unpack(stream: [u8]) -> Duration {
 
 fn time_to_read_last(stream: [u8], expected: [List<Bool>]) -> Duration {
   start = Clock.monotonic()
-  var region = Region.open(stream.size, (at, size) => stream[at..at + size], sites - wanted, wanted)
+  var region =
+    Region.open(stream.size, (at, size) => stream.slice(at, at + size), sites - wanted, wanted)
   for site in expected {
-    if region.next((at, size) => stream[at..at + size]) != site {
+    if region.next((at, size) => stream.slice(at, at + size)) != site {
       fail Failed { reason: "a site came back changed" }
     }
   }

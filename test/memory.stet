@@ -177,6 +177,7 @@ fn unpack_all(stream: [u8]) {
 }
 
 fn read_second_half(stream: [u8], sites: Size) {
-  var region = Region.open(stream.size, (at, size) => stream[at..at + size], sites / 2, sites / 2)
-  while region.next((at, size) => stream[at..at + size]) is not none {}
+  var region =
+    Region.open(stream.size, (at, size) => stream.slice(at, at + size), sites / 2, sites / 2)
+  while region.next((at, size) => stream.slice(at, at + size)) is not none {}
 }

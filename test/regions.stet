@@ -30,22 +30,23 @@ fn main() {
   file = io.open("tmp/regions.hpk")
   io.remove("tmp/regions.hpk")
 
-  var asked = 0, steps = List<Step>()
-  counts = haplopack.count(file.size(), (at, size) => fetch(file, at, size, edit asked))
+  var sizes = List<Size>(), steps = List<Step>()
+  counts = haplopack.count(file.size(), (at, size) => fetch(file, at, size, edit sizes))
   if counts != (Counts { haplotypes, sites }) { fail Failed { reason: "the counts are {counts}" } }
 
   var region =
-    Region.open(file.size(), (at, size) => fetch(file, at, size, edit asked), first, sites - first)
-  while region.next((at, size) => fetch(file, at, size, edit asked)) is some(site) {
+    Region.open(file.size(), (at, size) => fetch(file, at, size, edit sizes), first, sites - first)
+  while region.next((at, size) => fetch(file, at, size, edit sizes)) is some(site) {
     steps.push(Step { site, order: region.order() })
   }
 
+  asked = sizes.sum()
   Console.print("asked for {asked} of {file.size()} bytes")
   if steps != expected { fail Failed { reason: "the region isn't what was packed" } }
   if 4 * asked >= file.size() { fail Failed { reason: "too much was asked for" } }
 }
 
-fn fetch(file: io.File, at: Size, size: Size, edit asked: Int) -> List<u8>? {
-  asked += size
+fn fetch(file: io.File, at: Size, size: Size, edit sizes: List<Size>) -> List<u8>? {
+  sizes.push(size)
   file.read_exact(at, size)
 }
