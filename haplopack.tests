@@ -165,7 +165,9 @@ test "any bit flipped in any block's size is refused, after just the sites of th
 
 test "the proved laws hold when they're run" (haplotypes: u8, seed: Int, piece_sizes: List<Size>) {
   collection = Collection { haplotypes, sites: random_sites(haplotypes, 8, seed) }
-  expect proved.comes_back(collection) and proved.comes_back_in_pieces(collection, piece_sizes)
+  spacing = Spacing.of(each(0, 3))
+  expect proved.comes_back(collection, spacing)
+  expect proved.comes_back_in_pieces(collection, spacing, piece_sizes)
 }
 
 test "a refusal is repeated by every later call" {

@@ -163,6 +163,7 @@ pub fn Walk.next<E>(edit self, fetch: fn(Size, Size) -> List<u8>? fails E) -> Li
 // Returns none unless this is the block that the entry was made for.
 pub fn Entry.payload_of(self, block: [u8]) -> [u8]? {
   require block.size >= block_overhead
+  claim if result is some(payload) { payload.size == block.size - block_overhead }
 
   if digest_of(block) == @digest { block[4..block.size - 4] } else { none }
 }

@@ -149,12 +149,11 @@ table row_size(haplotypes: Haplotypes) -> Size {
   else                  => 4
 }
 
-fn row_bytes(rows: [u32], haplotypes: Haplotypes) -> List<u8> {
-  claim result.size <= 4 * rows.size
+pub fn row_bytes(rows: [u32], haplotypes: Haplotypes) -> List<u8> {
+  require rows.size < 1 << 32
 
-  var bytes = List<u8>()
-  for row in rows { bytes.extend(row.le_bytes()[..row_size(haplotypes)]) }
-  bytes
+  size = row_size(haplotypes)
+  List.filled_by(rows.size * size, at => rows[at / size].le_bytes()[at % size])
 }
 
 // Undoes `row_bytes`.

@@ -1,16 +1,21 @@
 // Laws that involve both ends, or a damaged stream. They call the real functions, and hold for
 // every input. This file has no "pub module" line, so the package's users can't import it.
 
-import ./haplopack { Collection, Packer, Unpacker }
+import crc
+import ./haplopack { Collection, Haplotypes, Packer, Region, Spacing, Unpacker }
+import ./index { Entry }
+import ./landmarks
 import ./meaning
+import ./restorer { Restorer }
+import ./transform { Order }
 
 // Every allele comes back, at its site and in its original row.
-pub fn comes_back(collection: Collection) -> Bool {
+pub fn comes_back(collection: Collection, spacing: Spacing?) -> Bool {
   claim never panics
   claim terminates
   claim result == every site in collection.sites { site.size == collection.haplotypes }
 
-  stream = haplopack.pack(collection) catch _ { return false }
+  stream = haplopack.pack(collection, spacing) catch _ { return false }
   unpacked = haplopack.unpack(stream, collection.haplotypes, collection.sites.size) catch _ {
     return false
   }
@@ -19,12 +24,16 @@ pub fn comes_back(collection: Collection) -> Bool {
 }
 
 // So it does when the stream is read in pieces of any sizes, and each site is taken as it arrives.
-pub fn comes_back_in_pieces(collection: Collection, piece_sizes: [Size]) -> Bool {
+pub fn comes_back_in_pieces(
+  collection: Collection,
+  spacing: Spacing?,
+  piece_sizes: [Size],
+) -> Bool {
   claim never panics
   claim terminates
   claim result == every site in collection.sites { site.size == collection.haplotypes }
 
-  stream = haplopack.pack(collection) catch _ { return false }
+  stream = haplopack.pack(collection, spacing) catch _ { return false }
   var unpacker = Unpacker.new(collection.haplotypes), sites = List<List<Bool>>(), at: Size = 0
   for size in piece_sizes {
     invariant at <= stream.size and unpacker.pushed == stream[..at] and unpacker.sites() == sites
@@ -130,4 +139,66 @@ pub proof fn changed_stream_is_refused(
   }
 
   if meaning.of(stream).refusal is none { meaning.changed_byte(stream, at, byte) }
+}
+
+// The rows in each block of a landmark's order come back.
+pub proof fn rows_come_back(rows: [u32], haplotypes: Haplotypes) {
+  require rows.size <= haplotypes, every row in rows { row < haplotypes }
+  claim landmarks.rows_in(landmarks.row_bytes(rows, haplotypes), haplotypes) == rows
+}
+
+// The order is all that a landmark needs to hold. A restorer that's given just that gives the same
+// sites, and the same order after each, as one that has come from the very start.
+pub fn carries_on_from_order(take from_start: Restorer, later_runs: [List<u32>]) -> Bool {
+  proved require from_start.is_consistent()
+  proved require every ends in later_runs {
+    transform.are_run_ends(ends, from_start.order.rows.size)
+  }
+
+  claim result
+
+  var whole = from_start
+  var resumed = Restorer.of(Order.of(whole.order.rows) else return false)
+  for ends in later_runs {
+    invariant whole.is_consistent() and resumed.is_consistent()
+    invariant resumed.order.rows == whole.order.rows
+      and whole.order.rows.size == old from_start.order.rows.size
+
+    if resumed.restore(ends) != whole.restore(ends) { return false }
+    if resumed.order.rows != whole.order.rows { return false }
+  }
+
+  true
+}
+
+// A region refuses a block in which any one byte has changed, even a byte of its size.
+pub proof fn changed_block_is_refused(entry: Entry, block: [u8], at: Size, byte: u8) {
+  require 8 <= block.size, at < block.size, byte != block[at]
+  claim entry.payload_of(block) is none or entry.payload_of(block.with_item_at(at, byte)) is none
+
+  crc.crc32_shows_change(0, block, at, byte)
+}
+
+// Whatever the bytes are, counting them and reading a region both end, and a region that isn't
+// refused has just as many sites as were asked for.
+pub fn region_is_whole_or_refused(stream: [u8], first: Size, sites: Size) -> Bool {
+  claim never panics
+  claim terminates
+  claim result
+
+  var given: Size = 0
+  _ = haplopack.count(stream.size, (at, size) => stream.slice(at, at + size)) catch _ {}
+  {
+    var region = Region.open(stream.size, (at, size) => stream.slice(at, at + size), first, sites)
+    while region.next((at, size) => stream.slice(at, at + size)) is not none {
+      invariant given + region.sites_left() == sites
+      decreases region.sites_left()
+
+      given += 1
+    }
+  } catch _ {
+    return true
+  }
+
+  given == sites
 }

@@ -48,6 +48,7 @@ pub unique type Region {
   restorer: Restorer,
 }
   claim @restorer.is_consistent(), @source.haplotypes() == @haplotypes
+  claim max(@at, @first) <= @end, @at <= @first or @restorer.order.rows.size == @haplotypes
 
 // Where a region gets each site's runs.
 type Source = plain(Scan) | indexed(Stretches)
@@ -62,6 +63,12 @@ pub fn Region.open<E>(
   sites: Size,
   max_haplotypes: Size = system.default_decode_limit,
 ) -> Region fails Refusal | PastTheEnd | E {
+  claim if succeeds {
+    result.haplotypes <= max_haplotypes
+      and result.order().is_empty()
+      and result.sites_left() == sites
+  }
+
   (haplotypes, layout) = read_layout(stream_size, fetch, max_haplotypes)
   end = first + sites
   var landmark: Size = 0, restorer = Restorer.new(0)
@@ -85,7 +92,24 @@ pub fn Region.open<E>(
 // loses no site, so it can be tried again.
 pub fn Region.next<E>(edit self, fetch: fn(Size, Size) -> List<u8>? fails E) -> List<Bool>?
     fails Refusal | PastTheEnd | E {
+  spec order = (old self).order()
+  spec left = (old self).sites_left()
+
+  claim @haplotypes == old @haplotypes
+  claim if succeeds { (result is none) == (left == 0) }
+  claim if succeeds and result is some(site) {
+    @sites_left() == left - 1
+      and site.size == @haplotypes
+      and @order().size == @haplotypes
+      and (order.is_empty() or @order() == transform.next_order(order, site))
+  } else {
+    @sites_left() == left and @order() == order
+  }
+
   while @at < @end {
+    invariant @haplotypes == old @haplotypes and @sites_left() == left and @order() == order
+    decreases @end - @at
+
     @source.read_runs(fetch)
 
     // This waits for the first site, so that a header alone can't cost gigabytes.
@@ -107,8 +131,13 @@ pub fn Region.next<E>(edit self, fetch: fn(Size, Size) -> List<u8>? fails E) -> 
 // The rows, sorted by all the stream's sites up to the one that `next` last returned, read
 // backwards, with ties in original order. It's empty until `next` has returned a site.
 pub fn Region.order(self) -> [u32] {
+  claim transform.has_each_row_once(result)
+
   if @at > @first { @restorer.order.rows } else { [] }
 }
+
+// How many sites `next` has still to return.
+pub spec fn Region.sites_left(self) -> Int { @end - max(@at, @first) }
 
 fn Source.read_runs<E>(edit self, fetch: fn(Size, Size) -> List<u8>? fails E)
     fails Refusal | PastTheEnd | E {

@@ -12,8 +12,8 @@ pub type Scan {
   asked: Size,  // How much of the stream has been asked for.
   pub readonly decoder: Decoder,
   pub readonly sites: Size = 0,  // How many have been read.
-}
-  claim @decoder.fits(@haplotypes), @sites + @decoder.bytes_left() <= @asked <= @stream_size
+} where asked <= stream_size
+  claim @decoder.fits(@haplotypes), @sites + @decoder.bytes_left() <= @asked
 
 // `reader` has read the header, and holds nothing more.
 pub fn Scan.new(take reader: blocks.Reader, haplotypes: Haplotypes, stream_size: Size) -> Scan {
@@ -27,17 +27,15 @@ pub fn Scan.new(take reader: blocks.Reader, haplotypes: Haplotypes, stream_size:
 pub fn Scan.read_runs<E>(edit self, fetch: fn(Size, Size) -> List<u8>? fails E) -> Bool
     fails Refusal | E {
   claim @haplotypes == old @haplotypes
-  claim if succeeds and result { transform.are_run_ends(@decoder.ends, @haplotypes) }
+  claim if succeeds and result {
+    transform.are_run_ends(@decoder.ends, @haplotypes) and @sites == old @sites + 1
+  }
 
   loop {
-    invariant @haplotypes == old @haplotypes
+    invariant @haplotypes == old @haplotypes and @sites == old @sites
+    decreases @stream_size - @asked
 
-    var stated: Haplotypes? = @haplotypes
-    if @decoder.read_runs(edit stated, proof_only([])) is not none {
-      @sites += 1
-      return true
-    }
-
+    if @decode_site() { return true }
     if @asked == @stream_size {
       if not @decoder.has_ended { fail Refusal.truncated }
       return false
@@ -49,6 +47,14 @@ pub fn Scan.read_runs<E>(edit self, fetch: fn(Size, Size) -> List<u8>? fails E) 
   }
 }
 
+// Returns false if the bytes so far hold no more sites.
+fn Scan.decode_site(edit self) -> Bool fails Refusal {
+  var stated: Haplotypes? = @haplotypes
+  if @decoder.read_runs(edit stated, proof_only([])) is none { return false }
+  @sites += 1
+  true
+}
+
 // Checks the rest of the stream, and returns how many sites it has in all.
 pub fn Scan.count_all<E>(edit self, fetch: fn(Size, Size) -> List<u8>? fails E) -> Size
     fails Refusal | E {
@@ -56,6 +62,7 @@ pub fn Scan.count_all<E>(edit self, fetch: fn(Size, Size) -> List<u8>? fails E) 
 
   while @read_runs(fetch) {
     invariant @haplotypes == old @haplotypes
+    decreases @stream_size - @sites
   }
 
   @sites
