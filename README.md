@@ -40,6 +40,52 @@ fn main() {
 - For close kin, a Packer's heap peaks at about 15 bytes for each haplotype and an Unpacker's at about 11, however many sites there are. Sites with the most runs possible take about 6 more. An Unpacker also keeps room for the most bytes that you've ever pushed ahead of your reading, so push small pieces and read after each.
 - A few bytes can stand for billions of alleles. For a stream that you don't trust, set `max_haplotypes`, and on `unpack` also `max_sites`. Checksums catch accidents, and not forgery.
 
+### Reading a region
+Give `pack` or `Packer.new` a *spacing*, and every site whose number is a multiple of it becomes a *landmark*, at which the order is stored. A *stretch* runs from one landmark to the next. A Region then reads only the stretches that it touches, and a few KB besides. It asks your function for each range of bytes, so the package itself needs no permissions.
+
+```stet
+import io
+import seeds/haplopack { Packer, Region }
+import seeds/haplopack/sample { Breeder }
+
+fn main() {
+  var breeder = Breeder.new(100_000, 1), packer = Packer.new(100_000, spacing: 500)
+  out = io.create_new("barley.hpk")
+  for _ in 0..3_000 { out.add(packer.add(breeder.next_site())) }
+  out.add(packer.finish())
+  out.close()
+
+  file = io.open("barley.hpk")
+  counts = haplopack.count(file.size(), (at, size) => file.read_exact(at, size))
+  Console.print("{counts.haplotypes} haplotypes and {counts.sites} sites")
+
+  var region = Region.open(
+    file.size(),
+    (at, size) => file.read_exact(at, size),
+    first: 2_900,
+    sites: 100,
+    max_haplotypes: 100_000,
+  )
+
+  while region.next((at, size) => file.read_exact(at, size)) is some(site) {
+    Console.print("{site.count(allele => allele)} true, and row {region.order()[0]} sorts first")
+  }
+}
+```
+
+- `count`, `open` and `next` fail with a `Refusal`, or with your function's own failure. A region that doesn't fit fails with `PastTheEnd`, which has the number of sites.
+- With landmarks, `open` refuses a stream that's cut short or has bytes after its end, and a region past the end. `next` refuses a block that's damaged, moved or from another collection before giving any of its sites.
+- To save a damaged collection, read each stretch as a region. Damage inside a stretch costs at most that stretch. But every region needs the header and the stream's end, which has the trailer and the top of the index. A 393-byte index block after every 16th stretch is needed by those 16, another after every 256th by those 256, and so on.
+- With no landmarks, the answers are the same, but the whole stream is read, and a refusal can come after right sites. Call `next` until it returns none, since that last call checks the rest.
+- `unpack` and an Unpacker read both kinds of stream. Versions of this package from before landmarks refuse the new kind as `:unknown_format`.
+- A Region takes about as much memory as an Unpacker. At a landmark, `add` returns the whole order, which takes up to 8 more bytes for each haplotype.
+
+### Choosing a spacing
+A landmark costs 3 bytes for each haplotype (1 up to 256 haplotypes, 2 up to 65,536, and 4 past 16,777,216), and about 100 more. A region has to unpack from the landmark before it, which is half a spacing on average, and a damaged block can lose up to a whole one. So choose the smallest spacing whose size you can afford. To add about a tenth, make it ten times a landmark's bytes, divided by the average bytes of a site.
+
+For the sample collection of 100,000 haplotypes that's about 10,000, since a landmark takes 300 KB and a site 280 bytes. On 300,000 sites, that spacing takes the stream from 83.3 MB to 92.7 MB, and the last 1,000 sites take 0.3 s, where unpacking everything takes 7 s.
+
+### The demo and the benchmark
 The demo draws what the sorting does, and then times a round trip of the sample collection:
 
     stet build demo/main.stet -o tmp/demo
@@ -53,30 +99,43 @@ The benchmark gave the times above. Its `--kind` can be `kin`, `tosses`, `rare`,
 ## How it works
 The stream is a header and then checksummed blocks (blocks.stet), which hold run lengths as Elias gamma codes (run_code.stet). decoder.stet reads those, and transform.stet does the sorting, in place.
 
+With landmarks, there are also blocks of orders, an index and a trailer (landmarks.stet). The index is a tree with a digest of every block, which is written as it fills (index.stet). regions.stet follows it down from the trailer (stretches.stet), or reads a plain stream through (scan.stet).
+
 Reading or writing a site in sorted order would jump about in memory for every row. So each row holds a label that it shares with its close kin, a site is one vector pass over those labels, and only the few rows that differ from their kin are handled singly. run_finder.stet does that for packing, and restorer.stet for unpacking. About half of the remaining time is spent moving the order, which `order()` has to have ready after every site.
 
 ## What's proved
-These hold for every input, and for the tuned code as it's shipped. meaning.stet says what any bytes mean as a stream, and each end is proved against it. proved.stet has the laws that follow, and proofs/ has the lemmas.
+These hold for every input, and for the tuned code as it's shipped. meaning.stet says what any bytes mean as a stream, and each end is proved against it. proved.stet has the laws that follow, and proofs/ has the lemmas. This first list is about packing and unpacking, at any spacing or none.
 
 - **Every allele comes back,** at its site and in its original row. That's so for `pack` and `unpack`, and for a Packer and an Unpacker however the stream is cut into pieces, as long as it's within the limits that you set.
 - **`order()` is the slow sort** of all the rows by the sites so far read backwards, with ties in original order, at both ends. An Unpacker's is empty until it has given a site.
 - **A sound stream that's cut short anywhere is refused** as `:truncated`, and the sites that you got before that are right. One with anything after its end is refused as `:trailing_bytes`.
 - **A site only comes from a whole block whose checksum is right,** and only if the header's and every earlier block's are too. A stream that fails a checksum is refused. If any one byte of a sound stream is changed, other than in a block's size, it's refused, and you get just the sites of the blocks before that byte.
-- **Nothing in the package can panic,** whatever the bytes or the sites are. That includes the reader's 64 labels never running out. `pack`, `unpack`, `add`, `push`, `next` and both `finish` calls always end. (`stet add` still says that two loops may not, since it doesn't run the proofs.)
+- **Nothing in the package can panic,** whatever the bytes or the sites are. That includes the reader's 64 labels never running out. `pack`, `unpack`, `add`, `push`, `next` and both `finish` calls always end. (`stet add` still says that four loops may not, since it doesn't run the proofs.)
 - What `unpack` returns is within the caller's limits, and each of its sites has one allele for each haplotype.
 - `add` and `pack` refuse a site exactly when it's the wrong size, and `add` then changes nothing.
 - A site's code takes at most 1.5 bits for each allele and 1.5 more, rounded up to a whole byte.
 
+For regions:
+- **Whatever the bytes are, forged or not,** every order has each row exactly once, each site has one allele for each haplotype, and the haplotypes are within your limit. Each order after the first is the one before it, stably partitioned by the site.
+- A region that isn't refused gives just as many sites as you asked for. Its order is empty until the first, and a `next` that fails changes neither the order nor the number of sites left.
+- **An order is all that a landmark needs.** The rows of each of its blocks come back from their bytes, and carrying on from the right order, with the right runs, gives the same sites and orders as reading from the start. That the index leads to the right order and the right runs is only tested.
+- With landmarks, a block that matches its digest stops matching if any one byte of it is changed.
+- `count`, `open` and `next` always end. That's proved for a stream in memory, since your own function might not.
+
 The proofs stop here:
+- A stream with landmarks counts its bytes and its sites in 64 bits. Nothing checks that a Packer stays under those 16 exabytes.
 - They don't cover running out of memory, or how long a call takes. A forged stream can ask for gigabytes unless you set the limits.
 - A checksum has 32 bits, so damage to several bytes, or to a block's size, passes about one time in four billion. `next` can then give wrong sites, even if the stream is refused further on. A forger can always make it pass.
 - Only `finish` and `unpack` refuse a stream that's cut short, and nothing makes you call `finish`.
 - They take the compiler on trust, with its vector code, and the claims of Stet's own libraries, such as the checksum's.
 
 ## What's only tested
+- That a region's sites and orders are those that reading from the start gives, that the counts are right, and that a sound stream's regions are refused only past its end (regions.tests, against the plain versions).
+- That a region refuses a flipped bit in any byte that it asks for, a cut or extended stream, and a moved or foreign stretch, and that it isn't stopped by damage to other stretches.
+- That a region asks for only its own stretches and a few KB, and what landmarks cost (test/regions.stet, and slow/landmark_cost.stet, which takes two minutes and is run by hand).
 - That a flipped bit in a block's size is refused, barring that chance, and that a lost or repeated block is noticed.
-- That the format is the one that stored streams have: against a bit-by-bit version, a stored stream and the checksums of full-size streams. The proofs would allow a change that was made to both ends and to meaning.stet.
-- That working memory doesn't grow with the sites. test/memory.stet runs each end under a limit on its heap, for up to 300,000 sites, of close kin, of unrelated plants and of plants whose kinship keeps shifting. The limit counts room that's reserved, and is 18 bytes a haplotype for a Packer and 13 for an Unpacker, plus 48 KB. That's for those collections, and isn't a bound for all.
+- That the format is the one that stored streams have: against a bit-by-bit version, a stored stream of each kind and the checksums of full-size streams. The proofs would allow a change that was made to both ends and to meaning.stet.
+- That working memory doesn't grow with the sites. test/memory.stet runs each end under a limit on its heap, for up to 300,000 sites, of close kin, of unrelated plants and of plants whose kinship keeps shifting. The limit counts room that's reserved, and is 18 bytes a haplotype for a Packer and 13 for an Unpacker, plus 48 KB. A Region is held to an Unpacker's limit. With landmarks, a Packer gets 8 bytes more, and there are up to a million stretches. That's for those collections, and isn't a bound for all.
 - The compression, and that 3,000 sites of 100,000 close kin pack and unpack within five seconds each (test/full_size.stet).
 - That the sample collection is of close kin, and that a seed decides it.
 
