@@ -50,7 +50,7 @@ import seeds/haplopack/sample { Breeder }
 
 fn main() {
   var breeder = Breeder.new(100_000, 1), packer = Packer.new(100_000, spacing: 500)
-  out = io.create_new("barley.hpk")
+  out = io.create_new("barley.hpk", replacing: none)
   for _ in 0..3_000 { out.add(packer.add(breeder.next_site())) }
   out.add(packer.finish())
   out.close()
@@ -77,8 +77,8 @@ fn main() {
 - With landmarks, `open` refuses a stream that's cut short or has bytes after its end, and a region past the end. `next` refuses a block that's damaged, moved or from another collection before giving any of its sites.
 - To save a damaged collection, read each stretch as a region. Damage inside a stretch costs at most that stretch. But every region needs the header and the stream's end, which has the trailer and the top of the index. A 393-byte index block after every 16th stretch is needed by those 16, another after every 256th by those 256, and so on.
 - With no landmarks, the answers are the same, but the whole stream is read, and a refusal can come after right sites. Call `next` until it returns none, since that last call checks the rest.
-- `unpack` and an Unpacker read both kinds of stream. Versions of this package from before landmarks refuse the new kind as `:unknown_format`.
-- A Region takes about as much memory as an Unpacker. At a landmark, `add` returns the whole order, which takes up to 8 more bytes for each haplotype.
+- `unpack` and an Unpacker read both kinds of stream. An Unpacker can't look ahead, so if a stretch was copied in from a collection with the very same sites before it, it gives that stretch before it refuses. Versions of this package from before landmarks refuse the new kind as `:unknown_format`.
+- A Region takes about as much memory as an Unpacker. At a landmark, `add` returns the whole order, which takes up to about 8 more bytes for each haplotype.
 
 ### Choosing a spacing
 A landmark costs 3 bytes for each haplotype (1 up to 256 haplotypes, 2 up to 65,536, and 4 past 16,777,216), and about 100 more. A region has to unpack from the landmark before it, which is half a spacing on average, and a damaged block can lose up to a whole one. So choose the smallest spacing whose size you can afford. To add about a tenth, make it ten times a landmark's bytes, divided by the average bytes of a site.
