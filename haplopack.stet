@@ -229,7 +229,6 @@ fn Packer.start_stretch(edit self) {
 fn Packer.close_block(edit self) {
   claim @closed_sites == @sites()
 
-  proof meaning.payload_is_read(@block, @finder.order.rows.size, @closed_sites, @sites())
   if @block.is_empty() { return }
   put_sites(
     edit @writer,

@@ -84,8 +84,6 @@ pub fn Tree.add(edit self, leaf: Entry, edit writer: blocks.Writer) {
 
   var entry = leaf
   for edit entries in @unlisted {
-    invariant adds_no_sites(old writer, writer)
-
     entry.write(edit entries)
     if entries.size < max_children * entry_size { return }
     entry = put_block(edit writer, :index, entries, leaf.landmark)
@@ -99,8 +97,6 @@ pub fn Tree.close(edit self, landmark: u64, edit writer: blocks.Writer) -> Entry
 
   var root: Entry? = none
   for edit entries in @unlisted {
-    invariant adds_no_sites(old writer, writer)
-
     if root is some(entry) { entry.write(edit entries) }
     if entries.size == entry_size { root = Entry.read(entries) }
     if entries.size > entry_size { root = put_block(edit writer, :index, entries, landmark) }

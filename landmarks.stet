@@ -75,7 +75,6 @@ pub fn Marker.put_sites(
     before.sites,
     after,
   )
-  prove Progress { ..before, sites: after }.is_that_of(writer)
   @stretch.add(entry, edit writer)
 }
 
@@ -87,8 +86,6 @@ pub fn Marker.put_landmark(edit self, rows: [u32], edit writer: blocks.Writer) {
   @end_stretch(edit writer)
   @landmark = @sites
   for part in rows.chunks(rows_per_block) {
-    invariant adds_no_sites(old writer, writer)
-
     bytes = row_bytes(part, rows.size)
     @stretch.add(index.put_block(edit writer, :order, bytes, @landmark), edit writer)
   }

@@ -32,7 +32,6 @@ pub fn Scan.read_runs<E>(edit self, fetch: fn(Size, Size) -> List<u8>? fails E) 
   }
 
   loop {
-    invariant @haplotypes == old @haplotypes and @sites == old @sites
     decreases @stream_size - @asked
 
     if @decode_site() { return true }
@@ -60,10 +59,7 @@ pub fn Scan.count_all<E>(edit self, fetch: fn(Size, Size) -> List<u8>? fails E) 
     fails Refusal | E {
   claim @haplotypes == old @haplotypes
 
-  while @read_runs(fetch) {
-    invariant @haplotypes == old @haplotypes
-    decreases @stream_size - @sites
-  }
+  while @read_runs(fetch) { decreases @stream_size - @sites }
 
   @sites
 }

@@ -51,8 +51,7 @@ pub fn Order.of(take rows: List<u32>) -> Order? {
 
   var is_seen = List.filled(rows.size, false)
   for at, row in rows {
-    invariant is_seen.size == rows.size
-    invariant rows[..at].all(seen => seen < rows.size) and rows[..at].all_distinct(seen => seen)
+    // The marks are exactly the rows so far, so a row that's marked is a repeat.
     invariant every other in 0..rows.size { is_seen[other] == rows[..at].has(u32.wrap(other)) }
 
     if row >= rows.size or is_seen[row] { return none }

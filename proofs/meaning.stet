@@ -118,7 +118,6 @@ pub proof fn block_is_skipped(before: blocks.Writer, after: blocks.Writer, paylo
   prove every progress: Progress {
     if progress.is_that_of(before) { progress.is_that_of(after) }
   } by {
-    prove progress.taken + before.output + block == progress.taken + after.output
     block_adds_sites(
       progress.taken + before.output,
       block,
