@@ -56,7 +56,7 @@ fn main() {
   measure(Trial { name: "landmarks", haplotypes: 100_000, sites: 1_000, spacing: 300 })
   measure(Trial {
     name: "one stretch",
-    haplotypes: 2_000,
+    haplotypes: 400,
     sites: 50_000,
     tosses_every: 1,
     spacing: 50_000,
