@@ -83,7 +83,7 @@ fn main() {
 ### Choosing a spacing
 A landmark costs 3 bytes for each haplotype (1 up to 256 haplotypes, 2 up to 65,536, and 4 past 16,777,216), and about 100 more. A region has to unpack from the landmark before it, which is half a spacing on average, and a damaged block can lose up to a whole one. So choose the smallest spacing whose size you can afford. To add about a tenth, make it ten times a landmark's bytes, divided by the average bytes of a site.
 
-For the sample collection of 100,000 haplotypes that's about 10,000, since a landmark takes 300 KB and a site 280 bytes. On 300,000 sites, that spacing takes the stream from 83.3 MB to 92.7 MB, and the last 1,000 sites take 0.3 s, where unpacking everything takes 7 s.
+For the sample collection of 100,000 haplotypes that's about 10,000, since a landmark takes 300 KB and a site 280 bytes. On 300,000 sites, that spacing takes the stream from 83.3 MB to 92.7 MB, and the last 1,000 sites take 0.3 to 0.5 s, where unpacking everything takes 7 to 8 s.
 
 ### The demo and the benchmark
 The demo draws what the sorting does, and then times a round trip of the sample collection:
@@ -115,7 +115,7 @@ These hold for every input, and for the tuned code as it's shipped. meaning.stet
 - `add` and `pack` refuse a site exactly when it's the wrong size, and `add` then changes nothing.
 - A site's code takes at most 1.5 bits for each allele and 1.5 more, rounded up to a whole byte.
 
-For regions:
+For regions, these are proved with the fetching functions that this project passes:
 - **Whatever the bytes are, forged or not,** every order has each row exactly once, each site has one allele for each haplotype, and the haplotypes are within your limit. Each order after the first is the one before it, stably partitioned by the site.
 - A region that isn't refused gives just as many sites as you asked for. Its order is empty until the first, and a `next` that fails changes neither the order nor the number of sites left.
 - **An order is all that a landmark needs.** The rows of each of its blocks come back from their bytes, and carrying on from the right order, with the right runs, gives the same sites and orders as reading from the start. That the index leads to the right order and the right runs is only tested.
