@@ -1,19 +1,19 @@
 # Notes
 
 ## Open questions
-- The ticket asks for "a new reason" for a region past the end, and also that existing callers need no change. A new case of `Refusal` would stop a caller's full `match` from compiling, so the reason is a failure of its own, `PastTheEnd`. Would you rather have it in `Refusal`?
-- A stretch that's copied in from a collection with the very same sites before it makes the start of a sound stream. A region refuses it before giving any of its sites, but an Unpacker can't see ahead, so it gives them and refuses at the next block. Is that within rule 8? It's taken to be, as "checked sites may be given before later damage is found".
+- Is rule 10 meant to cover a damaged or forged stream? It's taken not to. A region read backwards starts from its last landmark, so that stopping early is cheap. So it meets damage from the other side, and gives the right sites after the damage where forwards gives those before it. And it trusts a different landmark, so a forger can make the two directions differ, as they can a region and `unpack`.
 
 ## Rules that must always hold
 1. Every allele comes back, at its site and in its original row, however unrelated the plants are.
 2. The order at any site is that of a slow sort of the rows by their earlier markers read backwards, with false first and ties in original order.
 3. A stream that's cut short or fails a checksum is refused, and I'm never given a site from the damaged part. A region of a stream with landmarks isn't stopped by damage to the sites of a stretch that it doesn't touch.
 4. No input crashes or hangs a reader, and every order given has each row exactly once, even with forged checksums.
-5. Working memory grows with the haplotypes, and never with the sites, at any spacing, whether I pack, unpack or read a region.
+5. Working memory grows with the haplotypes, and never with the sites, at any spacing, whether I pack, unpack or read a region in either direction.
 6. A hundred thousand close kin take a fraction of a bit per marker, and a few thousand of their sites pack or unpack in seconds.
 7. A region's sites, and the order after each, are exactly those that reading from the very start gives, whatever the spacing.
 8. I'm never given a site or an order that rests on damaged bytes. That includes a stretch that was moved, or copied in from a different collection.
 9. With no spacing, the bytes are exactly those that were written before there were landmarks.
+10. A region read backwards gives exactly the sites and orders that it gives forwards, in the opposite sequence.
 
 ## Other rules
 - Checked sites may be given before later damage is found. The call that unpacks a whole stream gives everything or nothing.
@@ -31,3 +31,8 @@
 - A range that the caller can't supply, or supplies at the wrong size, is refused as truncated.
 - A region's `next` that fails loses no site. It can be called again after the caller's own failure, and repeats a refusal as long as the bytes are the same.
 - The caller's limit on haplotypes also applies to a count, and to an empty region.
+- A region past the end is a failure of its own, `PastTheEnd`, and not a case of `Refusal`. Backwards, it comes before any site, even without landmarks.
+- One who unpacks in pieces may be given a stretch from a collection with the very same sites before it, and be refused afterwards. That's within rule 8.
+- A region read backwards asks only for bytes that it may ask for going forwards, though it may ask more than once.
+- A region that's read until `next` returns none is refused for the same damage in either direction. Backwards, the refusal may come after all its sites, if none of them rests on the damage.
+- On the sample collection of 100,000 haplotypes and 300,000 sites, at a spacing of 10,000, the last 1,000 sites come backwards in under half the time of unpacking everything.
