@@ -396,7 +396,7 @@ simd fn look_up(labels: [Label], alleles: Alleles) -> List<Bool> {
 }
 
 // Returns the site that's false at the first so many of these rows, and true at the rest.
-fn scatter(rows: [u32], falses: Size, expected: ProofOnly<List<Bool>>) -> List<Bool> {
+pub fn scatter(rows: [u32], falses: Size, expected: ProofOnly<List<Bool>>) -> List<Bool> {
   proved require transform.has_each_row_once(rows), falses <= rows.size, expected.size == rows.size
   proved require every at, row in rows { is_true(expected, row) == (at >= falses) }
   claim never panics
