@@ -106,11 +106,14 @@ pub fn Tree.close(edit self, landmark: u64, edit writer: blocks.Writer) -> Entry
   root else put_block(edit writer, :index, [], landmark)
 }
 
-// Goes through a tree's leaves in order, from a landmark on.
+// Goes through a tree's leaves in order, from a landmark on, or in reverse, back to a landmark.
 pub type Walk {
-  landmark: u64,
+  root: Entry,
+  pub readonly landmark: u64,
   stream_size: Size,
   max_payload: Size,
+  is_reversed: Bool = false,
+  latest: u64 = 0,       // The position of the leaf that was last returned.
   pending: List<Entry>,  // The next is at the end.
 
   // No block is listed twice, so a walk that reads more than the whole stream is going in circles.
@@ -121,8 +124,18 @@ pub fn Walk.new(root: Entry, landmark: u64, stream_size: Size, max_payload: Size
   var pending = List<Entry>()
   pending.reserve_exact(max_pending)
   if root.landmark >= landmark { pending.push(root) }
-  Walk { landmark, stream_size, max_payload, pending, allowance: stream_size }
+  Walk { root, landmark, stream_size, max_payload, pending, allowance: stream_size }
 }
+
+// Returns a walk that starts with this one's latest leaf, and ends with the first at `landmark`.
+pub fn Walk.back_to(self, landmark: u64) -> Walk {
+  var walk = Walk.new(@root, landmark, @stream_size, @max_payload)
+  walk.is_reversed = true
+  walk.latest = @latest
+  walk
+}
+
+pub fn Walk.has_ended(self) -> Bool { @pending.is_empty() }
 
 // Returns the next leaf's payload, and refuses the stream if there's none. A call that fails loses
 // no leaf.
@@ -148,10 +161,18 @@ pub fn Walk.next<E>(edit self, fetch: fn(Size, Size) -> List<u8>? fails E) -> Li
 
     _ = @pending.pop()
     @allowance -= size
-    if is_leaf { return payload }
-    for i in reverse 0..children {
-      child = Entry.read(payload[1 + i * entry_size..])
+    if is_leaf {
+      @latest = entry.at
+      return payload
+    }
+
+    for i in 0..children {
+      place = if @is_reversed { i } else { children - 1 - i }
+      child = Entry.read(payload[1 + place * entry_size..])
       if child.landmark >= @landmark { @pending.push(child) }
+
+      // An index block comes straight after its leaves, so the rest have only later ones.
+      if @is_reversed and child.at >= @latest { break }
     }
   }
 }

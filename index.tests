@@ -24,6 +24,20 @@ test "a walk gives every leaf from its landmark on, whichever levels are full" {
   expect walk.next_in(stream) fails :malformed
 }
 
+test "a walk can turn at any leaf, and give each one back to a landmark" {
+  leaves = each(1, 15, 16, 17, 255, 256, 257, 273)
+  Indexed { stream, root } = indexed(leaves)
+  var walk = Walk.new(root, 0, stream.size, 4096)
+  for turn in 0..leaves {
+    _ = walk.next_in(stream)
+    for landmark in [0, turn / 6, turn / 3] {
+      var back = walk.back_to(u64(landmark))
+      for i in reverse 3 * landmark..turn + 1 { expect back.next_in(stream) == leaf(i) }
+      expect back.has_ended()
+    }
+  }
+}
+
 test "a leaf is found by reading one block at each level" {
   Indexed { stream, root } = indexed(4096)
   var walk = Walk.new(root, each(0, 700, 1365), stream.size, 4096), reads = 0
