@@ -109,6 +109,9 @@ pub type Reader {
 
 pub fn Reader.new() -> Reader { Reader {} }
 
+// Reads on from between two blocks, given the checksum up to there.
+pub fn Reader.after(checksum: u32) -> Reader { Reader { checksum } }
+
 pub fn Reader.push(edit self, bytes: [u8]) {
   claim @unread() == (old self).unread() + bytes, @checksum == old @checksum
   claim @has_landmarks == old @has_landmarks

@@ -1,0 +1,77 @@
+// Gives the blocks of a stream with no landmarks from the last to the first.
+//
+// Nothing in such a stream says where the block before begins, so that's found by reading on from
+// a *mark*. A mark for every block would make memory grow with the sites, so each that's kept is at
+// least halfway from the one before it to the end. Going back over n blocks then takes about
+// n log n reads.
+
+import ./blocks { full_block_size }
+import ./ranges
+import ./refusal { Refusal }
+
+// A position between two blocks, and the stream's checksum up to there.
+pub data Mark { at: Size, checksum: u32 }
+
+// No stream's size can be halved this many times.
+const max_marks = 64
+
+pub type Trail {
+  max_payload: Size,
+  marks: List<Mark>,
+  reader: blocks.Reader,  // It holds bytes from the last mark on.
+  end: Mark,              // Where the next block to give ends.
+}
+
+// It has room for every mark from the start, so that its memory doesn't grow with the sites.
+pub fn Trail.new(start: Mark, end: Mark, max_payload: Size) -> Trail {
+  var marks = List<Mark>()
+  marks.reserve_exact(max_marks)
+  marks.push(start)
+  Trail { max_payload, marks, reader: blocks.Reader.after(start.checksum), end }
+}
+
+// Returns the payload of the block before the last one given, and refuses the stream if there's
+// none. A call that fails loses no block, and none of its progress.
+pub fn Trail.next<E>(edit self, fetch: fn(Size, Size) -> List<u8>? fails E) -> List<u8>
+    fails Refusal | E {
+  loop {
+    start = @marks.last() else fail Refusal.malformed
+    payload = @read_block(start.at, fetch)
+    at = start.at + payload.size + blocks.block_overhead
+    if at < @end.at {
+      if not @is_last_mark_needed() { _ = @marks.pop() }
+      @marks.push(Mark { at, checksum: @reader.checksum })
+      continue
+    }
+
+    // The block is sound, but the caller's bytes may not be those that it gave on the way forwards.
+    is_same = at == @end.at and @reader.checksum == @end.checksum
+    if is_same {
+      @end = start
+      _ = @marks.pop()
+    }
+
+    if @marks.last() is some(mark) { @reader = blocks.Reader.after(mark.checksum) }
+    if not is_same { fail Refusal.bad_checksum }
+    return payload
+  }
+}
+
+fn Trail.is_last_mark_needed(self) -> Bool {
+  [.., before, last] = @marks else return true
+  last.at - before.at >= @end.at - last.at
+}
+
+// Reads the block at the last mark, which is at `start`.
+fn Trail.read_block<E>(
+  edit self,
+  start: Size,
+  fetch: fn(Size, Size) -> List<u8>? fails E,
+) -> List<u8> fails Refusal | E {
+  loop {
+    if @reader.read_block(@max_payload) is some(payload) { return payload }
+    at = start + @reader.unread().size
+    if at >= @end.at { fail Refusal.malformed }
+    @reader.push(ranges.ask_for(at, min(@end.at - at, full_block_size), fetch))
+  }
+}
