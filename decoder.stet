@@ -10,7 +10,7 @@ pub type Decoder {
   pub readonly max_haplotypes: Size,
   pub readonly reader: blocks.Reader,
   block: List<u8> = [],
-  block_used: Size = 0,
+  pub readonly block_used: Size = 0,
   pub readonly has_ended: Bool = false,
   pub readonly ends: List<u32> = [],
 } where block_used <= block.size

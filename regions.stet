@@ -6,9 +6,11 @@ import ./landmarks { Trailer }
 import ./ranges
 import ./refusal { Refusal }
 import ./restorer { Restorer }
+import ./rewinder { Rewinder }
 import ./scan { Scan }
 import ./stretches { Stretches }
 import ./transform { Haplotypes }
+import ./way_back { WayBack }
 
 pub data Counts { haplotypes: Haplotypes, sites: Size }
 
@@ -39,29 +41,40 @@ pub fn count<E>(
   }
 }
 
+// To be read backwards, a region goes forwards to its end without giving a site, and then turns.
 pub unique type Region {
   pub readonly haplotypes: Haplotypes,
-  first: Size,
+  first: Int,  // The first site to give on the way forwards.
   end: Int,
   at: Int,  // The number of the next site to restore, which may be before `first`.
   source: Source,
   restorer: Restorer,
+  backwards: Backwards?,
 }
   claim @restorer.is_consistent(), @source.haplotypes() == @haplotypes
   claim max(@at, @first) <= @end, @at <= @first or @restorer.order.rows.size == @haplotypes
+
+// What a region that's read backwards does after the way forwards.
+type Backwards {
+  sites_left: Size,
+  landmark: Size,             // The one at which it would have started if it were read forwards.
+  way_back: WayBack? = none,  // It's none until the region has turned.
+}
 
 // Where a region gets each site's runs.
 type Source = plain(Scan) | indexed(Stretches)
 
 // Opens the region of `sites` sites from site `first`, in a stream of `stream_size` bytes.
 // `fetch(at, size)` returns that range of the stream, or none if it's not all there. The stream
-// says how many haplotypes to make room for, so set the limit if you don't trust it.
+// says how many haplotypes to make room for, so set the limit if you don't trust it. With
+// `backwards`, the same sites come from the last to the first, each with the same order.
 pub fn Region.open<E>(
   stream_size: Size,
   fetch: fn(Size, Size) -> List<u8>? fails E,
   first: Size,
   sites: Size,
   max_haplotypes: Size = system.default_decode_limit,
+  backwards: Bool = false,
 ) -> Region fails Refusal | PastTheEnd | E {
   claim if succeeds {
     result.haplotypes <= max_haplotypes
@@ -71,25 +84,38 @@ pub fn Region.open<E>(
 
   (haplotypes, layout) = read_layout(stream_size, fetch, max_haplotypes)
   end = first + sites
-  var landmark: Size = 0, restorer = Restorer.new(0)
+  var landmark: Size = 0, first_landmark: Size = 0, restorer = Restorer.new(0)
   source: Source = match take layout {
     :plain(start) => :plain(start)
     :indexed(trailer) => {
       if end > trailer.sites { fail PastTheEnd { sites: trailer.sites } }
-      landmark = first - first % trailer.spacing
+      leading_site = if backwards and sites > 0 { end - 1 } else { first }
+      landmark = leading_site - leading_site % trailer.spacing
+      first_landmark = first - first % trailer.spacing
       var rest = Stretches.new(trailer.root, landmark, haplotypes, stream_size)
       if landmark > 0 and sites > 0 { restorer = Restorer.of(rest.read_order(fetch)) }
       :indexed(rest)
     }
   }
 
-  // An empty region touches no stretch, so it restores nothing.
-  Region { haplotypes, first, end, at: if sites > 0 { landmark } else { end }, source, restorer }
+  Region {
+    haplotypes,
+    first: if backwards { end } else { first },
+    end,
+    at: if sites > 0 { landmark } else { end },  // An empty region touches no stretch.
+    source,
+    restorer,
+    backwards: if backwards {
+      Backwards { sites_left: sites, landmark: first_landmark }
+    } else {
+      none
+    },
+  }
 }
 
 // Returns the region's next site, with its alleles in their original rows, or none after the last.
-// With no landmarks, the call after the last site checks the rest of the stream. A call that fails
-// loses no site, so it can be tried again.
+// With no landmarks, or backwards, the call after the last site checks bytes that no site needed. A
+// call that fails loses no site, so it can be tried again.
 pub fn Region.next<E>(edit self, fetch: fn(Size, Size) -> List<u8>? fails E) -> List<Bool>?
     fails Refusal | PastTheEnd | E {
   spec order = (old self).order()
@@ -120,6 +146,10 @@ pub fn Region.next<E>(edit self, fetch: fn(Size, Size) -> List<u8>? fails E) -> 
     if @at > @first { return site }
   }
 
+  if edit @backwards is some(rest) and rest.next(@source, edit @restorer, fetch) is some(site) {
+    return site
+  }
+
   if edit @source is :plain(rest) {
     sites = rest.count_all(fetch)
     if @end > sites { fail PastTheEnd { sites } }
@@ -133,11 +163,47 @@ pub fn Region.next<E>(edit self, fetch: fn(Size, Size) -> List<u8>? fails E) -> 
 pub fn Region.order(self) -> [u32] {
   claim transform.has_each_row_once(result)
 
+  if @backwards is some(rest) { return rest.order() }
   if @at > @first { @restorer.order.rows } else { [] }
 }
 
 // How many sites `next` has still to return.
-pub spec fn Region.sites_left(self) -> Int { @end - max(@at, @first) }
+pub spec fn Region.sites_left(self) -> Int {
+  if @backwards is some(rest) { rest.sites_left } else { @end - max(@at, @first) }
+}
+
+// `source` and `restorer` have come to the region's end.
+fn Backwards.next<E>(
+  edit self,
+  source: Source,
+  edit restorer: Restorer,
+  fetch: fn(Size, Size) -> List<u8>? fails E,
+) -> List<Bool>? fails Refusal | E {
+  if @way_back is none and @sites_left > 0 {
+    rewinder = Rewinder.new(restorer.order.rows)
+    restorer = Restorer.new(0)  // This frees its memory.
+    @way_back = match source {
+      :plain(rest) => WayBack.new(:plain(rest.trail()), rest.decoder.block_used, rewinder)
+      :indexed(rest) =>
+        WayBack.new(:indexed(rest.walk.back_to(u64(@landmark))), rest.block_used, rewinder)
+    }
+  }
+
+  edit way_back = @way_back else return none
+  if @sites_left > 0 {
+    site = way_back.next(fetch)
+    @sites_left -= 1
+    return site
+  }
+
+  // Forwards, damage in the first stretch before the region would have been refused, so it is here.
+  if source is :indexed(rest) and rest.walk.landmark > u64(@landmark) { way_back.check_rest(fetch) }
+  none
+}
+
+fn Backwards.order(self) -> [u32] {
+  if @way_back is some(way_back) { way_back.rewinder.order } else { [] }
+}
 
 fn Source.read_runs<E>(edit self, fetch: fn(Size, Size) -> List<u8>? fails E)
     fails Refusal | PastTheEnd | E {

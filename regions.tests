@@ -76,16 +76,21 @@ fn region_of(stream: [u8], first: Size, sites: Size, max_haplotypes: Size = 1 <<
   region_by(stream.size, (at, size) => stream[at..at + size], first, sites, max_haplotypes)
 }
 
+fn backwards_of(stream: [u8], first: Size, sites: Size, max_haplotypes: Size = 1 << 32) -> Outcome {
+  region_by(stream.size, (at, size) => stream[at..at + size], first, sites, max_haplotypes, true)
+}
+
 fn region_by(
   stream_size: Size,
   fetch: fn(Size, Size) -> List<u8>?,
   first: Size,
   sites: Size,
   max_haplotypes: Size = 1 << 32,
+  backwards: Bool = false,
 ) -> Outcome {
   var steps = List<Step>()
   {
-    var region = Region.open(stream_size, fetch, first, sites, max_haplotypes)
+    var region = Region.open(stream_size, fetch, first, sites, max_haplotypes, backwards)
     expect region.order().is_empty()
     while region.next(fetch) is some(site) { steps.push(Step { site, order: region.order() }) }
     expect region.order() == (steps.last()?.order else []) and region.next(fetch) is none
@@ -139,6 +144,33 @@ test "a collection with no sites or no haplotypes has regions" {
   expect region_of(packed(4, [], spacing), 0, 0) == Outcome {}
   expect region_of(packed(0, random_sites(0, 5, 1), spacing), 3, 2)
     == Outcome { steps: [step("", []), step("", [])] }
+  expect backwards_of(packed(4, [], spacing), 0, 0) == Outcome {}
+  expect backwards_of(packed(0, random_sites(0, 5, 1), spacing), 3, 2)
+    == Outcome { steps: [step("", []), step("", [])] }
+}
+
+test "the owner's regions of A backwards, at every spacing" {
+  stream = packed(4, sites_of_a(), each_spacing())
+  expect backwards_of(stream, 3, 3) == Outcome {
+    steps: [step("0100", [2, 0, 3, 1]), step("1111", [2, 0, 1, 3]), step("0001", [2, 0, 1, 3])],
+  }
+
+  expect backwards_of(stream, 2, 2)
+    == Outcome { steps: [step("0001", [2, 0, 1, 3]), step("1100", [3, 2, 0, 1])] }
+
+  Outcome { steps, problem } = backwards_of(stream, 0, 7)
+  expect problem is none and steps.map(given => given.site) == sites_of_a().reversed()
+  expect steps[0] == step("1001", [2, 1, 0, 3]) and steps[6] == step("1010", [1, 3, 0, 2])
+}
+
+test "backwards, a region that's empty, past the end or over the limit gives no site" {
+  stream = packed(4, sites_of_a(), each_spacing())
+  expect backwards_of(stream, 7, 0) == Outcome {}
+  for (first, sites) in [(6, 2), (8, 0), (0, 1 << 56), (1 << 56, 1 << 56)] {
+    expect backwards_of(stream, first, sites) == Outcome { problem: :past_the_end(7) }
+  }
+
+  expect backwards_of(stream, 0, each(0, 1), 3) == refused(:too_many_haplotypes(3))
 }
 
 test "a region is what reading from the start gives" (
@@ -153,6 +185,8 @@ test "a region is what reading from the start gives" (
   (first, end) = (min(a % 41, b % 41), max(a % 41, b % 41))
   expect region_of(stream, first, end - first)
     == Outcome { steps: all_steps(haplotypes, sites)[first..end] }
+  expect backwards_of(stream, first, end - first)
+    == Outcome { steps: all_steps(haplotypes, sites)[first..end].reversed() }
 }
 
 test "so it is with rows of each size, groups, and stretches of many blocks" {
@@ -162,6 +196,7 @@ test "so it is with rows of each size, groups, and stretches of many blocks" {
   (stream, steps) = (packed(haplotypes, sites, 6), all_steps(haplotypes, sites))
   for first in [0, 5, 6, 11, 13] {
     expect region_of(stream, first, 3) == Outcome { steps: steps[first..first + 3] }
+    expect backwards_of(stream, first, 3) == Outcome { steps: steps[first..first + 3].reversed() }
   }
 }
 

@@ -4,11 +4,14 @@ import ./blocks { full_block_size }
 import ./decoder { Decoder }
 import ./ranges
 import ./refusal { Refusal }
+import ./run_code
+import ./trail { Mark, Trail }
 import ./transform { Haplotypes }
 
 pub type Scan {
   pub readonly haplotypes: Haplotypes,
   stream_size: Size,
+  header_checksum: u32,
   asked: Size,  // How much of the stream has been asked for.
   pub readonly decoder: Decoder,
   pub readonly sites: Size = 0,  // How many have been read.
@@ -19,8 +22,9 @@ pub type Scan {
 pub fn Scan.new(take reader: blocks.Reader, haplotypes: Haplotypes, stream_size: Size) -> Scan {
   proved require reader.unread().is_empty(), stream_size >= blocks.header_size
 
+  header_checksum = reader.checksum
   decoder = Decoder.new(haplotypes, reader)
-  Scan { haplotypes, stream_size, asked: blocks.header_size, decoder }
+  Scan { haplotypes, stream_size, header_checksum, asked: blocks.header_size, decoder }
 }
 
 // Reads the next site's runs. Returns false if the stream has ended, and all of it is sound.
@@ -62,4 +66,13 @@ pub fn Scan.count_all<E>(edit self, fetch: fn(Size, Size) -> List<u8>? fails E) 
   while @read_runs(fetch) { decreases @stream_size - @sites }
 
   @sites
+}
+
+// Returns a trail that leads from the latest block back to the first.
+pub fn Scan.trail(self) -> Trail {
+  Trail.new(
+    Mark { at: blocks.header_size, checksum: @header_checksum },
+    Mark { at: @asked - @decoder.reader.unread().size, checksum: @decoder.reader.checksum },
+    max_payload: full_block_size - 1 + run_code.max_size(@haplotypes),
+  )
 }

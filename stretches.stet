@@ -9,9 +9,9 @@ import ./transform { Haplotypes, Order }
 
 pub type Stretches {
   pub readonly haplotypes: Haplotypes,
-  walk: Walk,
+  pub readonly walk: Walk,
   block: List<u8> = [],
-  block_used: Size = 0,
+  pub readonly block_used: Size = 0,
   pub readonly ends: List<u32> = [],
 } where block_used <= block.size
 

@@ -1,0 +1,78 @@
+// Gives the sites that a region has read up to, from the last to the first.
+
+import ./blocks
+import ./index { Walk }
+import ./refusal { Refusal }
+import ./rewinder { Rewinder }
+import ./run_code
+import ./trail { Trail }
+
+// Where the blocks come from, starting with the one in which the way forwards stopped.
+pub type Route = plain(Trail) | indexed(Walk)
+
+pub type WayBack {
+  route: Route,
+  turn: Size?,  // Where in that block it stopped. It's none once the block has been read again.
+  block: List<u8> = [],  // It's cut short as its sites are given.
+  starts_site: List<Bool> = [],  // There's one for each byte of the block that has been decoded.
+  ends: List<u32> = [],
+  pub readonly rewinder: Rewinder,
+} where starts_site.size <= block.size
+
+pub fn WayBack.new(take route: Route, turn: Size, take rewinder: Rewinder) -> WayBack {
+  WayBack { route, turn, rewinder }
+}
+
+// Returns the site before the last one given. A call that fails loses no site.
+pub fn WayBack.next<E>(edit self, fetch: fn(Size, Size) -> List<u8>? fails E) -> List<Bool>
+    fails Refusal | E {
+  loop {
+    // A site's code can only be read from its start, so the block is gone through forwards first.
+    while @starts_site.size < @block.size {
+      size = @read_runs(@starts_site.size)
+      @starts_site.push(true)
+      @starts_site.grow_by(size - 1, false)
+    }
+
+    if @starts_site.find_last_where(is_start => is_start) is some(start) {
+      _ = @read_runs(start)
+      @starts_site.truncate(start)
+      @block.truncate(start)
+      return @rewinder.undo(@ends)
+    }
+
+    @read_block(fetch)
+  }
+}
+
+// Checks the blocks between the landmark at which the route ends and the last site given.
+pub fn WayBack.check_rest<E>(edit self, fetch: fn(Size, Size) -> List<u8>? fails E)
+    fails Refusal | E {
+  if edit @route is :indexed(walk) {
+    while not walk.has_ended() {
+      decreases walk.allowance
+
+      _ = walk.next(fetch)
+    }
+  }
+}
+
+// Reads the runs of the site at this place in the block, and returns how many bytes they took.
+fn WayBack.read_runs(edit self, start: Size) -> Size fails Refusal {
+  require start <= @block.size
+
+  run_code.read(@block[start..], @rewinder.earlier.size, edit @ends) else fail :malformed
+}
+
+fn WayBack.read_block<E>(edit self, fetch: fn(Size, Size) -> List<u8>? fails E) fails Refusal | E {
+  var block = match edit @route {
+    :plain(trail) => trail.next(fetch)
+    :indexed(walk) => walk.next(fetch)
+  }
+
+  if @turn.take() is some(size) { block.truncate(size) }
+  @starts_site.clear()
+  @starts_site.reserve_exact(block.size)
+  @block = block
+  @starts_site.grow_by(blocks.start_of_sites(@block, has_landmarks: @route is :indexed(_)), false)
+}
