@@ -250,6 +250,9 @@ test "damage to one stretch's sites stops just the regions that touch it" {
   expect region_of(stream, 6, 1) == Outcome { steps: [step("1001", [2, 1, 0, 3])] }
   expect region_of(stream, 4, 0) == Outcome {}
   expect region_of(stream, each(4, 5), 1) == refused(:bad_checksum)
+  expect backwards_of(stream, 0, 3) == Outcome { steps: all_steps(4, sites_of_a())[..3].reversed() }
+  expect backwards_of(stream, 4, 0) == Outcome {}
+  expect backwards_of(stream, 4, 2) == refused(:bad_checksum)
   expect haplopack.unpack(stream) fails :bad_checksum
 }
 
@@ -263,6 +266,10 @@ test "a long stretch can be wiped out, with its order and its own index, and the
   expect region_of(stream, 0, 500) == Outcome { steps: steps[..500] }
   expect region_of(stream, 1000, 500) == Outcome { steps: steps[1000..] }
   expect region_of(stream, 499, 2) == Outcome { ..refused(:bad_checksum), steps: steps[499..500] }
+  expect backwards_of(stream, 0, 500) == Outcome { steps: steps[..500].reversed() }
+  expect backwards_of(stream, 1000, 500) == Outcome { steps: steps[1000..].reversed() }
+  expect backwards_of(stream, 0, 1001)
+    == Outcome { ..refused(:bad_checksum), steps: steps[1000..1001] }
 }
 
 test "a flipped bit is refused exactly if it's asked for, and never gives a wrong step" {
@@ -288,19 +295,23 @@ test "a stream that's cut short, or has bytes after its end, gives no site of a 
   stream = packed(4, sites_of_a(), 3)
   for size in 0..stream.size {
     expect region_of(stream[..size], 0, 1) == refused(:truncated)
+    expect backwards_of(stream[..size], 0, 1) == refused(:truncated)
   }
 
   expect region_of(stream + [0], 0, 1) == refused(:truncated)
   expect region_of(stream + stream, 0, 1) == refused(:trailing_bytes)
+  expect backwards_of(stream + stream, 0, 1) == refused(:trailing_bytes)
 }
 
 test "with no landmarks, those are refused too, though the region came before them" {
   stream = packed(4, sites_of_a(), none)
   for size in 0..stream.size {
     expect region_of(stream[..size], 0, 1).problem == :refused(:truncated)
+    expect backwards_of(stream[..size], 0, 1).problem == :refused(:truncated)
   }
 
   expect region_of(stream + [0], 0, 1).problem == :refused(:trailing_bytes)
+  expect backwards_of(stream + [0], 0, 1).problem == :refused(:trailing_bytes)
 }
 
 test "two stretches that have changed places are refused, even if their sites are the same" {
@@ -308,6 +319,8 @@ test "two stretches that have changed places are refused, even if their sites ar
   [_, a, b, c, ..] = stretch_starts(stream) else panic("there are four stretches")
   moved = concat([stream[..a], stream[b..c], stream[a..b], stream[c..]])
   expect region_of(moved, each(2..6), 1) == refused(:bad_checksum)
+  expect backwards_of(moved, 0, 7)
+    == Outcome { ..refused(:bad_checksum), steps: region_of(stream, 6, 1).steps }
   expect haplopack.unpack(moved) fails :bad_checksum
 }
 
@@ -324,6 +337,8 @@ test "a stretch from a collection that differs only there is refused, with or wi
   expect other.size == stream.size
   stream[start..end].copy_from(other[start..end])
   expect region_of(stream, 3 * stretch + 1, 1) == refused(:bad_checksum)
+  expect backwards_of(stream, 0, 9)
+    == Outcome { ..refused(:bad_checksum), steps: all_steps(4, ours)[3 * stretch + 3..].reversed() }
   expect haplopack.unpack(stream) fails :bad_checksum
 }
 
@@ -363,8 +378,11 @@ test "whichever byte is forged, each order has every row once, and a region has 
       stream[at] = byte
       forge_checksums(edit stream, layout)
       outcome = region_of(stream, first, 3, max_haplotypes: 1000)
-      expect outcome.steps.all(given => given.order.sorted() == slow_order(given.site.size, []))
-      expect outcome.problem is not none or outcome.steps.size == 3
+      for either in [outcome, backwards_of(stream, first, 3, max_haplotypes: 1000)] {
+        expect either.steps.all(given => given.order.sorted() == slow_order(given.site.size, []))
+        expect either.problem is not none or either.steps.size == 3
+      }
+
       misled += Int(outcome.problem is none and outcome != region_of(sound, first, 3))
     }
   }
@@ -387,16 +405,19 @@ test "a forged header of four billion rows allocates nothing for a count or a la
   expect counted(stream) == Counts { haplotypes: 0xffff_ffff, sites: 7 }
   expect region_of(stream, 0, 0) == Outcome {}
   expect region_of(stream, 3, 1) == refused(:malformed)
+  expect backwards_of(stream, each(0, 3), 1) == refused(:malformed)
 }
 
 type Unplugged {}
 
 test "a region carries on after the caller fails, or supplies a range of the wrong size" (
   seed: Int,
+  backwards: Bool,
 ) {
   sites = random_sites(400, 200, 1)
   stream = packed(400, sites, Spacing.of(seed.floor_mod(3) * 40))
-  var region = Region.open(stream.size, (at, size) => stream[at..at + size], 50, 120)
+  var region =
+    Region.open(stream.size, (at, size) => stream[at..at + size], 50, 120, backwards: backwards)
   var rng = random.new(seed), steps = List<Step>()
   loop {
     given = region.next((at, size) => match rng.below(6) {
@@ -413,7 +434,45 @@ test "a region carries on after the caller fails, or supplies a range of the wro
     steps.push(Step { site: given else break, order: region.order() })
   }
 
+  if backwards { steps.reverse() }
   expect steps == all_steps(400, sites)[50..170]
+}
+
+test "backwards, a caller that fails the first time for each range gets each site just once" {
+  stream = packed(4, sites_of_a(), each_spacing())
+  var region = Region.open(stream.size, (at, size) => stream[at..at + size], 0, 3, backwards: true)
+  var asked = Set<(Size, Size)>(), steps = List<Step>()
+  loop {
+    given = region.next((at, size) => {
+      is_new = not asked.has((at, size))
+      asked.add((at, size))
+      if is_new { fail Unplugged {} }
+      stream[at..at + size]
+    }) catch Unplugged(_) {
+      continue
+    }
+
+    steps.push(Step { site: given else break, order: region.order() })
+  }
+
+  expect steps
+    == [step("1100", [3, 2, 0, 1]), step("0110", [3, 0, 1, 2]), step("1010", [1, 3, 0, 2])]
+}
+
+test "backwards, a refusal is repeated, and leaves the order as it was" {
+  var stream = packed(4, sites_of_a(), 3)
+  layout = blocks_of(stream)
+  stream[layout.filter(block => block.kind == :sites)[1].start + 6] = 0
+  refusal: Refusal = each(:bad_checksum, :malformed)
+  if refusal == :malformed { forge_checksums(edit stream, layout) }
+
+  var region = Region.open(stream.size, (at, size) => stream[at..at + size], 0, 7, backwards: true)
+  expect region.next((at, size) => stream[at..at + size]) == site_of("1001")
+  for _ in 0..3 {
+    expect region.next((at, size) => stream[at..at + size]) fails Refusal(reason)
+      and reason == refusal
+    expect region.order() == [2, 1, 0, 3]
+  }
 }
 
 test "a region asks for its own stretches, each byte once, and little besides" {
@@ -436,5 +495,43 @@ test "a region asks for its own stretches, each byte once, and little besides" {
       expect outcome == Outcome { steps: [step("001", [1, 0, 2]), step("010", [0, 2, 1])] }
       expect inside + outside < 66_000
     }
+  }
+}
+
+// Says of each byte whether a region asks for it.
+fn bytes_asked(stream: [u8], first: Size, sites: Size, backwards: Bool) -> List<Bool> {
+  var is_asked = List.filled(stream.size, false)
+  _ = region_by(stream.size, (at, size) => {
+    is_asked[at..at + size].fill(true)
+    stream[at..at + size]
+  }, first, sites, backwards: backwards)
+
+  is_asked
+}
+
+test "over many blocks, backwards gives the steps and asks for the bytes that forwards does" {
+  set_time_limit(120s)
+  stream = packed(1200, random_sites(1200, 1500, 1), Spacing.of(each(0, 1, 5, 200, 1300)))
+  var rng = random.new(1)
+  for _ in 0..12 {
+    first = rng.below(1500)
+    sites = min(rng.below([3, 100, 1500][rng.below(3)]), 1500 - first)
+    expect backwards_of(stream, first, sites)
+      == Outcome { steps: region_of(stream, first, sites).steps.reversed() }
+    expect bytes_asked(stream, first, sites, true) == bytes_asked(stream, first, sites, false)
+  }
+}
+
+test "backwards, a flipped bit is refused just as it is forwards, and never gives a wrong step" {
+  var stream = packed(4, sites_of_a(), Spacing.of(each(0, 1, 3)))
+  (first, sites) = each((0, 0), (0, 7), (2, 3), (4, 1), (4, 3))
+  sound = all_steps(4, sites_of_a())[first..first + sites].reversed()
+  for bit in 0..8 * stream.size {
+    stream[bit / 8] ^= u8(1) << (bit % 8)
+    outcome = backwards_of(stream, first, sites)
+    expect outcome.problem == region_of(stream, first, sites).problem
+    expect sound.starts_with(outcome.steps)
+      and (outcome.problem is not none or outcome.steps == sound)
+    stream[bit / 8] ^= u8(1) << (bit % 8)
   }
 }
