@@ -33,6 +33,12 @@ fn main() {
   part = time_to_read_last(stream, expected)
   Console.print("{whole} to unpack everything, and {part} for the last {wanted} sites")
   if part * 10 >= whole { fail Failed { reason: "the region is too slow" } }
+
+  expected.reverse()
+  back = time_to_read_last(stream, expected, backwards: true)
+  plain_back = time_to_read_last(plain, expected, backwards: true)
+  Console.print("{back} for those backwards, and {plain_back} with no landmarks")
+  if back * 2 >= whole { fail Failed { reason: "the region is too slow backwards" } }
 }
 
 fn time_to_unpack(stream: [u8]) -> Duration {
@@ -47,10 +53,15 @@ fn time_to_unpack(stream: [u8]) -> Duration {
   Clock.monotonic() - start
 }
 
-fn time_to_read_last(stream: [u8], expected: [List<Bool>]) -> Duration {
+fn time_to_read_last(stream: [u8], expected: [List<Bool>], backwards: Bool = false) -> Duration {
   start = Clock.monotonic()
-  var region =
-    Region.open(stream.size, (at, size) => stream.slice(at, at + size), sites - wanted, wanted)
+  var region = Region.open(
+    stream.size,
+    (at, size) => stream.slice(at, at + size),
+    sites - wanted,
+    wanted,
+    backwards: backwards,
+  )
   for site in expected {
     if region.next((at, size) => stream.slice(at, at + size)) != site {
       fail Failed { reason: "a site came back changed" }

@@ -24,12 +24,16 @@ type Ancestry =
 // These are bytes for each haplotype, and count the room that lists have reserved.
 const packer_limit = 18
 const unpacker_limit = 13
-const landmark_limit = 8  // `add` returns a whole order at once.
+const backwards_limit = 16  // It holds the orders before and after a site.
+const landmark_limit = 8    // `add` returns a whole order at once.
 const breeder_limit = 9
 const clans_limit = 2
 
 // This covers a block, a piece of the stream and the tables, whatever the collection's size.
 const fixed_limit = 48_000
+
+// The way back has a block, and a piece of the stream or a path through the index, of its own.
+const fixed_backwards_limit = fixed_limit + 24_000
 
 type Failed { reason: Text }
 
@@ -104,11 +108,18 @@ fn measure(trial: Trial) {
     fail Failed { reason: "{trial.name}: reading a region stopped: {e}" }
   }
 
+  tasks.isolated(
+    limits: limit(trial, backwards_limit, fixed_backwards_limit),
+    () => read_second_half(stream, trial.sites, backwards: true),
+  ) catch e {
+    fail Failed { reason: "{trial.name}: reading backwards stopped: {e}" }
+  }
+
   Console.print("{trial.name}: within the limits, for a stream of {stream.size} bytes")
 }
 
-fn limit(trial: Trial, bytes_per_haplotype: Int) -> tasks.Limits {
-  tasks.Limits { memory: bytes_per_haplotype * trial.haplotypes + fixed_limit }
+fn limit(trial: Trial, bytes_per_haplotype: Int, fixed: Int = fixed_limit) -> tasks.Limits {
+  tasks.Limits { memory: bytes_per_haplotype * trial.haplotypes + fixed }
 }
 
 fn pack_all(trial: Trial, put: fn([u8])) {
@@ -176,8 +187,13 @@ fn unpack_all(stream: [u8]) {
   unpacker.finish()
 }
 
-fn read_second_half(stream: [u8], sites: Size) {
-  var region =
-    Region.open(stream.size, (at, size) => stream.slice(at, at + size), sites / 2, sites / 2)
+fn read_second_half(stream: [u8], sites: Size, backwards: Bool = false) {
+  var region = Region.open(
+    stream.size,
+    (at, size) => stream.slice(at, at + size),
+    sites / 2,
+    sites / 2,
+    backwards: backwards,
+  )
   while region.next((at, size) => stream.slice(at, at + size)) is not none {}
 }

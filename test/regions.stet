@@ -1,4 +1,5 @@
-// Reads a region of the sample collection, of the size that SPEC.md speaks of, from a real file.
+// Reads a region of the sample collection, of the size that SPEC.md speaks of, from a real file, in
+// both directions.
 
 import haplopack { Counts, Packer, Region }
 import io
@@ -44,6 +45,19 @@ fn main() {
   Console.print("asked for {asked} of {file.size()} bytes")
   if steps != expected { fail Failed { reason: "the region isn't what was packed" } }
   if 4 * asked >= file.size() { fail Failed { reason: "too much was asked for" } }
+
+  var backwards =
+    Region.open(file.size(), (at, size) => file.read_exact(at, size), 0, sites, backwards: true)
+  sizes.clear()
+  for step in reverse expected {
+    site = backwards.next((at, size) => fetch(file, at, size, edit sizes))
+    if site != step.site or backwards.order() != step.order {
+      fail Failed { reason: "backwards, the region isn't what was packed" }
+    }
+  }
+
+  // That region is the whole stream, but one who stops early only pays for the last stretch.
+  if 4 * sizes.sum() >= file.size() { fail Failed { reason: "backwards, too much was asked for" } }
 }
 
 fn fetch(file: io.File, at: Size, size: Size, edit sizes: List<Size>) -> List<u8>? {
