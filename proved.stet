@@ -7,6 +7,7 @@ import ./index { Entry }
 import ./landmarks
 import ./meaning
 import ./restorer { Restorer }
+import ./rewinder { Rewinder }
 import ./transform { Order }
 
 // Every allele comes back, at its site and in its original row.
@@ -169,6 +170,47 @@ pub fn carries_on_from_order(take from_start: Restorer, later_runs: [List<u32>])
   }
 
   true
+}
+
+// A rewinder that's given a restorer's last order, and the same runs in reverse, gives the same
+// sites in reverse, each with the same order.
+pub fn goes_back_the_same_way(take start: Restorer, runs: [List<u32>]) -> Bool {
+  proved require start.is_consistent()
+  proved require every ends in runs { transform.are_run_ends(ends, start.order.rows.size) }
+  claim result
+
+  var restorer = start, sites = List<List<Bool>>()
+  var orders: List<List<u32>> = [restorer.order.rows]
+  spec haplotypes = restorer.order.rows.size
+  for i, ends in runs {
+    invariant restorer.is_consistent() and restorer.order.rows.size == haplotypes
+    invariant sites.size == i and orders.size == i + 1 and orders[i] == restorer.order.rows
+    invariant every j in 0..i { is_step(orders[j], runs[j], sites[j], orders[j + 1]) }
+
+    sites.push(restorer.restore(ends))
+    orders.push(restorer.order.rows)
+    prove is_step(orders[i], runs[i], sites[i], orders[i + 1])
+  }
+
+  var rewinder = Rewinder.new(restorer.order.rows)
+  for i, ends in reverse runs {
+    invariant rewinder.earlier == orders[i] and rewinder.earlier.size == haplotypes
+
+    site = rewinder.undo(ends)
+    prove is_step(orders[i], runs[i], sites[i], orders[i + 1])
+    proof transform.one_way_back(orders[i], sites[i], rewinder.earlier, site, ends)
+    if site != sites[i] or rewinder.order != orders[i + 1] { return false }
+  }
+
+  true
+}
+
+spec fn is_step(before: [u32], ends: [u32], site: [Bool], after: [u32]) -> Bool {
+  opaque
+  transform.has_each_row_once(before)
+    and site == transform.site_from(before, ends)
+    and after == transform.next_order(before, site)
+    and after.size == before.size
 }
 
 // A region refuses a block in which any one byte has changed, even a byte of its size.
