@@ -53,6 +53,14 @@ pub unique type Region {
 }
   claim @restorer.is_consistent(), @source.haplotypes() == @haplotypes
   claim max(@at, @first) <= @end, @at <= @first or @restorer.order.rows.size == @haplotypes
+  claim if @backwards is some(rest) {
+    @first == @end
+      and if rest.way_back is some(way_back) {
+        way_back.rewinder.earlier.size == @haplotypes
+      } else {
+        rest.sites_left == 0 or @at < @end or @restorer.order.rows.size == @haplotypes
+      }
+  }
 
 // What a region that's read backwards does after the way forwards.
 type Backwards {
@@ -80,6 +88,7 @@ pub fn Region.open<E>(
     result.haplotypes <= max_haplotypes
       and result.order().is_empty()
       and result.sites_left() == sites
+      and result.is_backwards() == backwards
   }
 
   (haplotypes, layout) = read_layout(stream_size, fetch, max_haplotypes)
@@ -121,19 +130,27 @@ pub fn Region.next<E>(edit self, fetch: fn(Size, Size) -> List<u8>? fails E) -> 
   spec order = (old self).order()
   spec left = (old self).sites_left()
 
-  claim @haplotypes == old @haplotypes
+  claim @haplotypes == old @haplotypes, @is_backwards() == (old self).is_backwards()
   claim if succeeds { (result is none) == (left == 0) }
   claim if succeeds and result is some(site) {
     @sites_left() == left - 1
       and site.size == @haplotypes
       and @order().size == @haplotypes
-      and (order.is_empty() or @order() == transform.next_order(order, site))
+      and if @is_backwards() {
+        @order() == transform.next_order(@earlier_order(), site)
+          and (order.is_empty() or @order() == (old self).earlier_order())
+      } else {
+        order.is_empty() or @order() == transform.next_order(order, site)
+      }
   } else {
-    @sites_left() == left and @order() == order
+    @sites_left() == left
+      and @order() == order
+      and (order.is_empty() or @earlier_order() == (old self).earlier_order())
   }
 
   while @at < @end {
     invariant @haplotypes == old @haplotypes and @sites_left() == left and @order() == order
+    invariant identical(@backwards, old @backwards)
     decreases @end - @at
 
     @source.read_runs(fetch)
@@ -170,6 +187,17 @@ pub fn Region.order(self) -> [u32] {
 // How many sites `next` has still to return.
 pub spec fn Region.sites_left(self) -> Int {
   if @backwards is some(rest) { rest.sites_left } else { @end - max(@at, @first) }
+}
+
+pub spec fn Region.is_backwards(self) -> Bool { @backwards is not none }
+
+// The order that will come with the next site, once a region has given one backwards.
+pub spec fn Region.earlier_order(self) -> [u32] {
+  if @backwards is some(rest) and rest.way_back is some(way_back) {
+    way_back.rewinder.earlier
+  } else {
+    []
+  }
 }
 
 // `source` and `restorer` have come to the region's end.

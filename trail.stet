@@ -18,8 +18,8 @@ const max_marks = 64
 pub type Trail {
   max_payload: Size,
   marks: List<Mark>,
-  reader: blocks.Reader,  // It holds bytes from the last mark on.
-  end: Mark,              // Where the next block to give ends.
+  reader: blocks.Reader,   // It holds bytes from the last mark on.
+  pub readonly end: Mark,  // Where the next block to give ends.
 }
 
 // It has room for every mark from the start, so that its memory doesn't grow with the sites.
@@ -34,7 +34,12 @@ pub fn Trail.new(start: Mark, end: Mark, max_payload: Size) -> Trail {
 // none. A call that fails loses no block, and none of its progress.
 pub fn Trail.next<E>(edit self, fetch: fn(Size, Size) -> List<u8>? fails E) -> List<u8>
     fails Refusal | E {
+  claim if succeeds { @end.at < old @end.at }
+
   loop {
+    invariant @end == old @end
+    decreases @end.at - (@marks.last()?.at else 0)
+
     start = @marks.last() else fail Refusal.malformed
     payload = @read_block(start.at, fetch)
     at = start.at + payload.size + blocks.block_overhead
@@ -68,7 +73,11 @@ fn Trail.read_block<E>(
   start: Size,
   fetch: fn(Size, Size) -> List<u8>? fails E,
 ) -> List<u8> fails Refusal | E {
+  claim @end == old @end, @marks == old @marks
+
   loop {
+    decreases @end.at - start - @reader.unread().size
+
     if @reader.read_block(@max_payload) is some(payload) { return payload }
     at = start + @reader.unread().size
     if at >= @end.at { fail Refusal.malformed }

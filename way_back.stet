@@ -6,9 +6,18 @@ import ./refusal { Refusal }
 import ./rewinder { Rewinder }
 import ./run_code
 import ./trail { Trail }
+import ./transform
 
 // Where the blocks come from, starting with the one in which the way forwards stopped.
 pub type Route = plain(Trail) | indexed(Walk)
+
+// Each block that's given uses some of these up.
+spec fn Route.bytes_left(self) -> Int {
+  match self {
+    :plain(trail) => trail.end.at
+    :indexed(walk) => walk.allowance
+  }
+}
 
 pub type WayBack {
   route: Route,
@@ -26,21 +35,20 @@ pub fn WayBack.new(take route: Route, turn: Size, take rewinder: Rewinder) -> Wa
 // Returns the site before the last one given. A call that fails loses no site.
 pub fn WayBack.next<E>(edit self, fetch: fn(Size, Size) -> List<u8>? fails E) -> List<Bool>
     fails Refusal | E {
+  claim if succeeds {
+    @rewinder.order == old @rewinder.earlier
+      and @rewinder.order == transform.next_order(@rewinder.earlier, result)
+      and @rewinder.earlier.size == @rewinder.order.size
+      and result.size == @rewinder.order.size
+  } else {
+    identical(@rewinder, old @rewinder)
+  }
+
   loop {
-    // A site's code can only be read from its start, so the block is gone through forwards first.
-    while @starts_site.size < @block.size {
-      size = @read_runs(@starts_site.size)
-      @starts_site.push(true)
-      @starts_site.grow_by(size - 1, false)
-    }
+    invariant identical(@rewinder, old @rewinder)
+    decreases @route.bytes_left()
 
-    if @starts_site.find_last_where(is_start => is_start) is some(start) {
-      _ = @read_runs(start)
-      @starts_site.truncate(start)
-      @block.truncate(start)
-      return @rewinder.undo(@ends)
-    }
-
+    if @take_last_site() { return @rewinder.undo(@ends) }
     @read_block(fetch)
   }
 }
@@ -57,6 +65,26 @@ pub fn WayBack.check_rest<E>(edit self, fetch: fn(Size, Size) -> List<u8>? fails
   }
 }
 
+// Moves the block's last site into `ends`. Returns false if it has no more.
+fn WayBack.take_last_site(edit self) -> Bool fails Refusal {
+  claim if succeeds and result { transform.are_run_ends(@ends, @rewinder.earlier.size) }
+
+  // A site's code can only be read from its start, so a new block is gone through forwards first.
+  while @starts_site.size < @block.size {
+    decreases @block.size - @starts_site.size
+
+    size = @read_runs(@starts_site.size)
+    @starts_site.push(true)
+    @starts_site.grow_by(size - 1, false)
+  }
+
+  start = @starts_site.find_last_where(is_start => is_start) else return false
+  _ = @read_runs(start)
+  @starts_site.truncate(start)
+  @block.truncate(start)
+  true
+}
+
 // Reads the runs of the site at this place in the block, and returns how many bytes they took.
 fn WayBack.read_runs(edit self, start: Size) -> Size fails Refusal {
   require start <= @block.size
@@ -65,6 +93,8 @@ fn WayBack.read_runs(edit self, start: Size) -> Size fails Refusal {
 }
 
 fn WayBack.read_block<E>(edit self, fetch: fn(Size, Size) -> List<u8>? fails E) fails Refusal | E {
+  claim if succeeds { @route.bytes_left() < (old @route).bytes_left() }
+
   var block = match edit @route {
     :plain(trail) => trail.next(fetch)
     :indexed(walk) => walk.next(fetch)
