@@ -31,7 +31,6 @@ pub fn Rewinder.undo(edit self, ends: [u32]) -> List<Bool> {
   falses = transform.count_false(ends)
   spec site = site_split_at(@order, falses)
   interleave(@order[..falses], @order[falses..], ends, edit @earlier, proof_only(site))
-  proof transform.partition_had_rows(@earlier, site)
   restorer.scatter(@order, falses, proof_only(site))
 }
 
@@ -71,10 +70,8 @@ fn interleave(
   for run, end in ends {
     invariant rows.size == transform.start_of(ends, run) and falses + trues == rows.size
     invariant falses == transform.falses_before(ends, rows.size)
-    invariant falses <= false_rows.size and trues <= true_rows.size
     invariant rows_with(false, rows, site) == false_rows[..falses]
     invariant rows_with(true, rows, site) == true_rows[..trues]
-    invariant follows_runs(rows, site, ends, 0)
 
     proof {
       transform.run_has_one_allele(ends, haplotypes, run)
@@ -84,12 +81,10 @@ fn interleave(
 
     if run % 2 == 0 {
       proof transform.same_allele(false_rows[falses..end - trues], site, false)
-      proof transform.rows_with_join(rows, false_rows[falses..end - trues], site)
       rows.extend(false_rows[falses..end - trues])
       falses = end - trues
     } else {
       proof transform.same_allele(true_rows[trues..end - falses], site, true)
-      proof transform.rows_with_join(rows, true_rows[trues..end - falses], site)
       rows.extend(true_rows[trues..end - falses])
       trues = end - falses
     }

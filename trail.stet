@@ -37,7 +37,6 @@ pub fn Trail.next<E>(edit self, fetch: fn(Size, Size) -> List<u8>? fails E) -> L
   claim if succeeds { @end.at < old @end.at }
 
   loop {
-    invariant @end == old @end
     decreases @end.at - (@marks.last()?.at else 0)
 
     start = @marks.last() else fail Refusal.malformed

@@ -45,7 +45,6 @@ pub fn WayBack.next<E>(edit self, fetch: fn(Size, Size) -> List<u8>? fails E) ->
   }
 
   loop {
-    invariant identical(@rewinder, old @rewinder)
     decreases @route.bytes_left()
 
     if @take_last_site() { return @rewinder.undo(@ends) }

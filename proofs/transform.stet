@@ -85,13 +85,6 @@ pub proof fn partition_keeps_rows(rows: [u32], site: [Bool]) {
   permutation_partition(rows, row => is_true(site, row) == false, row => is_true(site, row) == true)
 }
 
-pub proof fn partition_had_rows(rows: [u32], site: [Bool]) {
-  require has_each_row_once(next_order(rows, site))
-  claim has_each_row_once(rows)
-
-  permutation_partition(rows, row => is_true(site, row) == false, row => is_true(site, row) == true)
-}
-
 // Given a site's runs and the order after it, there's only one such site, and one order before it.
 pub proof fn one_way_back(a: [u32], a_site: [Bool], b: [u32], b_site: [Bool], ends: [u32]) {
   require has_each_row_once(a), a.size == b.size, a_site.size == a.size, b_site.size == a.size
@@ -100,22 +93,11 @@ pub proof fn one_way_back(a: [u32], a_site: [Bool], b: [u32], b_site: [Bool], en
   claim a_site == b_site, a == b
 
   after = next_order(a, a_site)
-  falses = falses_before(ends, a.size)
   falses_are_counted(a, a_site, ends, a.size)
   falses_are_counted(b, b_site, ends, b.size)
   partition_keeps_rows(a, a_site)
   every_row_is_somewhere(after)
-  rows_with_are_among(false, a, a_site)
-  rows_with_are_among(true, a, a_site)
-  rows_with_are_among(false, b, b_site)
-  rows_with_are_among(true, b, b_site)
-  prove every at, row in after { is_true(a_site, row) == (at >= falses) }
-  prove every at, row in after { is_true(b_site, row) == (at >= falses) }
   prove a_site == b_site
-  prove rows_with(false, a, a_site) == after[..falses]
-    and rows_with(true, a, a_site) == after[falses..]
-  prove rows_with(false, b, b_site) == after[..falses]
-    and rows_with(true, b, b_site) == after[falses..]
   one_way_to_interleave(a, b, a_site)
 }
 
@@ -128,13 +110,6 @@ proof fn one_way_to_interleave(a: [u32], b: [u32], site: [Bool]) {
 
   if a.size > 0 {
     last = a.size - 1
-    allele = is_true(site, a[last])
-    rows_with_split(a, site, 0, last, a.size)
-    rows_with_split(b, site, 0, last, a.size)
-    same_allele(a[last..], site, allele)
-    same_allele(b[last..], site, allele)
-    prove rows_with(allele, a[..last], site) + [a[last]]
-      == rows_with(allele, b[..last], site) + [b[last]]
     one_way_to_interleave(a[..last], b[..last], site)
   }
 }
