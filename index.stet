@@ -138,8 +138,8 @@ pub fn Walk.back_to(self, landmark: u64) -> Walk {
 pub fn Walk.has_ended(self) -> Bool { @pending.is_empty() }
 
 // Returns the next leaf's payload, and refuses the stream if there's none. A call that fails loses
-// no leaf.
-pub fn Walk.next<E>(edit self, fetch: fn(Size, Size) -> List<u8>? fails E) -> List<u8>
+// no leaf. It's inline because at a small spacing there are two calls for every site.
+pub inline fn Walk.next<E>(edit self, fetch: fn(Size, Size) -> List<u8>? fails E) -> List<u8>
     fails Refusal | E {
   claim @allowance <= old @allowance
   claim if succeeds { @allowance < old @allowance and not result.is_empty() }
@@ -166,14 +166,26 @@ pub fn Walk.next<E>(edit self, fetch: fn(Size, Size) -> List<u8>? fails E) -> Li
       return payload
     }
 
-    for i in 0..children {
-      place = if @is_reversed { i } else { children - 1 - i }
-      child = Entry.read(payload[1 + place * entry_size..])
-      if child.landmark >= @landmark { @pending.push(child) }
-
-      // An index block comes straight after its leaves, so the rest have only later ones.
-      if @is_reversed and child.at >= @latest { break }
+    if @is_reversed {
+      @push_earlier(payload[1..])
+      continue
     }
+
+    for i in reverse 0..children {
+      child = Entry.read(payload[1 + i * entry_size..])
+      if child.landmark >= @landmark { @pending.push(child) }
+    }
+  }
+}
+
+// Queues an index block's entries for a walk in reverse.
+fn Walk.push_earlier(edit self, entries: [u8]) {
+  for i in 0..entries.size / entry_size {
+    child = Entry.read(entries[i * entry_size..])
+    if child.landmark >= @landmark { @pending.push(child) }
+
+    // An index block comes straight after its leaves, so the rest have only later ones.
+    if child.at >= @latest { return }
   }
 }
 

@@ -180,8 +180,8 @@ pub fn Region.next<E>(edit self, fetch: fn(Size, Size) -> List<u8>? fails E) -> 
 pub fn Region.order(self) -> [u32] {
   claim transform.has_each_row_once(result)
 
-  if @backwards is some(rest) { return rest.order() }
-  if @at > @first { @restorer.order.rows } else { [] }
+  if @at > @first { return @restorer.order.rows }
+  if @backwards is some(rest) { rest.order() } else { [] }
 }
 
 // How many sites `next` has still to return.
