@@ -80,6 +80,41 @@ fn main() {
 - `unpack` and an Unpacker read both kinds of stream. An Unpacker can't look ahead, so if a stretch was copied in from a collection with the very same sites before it, it gives that stretch before it refuses. Versions of this package from before landmarks refuse the new kind as `:unknown_format`.
 - A Region takes about as much memory as an Unpacker. At a landmark, `add` returns the whole order, which takes up to about 8 more bytes for each haplotype.
 
+### Reading a region backwards
+Give `Region.open` `backwards: true`. `first` and `sites` mean the same, but the sites come from the last to the first, each with the order that it has going forwards. This walks back from a gene at site 2,900 of the file above, until a plant stops matching its donor:
+
+```stet
+import io
+import seeds/haplopack { Region }
+
+fn main() {
+  (gene, donor, plant) = (2_900, 0, 8)
+  file = io.open("barley.hpk")
+  var region = Region.open(
+    file.size(),
+    (at, size) => file.read_exact(at, size),
+    first: 0,
+    sites: gene + 1,
+    max_haplotypes: 100_000,
+    backwards: true,
+  )
+
+  var matching = 0
+  while region.next((at, size) => file.read_exact(at, size)) is some(site) {
+    if site[plant] != site[donor] { break }
+    matching += 1
+  }
+
+  Console.print("{matching} sites match, from the gene back")
+}
+```
+
+- **Time.** The first site costs as much as a region of just that site does, since it's unpacked from the landmark before it. Each later one costs two or three times what it does forwards. So with landmarks, a long region costs nothing extra if you stop early. On 300,000 sites of the sample collection of 100,000 haplotypes, at a spacing of 10,000, the last 1,000 sites take 0.3 to 0.4 s and all of them 22 s, where unpacking everything takes 8 s.
+- **With no landmarks,** the first site is unpacked from the very start, so those 1,000 sites take 8 s, and all of them 32 s. A region past the end is refused by the first `next`, before any site.
+- **Bytes.** It asks for the same bytes as it does forwards. With landmarks, it asks for each at most twice. Without them, going back over n blocks takes about n log n reads.
+- **Memory.** It holds two orders, which takes up to about 3 more bytes for each haplotype than forwards, however long the region or the stretch is.
+- **Damage.** If you call `next` until it returns none, it's refused for the same damage as it is forwards. With landmarks, it meets that from the other side, so you first get the sites of any later stretches. Damage between the region's first landmark and its first site may only be refused by that last call, since no site rested on it. Failures, and trying again after your own, are as they are forwards.
+
 ### Choosing a spacing
 A landmark costs 3 bytes for each haplotype (1 up to 256 haplotypes, 2 up to 65,536, and 4 past 16,777,216), and about 100 more. A region has to unpack from the landmark before it, which is half a spacing on average, and a damaged block can lose up to a whole one. So choose the smallest spacing whose size you can afford. To add about a tenth, make it ten times a landmark's bytes, divided by the average bytes of a site.
 
@@ -101,6 +136,8 @@ The stream is a header and then checksummed blocks (blocks.stet), which hold run
 
 With landmarks, there are also blocks of orders, an index and a trailer (landmarks.stet). The index is a tree with a digest of every block, which is written as it fills (index.stet). regions.stet follows it down from the trailer (stretches.stet), or reads a plain stream through (scan.stet).
 
+Backwards, a region goes forwards to its last site, and then undoes one partition at a time (rewinder.stet). way_back.stet gets it the runs in reverse, by walking the index the other way, or with no landmarks, by reading on again from a few marks (trail.stet).
+
 Reading or writing a site in sorted order would jump about in memory for every row. So each row holds a label that it shares with its close kin, a site is one vector pass over those labels, and only the few rows that differ from their kin are handled singly. run_finder.stet does that for packing, and restorer.stet for unpacking. About half of the remaining time is spent moving the order, which `order()` has to have ready after every site.
 
 ## What's proved
@@ -110,15 +147,16 @@ These hold for every input, and for the tuned code as it's shipped. meaning.stet
 - **`order()` is the slow sort** of all the rows by the sites so far read backwards, with ties in original order, at both ends. An Unpacker's is empty until it has given a site.
 - **A sound stream that's cut short anywhere is refused** as `:truncated`, and the sites that you got before that are right. One with anything after its end is refused as `:trailing_bytes`.
 - **A site only comes from a whole block whose checksum is right,** and only if the header's and every earlier block's are too. A stream that fails a checksum is refused. If any one byte of a sound stream is changed, other than in a block's size, it's refused, and you get just the sites of the blocks before that byte.
-- **Nothing in the package can panic,** whatever the bytes or the sites are. That includes the reader's 64 labels never running out. `pack`, `unpack`, `add`, `push`, `next` and both `finish` calls always end. (`stet add` still says that four loops may not, since it doesn't run the proofs.)
+- **Nothing in the package can panic,** whatever the bytes or the sites are. That includes the reader's 64 labels never running out. `pack`, `unpack`, `add`, `push`, `next` and both `finish` calls always end. (`stet add` still says that six loops may not, since it doesn't run the proofs.)
 - What `unpack` returns is within the caller's limits, and each of its sites has one allele for each haplotype.
 - `add` and `pack` refuse a site exactly when it's the wrong size, and `add` then changes nothing.
 - A site's code takes at most 1.5 bits for each allele and 1.5 more, rounded up to a whole byte.
 
-For regions, these are proved with the fetching functions that this project passes:
-- **Whatever the bytes are, forged or not,** every order has each row exactly once, each site has one allele for each haplotype, and the haplotypes are within your limit. Each order after the first is the one before it, stably partitioned by the site.
+For regions, in either direction, these are proved with the fetching functions that this project passes:
+- **Whatever the bytes are, forged or not,** every order has each row exactly once, each site has one allele for each haplotype, and the haplotypes are within your limit. Of two neighboring sites that are given, the later one's order is the earlier one's, stably partitioned by the later site.
 - A region that isn't refused gives just as many sites as you asked for. Its order is empty until the first, and a `next` that fails changes neither the order nor the number of sites left.
 - **An order is all that a landmark needs.** The rows of each of its blocks come back from their bytes, and carrying on from the right order, with the right runs, gives the same sites and orders as reading from the start. That the index leads to the right order and the right runs is only tested.
+- **Going back undoes going forwards.** From the right last order, with the right runs in reverse, the same sites come in reverse, each with the same order. That a region finds that order and those runs is only tested.
 - With landmarks, a block that matches its digest stops matching if any one byte of it is changed.
 - `count`, `open` and `next` always end. That's proved for a stream in memory, since your own function might not.
 
@@ -131,11 +169,12 @@ The proofs stop here:
 
 ## What's only tested
 - That a region's sites and orders are those that reading from the start gives, that the counts are right, and that a sound stream's regions are refused only past its end (regions.tests, against the plain versions).
+- That a region read backwards gives the sites and orders that it gives forwards, asks for the same bytes and is refused for the same flipped bits, and that it loses no site when your function fails. A forged stream can read differently in the two directions.
 - That a region refuses a flipped bit in any byte that it asks for, a cut or extended stream, and a moved or foreign stretch, and that it isn't stopped by damage to other stretches.
-- That a region asks for only its own stretches and a few KB, and what landmarks cost (test/regions.stet, and slow/landmark_cost.stet, which takes two minutes and is run by hand).
+- That a region asks for only its own stretches and a few KB, and what landmarks and reading backwards cost (test/regions.stet, and slow/landmark_cost.stet, which takes two minutes and is run by hand).
 - That a flipped bit in a block's size is refused, barring that chance, and that a lost or repeated block is noticed.
 - That the format is the one that stored streams have: against a bit-by-bit version, a stored stream of each kind and the checksums of full-size streams. The proofs would allow a change that was made to both ends and to meaning.stet.
-- That working memory doesn't grow with the sites. test/memory.stet runs each end under a limit on its heap, for up to 300,000 sites, of close kin, of unrelated plants and of plants whose kinship keeps shifting. The limit counts room that's reserved, and is 18 bytes a haplotype for a Packer and 13 for an Unpacker, plus 48 KB. A Region is held to an Unpacker's limit. With landmarks, a Packer gets 8 bytes more, and there are up to a million stretches. That's for those collections, and isn't a bound for all.
+- That working memory doesn't grow with the sites. test/memory.stet runs each end under a limit on its heap, for up to 300,000 sites, of close kin, of unrelated plants and of plants whose kinship keeps shifting. The limit counts room that's reserved, and is 18 bytes a haplotype for a Packer and 13 for an Unpacker, plus 48 KB. A Region is held to an Unpacker's limit, or backwards, to 16 bytes plus 72 KB. With landmarks, a Packer gets 8 bytes more, and there are up to a million stretches. That's for those collections, and isn't a bound for all.
 - The compression, and that 3,000 sites of 100,000 close kin pack and unpack within five seconds each (test/full_size.stet).
 - That the sample collection is of close kin, and that a seed decides it.
 
