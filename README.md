@@ -112,7 +112,7 @@ fn main() {
 - **Time.** The first site costs as much as a region of just that site does, since it's unpacked from the landmark before it. Each later one costs two or three times what it does forwards. So with landmarks, a long region costs nothing extra if you stop early. On 300,000 sites of the sample collection of 100,000 haplotypes, at a spacing of 10,000, the last 1,000 sites take 0.3 to 0.4 s and all of them 22 s, where unpacking everything takes 8 s.
 - **With no landmarks,** the first site is unpacked from the very start, so those 1,000 sites take 8 s, and all of them 32 s. A region past the end is refused by the first `next`, before any site.
 - **Bytes.** It asks for the same bytes as it does forwards. With landmarks, it asks for each at most twice. Without them, going back over n blocks takes about n log n reads.
-- **Memory.** It holds two orders, which takes up to about 3 more bytes for each haplotype than forwards, however long the region or the stretch is.
+- **Memory.** It holds two orders, however long the region or the stretch is. For close kin, that takes up to about 3 more bytes for each haplotype than forwards. Unrelated plants take about 5 more, and sites with the most runs possible about 10.
 - **Damage.** If you call `next` until it returns none, it's refused for the same damage as it is forwards. With landmarks, it meets that from the other side, so you first get the sites of any later stretches. Damage between the region's first landmark and its first site may only be refused by that last call, since no site rested on it. Failures, and trying again after your own, are as they are forwards.
 
 ### Choosing a spacing
@@ -141,30 +141,40 @@ Backwards, a region goes forwards to its last site, and then undoes one partitio
 Reading or writing a site in sorted order would jump about in memory for every row. So each row holds a label that it shares with its close kin, a site is one vector pass over those labels, and only the few rows that differ from their kin are handled singly. run_finder.stet does that for packing, and restorer.stet for unpacking. About half of the remaining time is spent moving the order, which `order()` has to have ready after every site.
 
 ## What's proved
-These hold for every input, and for the tuned code as it's shipped. meaning.stet says what any bytes mean as a stream, and each end is proved against it. proved.stet has the laws that follow, and proofs/ has the lemmas. This first list is about packing and unpacking, at any spacing or none.
+The proofs are of the tuned code as it's shipped. meaning.stet says what any bytes mean as a stream, and packing and unpacking are each proved against it. proved.stet has the laws that follow, and proofs/ has the lemmas.
 
+### Packing and unpacking
+These hold for every input, at any spacing or none. They aren't about regions or `count`.
 - **Every allele comes back,** at its site and in its original row. That's so for `pack` and `unpack`, and for a Packer and an Unpacker however the stream is cut into pieces, as long as it's within the limits that you set.
-- **`order()` is the slow sort** of all the rows by the sites so far read backwards, with ties in original order, at both ends. An Unpacker's is empty until it has given a site.
+- **`order()` is the slow sort** of all the rows by the sites so far read backwards, with ties in original order, on a Packer and on an Unpacker. An Unpacker's is empty until it has given a site.
 - **A sound stream that's cut short anywhere is refused** as `:truncated`, and the sites that you got before that are right. One with anything after its end is refused as `:trailing_bytes`.
 - **A site only comes from a whole block whose checksum is right,** and only if the header's and every earlier block's are too. A stream that fails a checksum is refused. If any one byte of a sound stream is changed, other than in a block's size, it's refused, and you get just the sites of the blocks before that byte.
-- **Nothing in the package can panic,** whatever the bytes or the sites are. That includes the reader's 64 labels never running out. `pack`, `unpack`, `add`, `push`, `next` and both `finish` calls always end. (`stet add` still says that six loops may not, since it doesn't run the proofs.)
-- What `unpack` returns is within the caller's limits, and each of its sites has one allele for each haplotype.
+- **No call can panic,** whatever the bytes or the sites are. `pack`, `unpack`, `add`, `push`, `next` and both `finish` calls always end. (`stet add` still says that six loops may not, since it doesn't run the proofs.)
+- What `unpack` returns is within your limits, and each of its sites has one allele for each haplotype.
 - `add` and `pack` refuse a site exactly when it's the wrong size, and `add` then changes nothing.
 - A site's code takes at most 1.5 bits for each allele and 1.5 more, rounded up to a whole byte.
 
-For regions, in either direction, these are proved with the fetching functions that this project passes:
-- **Whatever the bytes are, forged or not,** every order has each row exactly once, each site has one allele for each haplotype, and the haplotypes are within your limit. Of two neighboring sites that are given, the later one's order is the earlier one's, stably partitioned by the later site.
-- A region that isn't refused gives just as many sites as you asked for. Its order is empty until the first, and a `next` that fails changes neither the order nor the number of sites left.
-- **An order is all that a landmark needs.** The rows of each of its blocks come back from their bytes, and carrying on from the right order, with the right runs, gives the same sites and orders as reading from the start. That the index leads to the right order and the right runs is only tested.
-- **Going back undoes going forwards.** From the right last order, with the right runs in reverse, the same sites come in reverse, each with the same order. That a region finds that order and those runs is only tested.
-- With landmarks, a block that matches its digest stops matching if any one byte of it is changed.
-- `count`, `open` and `next` always end. That's proved for a stream in memory, since your own function might not.
+### Regions
+Less is proved here. **That a region gives the stream's own sites, refuses a damaged stream and accepts a sound one is only tested.** The proofs are also just for a stream in memory, whose fetching function gives a range or none. With a function that can fail, as reading a file can, the same rules are only tested.
 
-The proofs stop here:
+These hold in either direction, whatever the bytes are, forged or not:
+- `count`, `open` and `next` can't panic, and always end.
+- Every order has each row exactly once, each site has one allele for each haplotype, and the haplotypes are within your limit.
+- The orders agree with the sites. Of two neighboring sites, the later one's order is the earlier one's, stably partitioned by the later site.
+- A region that isn't refused gives just as many sites as you asked for, and its order is empty until the first. A `next` that's refused changes neither the order nor the number of sites left.
+
+Three of a region's steps are proved too. That it finds the right order, runs and digests to use in them is only tested.
+- **An order is all that a landmark needs.** Its rows come back from their bytes, and carrying on from the right order, with the right runs, gives the same sites and orders as reading from the start.
+- **Going back undoes going forwards.** From the right last order, with the right runs in reverse, the same sites come in reverse, each with the same order.
+- **A block's digest in the index shows a change** to any one of its bytes.
+
+### Where the proofs stop
 - A stream with landmarks counts its bytes and its sites in 64 bits. Nothing checks that a Packer stays under those 16 exabytes.
 - They don't cover running out of memory, or how long a call takes. A forged stream can ask for gigabytes unless you set the limits.
+- An argument that's out of its type's range, such as a negative `first` or a spacing of 0, panics in your own code, before the call.
 - A checksum has 32 bits, so damage to several bytes, or to a block's size, passes about one time in four billion. `next` can then give wrong sites, even if the stream is refused further on. A forger can always make it pass.
-- Only `finish` and `unpack` refuse a stream that's cut short, and nothing makes you call `finish`.
+- If a stream's start was overwritten with another collection's, those blocks pass their checksums. An Unpacker, or a region with no landmarks, gives their sites, and only refuses further on.
+- An Unpacker only refuses a stream that's cut short when you call `finish`, and nothing makes you call it.
 - They take the compiler on trust, with its vector code, and the claims of Stet's own libraries, such as the checksum's.
 
 ## What's only tested
