@@ -4,6 +4,7 @@ import random
 import ./blocks { Kind }
 import ./haplopack { Collection, Spacing }
 import ./model { partitioned, random_sites, related_sites, site_of, slow_order }
+import ./sample { Breeder }
 
 fn packed(haplotypes: Haplotypes, sites: [List<Bool>], spacing: Spacing?) -> List<u8> {
   haplopack.pack(Collection { haplotypes, sites }, spacing)
@@ -534,4 +535,43 @@ test "backwards, a flipped bit is refused just as it is forwards, and never give
       and (outcome.problem is not none or outcome.steps == sound)
     stream[bit / 8] ^= u8(1) << (bit % 8)
   }
+}
+
+fn bred(sites: Size, seed: Int) -> List<List<Bool>> {
+  var breeder = Breeder.new(3000, seed)
+  List.filled_by(sites, _ => breeder.next_site())
+}
+
+// What's left in a file that's written to from its start, without being truncated.
+fn written_over(earlier: [u8], later: [u8]) -> List<u8> { later + earlier[later.size..] }
+
+test "A is refused once a shorter stream has been written over it" {
+  later = packed(4, [site_of("0011")][..each(1, 0)], 3)
+  stream = written_over(packed(4, sites_of_a(), 3), later)
+  expect counted(stream) fails :bad_checksum
+  expect region_of(stream, 6, 1) == refused(:bad_checksum)
+  expect backwards_of(stream, 6, 1) == refused(:bad_checksum)
+  expect region_of(stream, 0, 0) == refused(:bad_checksum)
+}
+
+test "so is the sample collection, though the first stretch's index has gone too" {
+  sites = bred(1000, 2)
+  stream = written_over(packed(3000, bred(3000, 1), 500), packed(3000, sites, 500))
+  expect counted(stream) fails :bad_checksum
+  expect region_of(stream, 2900, 100) == refused(:bad_checksum)
+  expect backwards_of(stream, 2900, 100) == refused(:bad_checksum)
+
+  var unpacker = haplopack.Unpacker.new()
+  unpacker.push(stream)
+  for site in sites { expect unpacker.next() == site }
+  expect unpacker.next() fails :trailing_bytes
+}
+
+test "plain damage to the first block stops just the regions that touch it" {
+  var stream = packed(4, sites_of_a(), 3)
+  stream[17] ^= 1
+  expect counted(stream) == Counts { haplotypes: 4, sites: 7 }
+  expect region_of(stream, 6, 1) == Outcome { steps: [step("1001", [2, 1, 0, 3])] }
+  expect backwards_of(stream, 6, 1) == Outcome { steps: [step("1001", [2, 1, 0, 3])] }
+  expect region_of(stream, 0, 1) == refused(:bad_checksum)
 }
