@@ -575,3 +575,127 @@ test "plain damage to the first block stops just the regions that touch it" {
   expect backwards_of(stream, 6, 1) == Outcome { steps: [step("1001", [2, 1, 0, 3])] }
   expect region_of(stream, 0, 1) == refused(:bad_checksum)
 }
+
+// Counts a stream, and expects that to take at most 64 KB on top of its first block.
+fn counted_cheaply(stream: [u8], first_block: Block) -> Counts {
+  var asked = 0
+  haplopack.count(stream.size, (at, size) => {
+    asked += size
+    expect asked <= 64_000 + first_block.end - first_block.start
+    stream[at..at + size]
+  })
+}
+
+// Returns a stream that may have an index of one, two or three levels, and be many times 64 KB.
+fn any_stream(haplotypes: Haplotypes, edit rng: random.Rng) -> List<u8> {
+  sites = random_sites(haplotypes, rng.below([3, 40, 600][rng.below(3)]), rng.below(1000))
+  packed(haplotypes, sites, [1, 2, 7, 150, 1000][rng.below(5)])
+}
+
+test "whichever stream is written over whichever other, nothing of the old one is read" (
+  seed: Int,
+) {
+  set_time_limit(120s)
+  var rng = random.new(seed)
+  haplotypes = [0, 4, 300, 1500][rng.below(4)]
+  [later, earlier] = List
+      .filled_by(2, _ => any_stream(haplotypes, edit rng))
+      .sorted_by(it => it.size)
+    else panic("there are two")
+  first_block = blocks_of(later)[0]
+  if later.size == earlier.size or earlier.starts_with(later[..first_block.end]) { return }
+
+  stream = written_over(earlier, later)
+  expect counted_cheaply(stream, first_block) fails _
+  first = rng.below(counted(earlier).sites + 2)
+  for outcome in [region_of(stream, first, 0), backwards_of(stream, first, 1)] {
+    expect outcome.steps.is_empty() and outcome.problem is some(:refused(_))
+  }
+}
+
+test "nor is it when the blocks are too large to be read within 64 KB" {
+  set_time_limit(120s)
+  var rng = random.new(1)
+  sites = List.filled_by(7, _ => rng.bytes(600_000).map(byte => byte < 128))
+  earlier = packed(600_000, sites, 3)
+  for count in 1..=6 {
+    later = packed(600_000, sites[1..1 + count], each(2, 100))
+    if later.size < earlier.size { expect counted(written_over(earlier, later)) fails _ }
+  }
+
+  // A flipped bit in the index still costs a count neither its answer nor a large block.
+  var stream = copy earlier
+  layout = blocks_of(stream)
+  for block in layout.filter(found => found.kind == :index).first_items(2) {
+    for bit in 8 * block.start..8 * (block.start + 30) {
+      stream[bit / 8] ^= u8(1) << (bit % 8)
+      expect counted_cheaply(stream, layout[0]).sites == 7
+      stream[bit / 8] ^= u8(1) << (bit % 8)
+    }
+  }
+}
+
+// Says of each byte whether a region rests on it. With landmarks, those are the two ends, and any
+// that it asks for more often than a count does.
+fn bytes_needed(stream: [u8], first: Size, sites: Size) -> List<Bool> {
+  var times = List.filled(stream.size, 0)
+  _ = region_by(stream.size, (at, size) => {
+    for edit asked in times[at..at + size] { asked += 1 }
+    stream[at..at + size]
+  }, first, sites)
+
+  if stream.starts_with("HPK1") { return times.map(asked => asked > 0) }
+  _ = haplopack.count(stream.size, (at, size) => {
+    for edit asked in times[at..at + size] { asked -= 1 }
+    stream[at..at + size]
+  })
+
+  List.filled_by(
+    stream.size,
+    at => times[at] > 0 or not 12 <= at < stream.size - landmarks.tail_size,
+  )
+}
+
+// Where each block starts, from the index's root down to the first block.
+fn path_to_first_block(stream: [u8]) -> List<Size> {
+  var starts: List<Size> = [Int(stream.load_le32(stream.size - 32))]
+  while starts.last() is some(start) and start > 12 {
+    starts.push(Int(stream.load_le32(start + 13)))
+  }
+
+  starts
+}
+
+type Damage = flipped_bit | zeros | noise | misplaced
+
+test "plain damage between the two ends stops no count, and no region that doesn't rest on it" (
+  seed: Int,
+  damage: Damage,
+) {
+  set_time_limit(120s)
+  var rng = random.new(seed)
+  sound = any_stream([0, 4, 300, 1500][rng.below(4)], edit rng)
+  (layout, counts) = (blocks_of(sound), counted(sound))
+  first = rng.below(counts.sites + 1)
+  sites = min(2, counts.sites - first)
+  (is_needed, outcome) = (bytes_needed(sound, first, sites), region_of(sound, first, sites))
+
+  // It aims at the first block, and at the index blocks that lead to that.
+  for target in path_to_first_block(sound) {
+    size = 1 + rng.below([30, 4096, 100_000][rng.below(if damage == :misplaced { 2 } else { 3 })])
+    start = max(target + rng.below(9) - rng.below(size), 12)
+    end = min(start + size, sound.size - landmarks.tail_size)
+
+    var stream = copy sound
+    match damage {
+      :flipped_bit => stream[start] ^= u8(1) << rng.below(8)
+      :zeros => stream[start..end].fill(0)
+      :noise => stream[start..end].copy_from(rng.bytes(end - start))
+      :misplaced =>
+        stream[start..end].copy_from(sound[rng.below(sound.size - end + start)..][..end - start])
+    }
+
+    expect counted_cheaply(stream, layout[0]) == counts
+    if not is_needed[start..end].has(true) { expect region_of(stream, first, sites) == outcome }
+  }
+}
