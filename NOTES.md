@@ -1,12 +1,14 @@
 # Notes
 
 ## Open questions
+- Rule 11 needs the index to say what the first block was. What should happen when an index block that leads to it is gone? It's taken as overwritten if sound blocks run over its place, and otherwise as plain damage. So the old collection can still be read if the writing was interrupted within a block of that place, or if the file is both overwritten and damaged there. And whole stretches that were moved or copied over that place can stop every region.
+- May that test go over the 64 KB, rather than guess? It's taken that it may. That needs such an index block to be gone, and blocks of over 15 KB or a collection of over 100,000 haplotypes.
 - Is rule 10 meant to cover a damaged or forged stream? It's taken not to. A region read backwards starts from its last landmark, so that stopping early is cheap. So it meets damage from the other side, and gives the right sites after the damage where forwards gives those before it. And it trusts a different landmark, so a forger can make the two directions differ, as they can a region and `unpack`.
 
 ## Rules that must always hold
 1. Every allele comes back, at its site and in its original row, however unrelated the plants are.
 2. The order at any site is that of a slow sort of the rows by their earlier markers read backwards, with false first and ties in original order.
-3. A stream that's cut short or fails a checksum is refused, and I'm never given a site from the damaged part. A region of a stream with landmarks isn't stopped by damage to the sites of a stretch that it doesn't touch.
+3. A stream that's cut short or fails a checksum is refused, and I'm never given a site from the damaged part. A region of a stream with landmarks isn't stopped by damage to the sites of a stretch that it doesn't touch, unless rule 11 applies.
 4. No input crashes or hangs a reader, and every order given has each row exactly once, even with forged checksums.
 5. Working memory grows with the haplotypes, and never with the sites, at any spacing, whether I pack, unpack or read a region in either direction.
 6. A hundred thousand close kin take a fraction of a bit per marker, and a few thousand of their sites pack or unpack in seconds.
@@ -14,6 +16,7 @@
 8. I'm never given a site or an order that rests on damaged bytes. That includes a stretch that was moved, or copied in from a different collection.
 9. With no spacing, the bytes are exactly those that were written before there were landmarks.
 10. A region read backwards gives exactly the sites and orders that it gives forwards, in the opposite sequence.
+11. With landmarks, if the first block passes its own checksum but isn't the one that the stream was finished with, a count and every region are refused, before any site. Plain damage, to that block or anywhere else, stops only what rests on it.
 
 ## Other rules
 - Checked sites may be given before later damage is found. The call that unpacks a whole stream gives everything or nothing.
@@ -21,7 +24,7 @@
 - Callers aren't forced to finish an Unpacker, or to read a region to its end.
 - A reader's order is empty until it has given its first site, also in a region.
 - A collection has fewer than 2^32 haplotypes. It may have none, and it may have no sites.
-- Bytes after the end of a stream are refused, so that a second stream joined to the first isn't silently lost.
+- Bytes after the end of a stream are refused, so that a second stream joined to the first isn't silently lost. If they're the rest of an older stream with landmarks, a count or a region only has rule 11 to go by.
 - A damaged block size may be refused as truncated or malformed, since it hides where the checksum is.
 - An Unpacker that has refused a stream goes on refusing it.
 - An Unpacker's `finish` checks any sites that weren't taken, and drops them.

@@ -41,7 +41,7 @@ fn main() {
 - A few bytes can stand for billions of alleles. For a stream that you don't trust, set `max_haplotypes`, and on `unpack` also `max_sites`. Checksums catch accidents, and not forgery.
 
 ### Reading a region
-Give `pack` or `Packer.new` a *spacing*, and every site whose number is a multiple of it becomes a *landmark*, at which the order is stored. A *stretch* runs from one landmark to the next. A Region then reads only the stretches that it touches, and a few KB besides. It asks your function for each range of bytes, so the package itself needs no permissions.
+Give `pack` or `Packer.new` a *spacing*, and every site whose number is a multiple of it becomes a *landmark*, at which the order is stored. A *stretch* runs from one landmark to the next. A Region then reads only the stretches that it touches, the stream's first block, and a few KB besides. It asks your function for each range of bytes, so the package itself needs no permissions.
 
 ```stet
 import io
@@ -75,6 +75,8 @@ fn main() {
 
 - `count`, `open` and `next` fail with a `Refusal`, or with your function's own failure. A region that doesn't fit fails with `PastTheEnd`, which has the number of sites.
 - With landmarks, `open` refuses a stream that's cut short or has bytes after its end, and a region past the end. `next` refuses a block that's damaged, moved or from another collection before giving any of its sites.
+- With landmarks, `count` and `open` also refuse a file that another stream was written over without truncating it. They go by the first block after the header, which then passes its own checksum but isn't the one that the index lists. So **two streams that begin alike aren't told apart,** and you may be given the old one. Always truncate a file that you replace.
+- Plain damage to that block, or to the index blocks that list it, stops only the regions that rest on it. If one of those index blocks is gone, about 50 KB around it are read, to see whether another stream's blocks run over its place. That can take more for very large blocks, and can miss a write that was interrupted just there. Your function has to supply these ranges too, so give zeros for a sector that can't be read.
 - To save a damaged collection, read each stretch as a region. Damage inside a stretch costs at most that stretch. But every region needs the header and the stream's end, which has the trailer and the top of the index. A 393-byte index block after every 16th stretch is needed by those 16, another after every 256th by those 256, and so on.
 - With no landmarks, the answers are the same, but the whole stream is read, and a refusal can come after right sites. Call `next` until it returns none, since that last call checks the rest.
 - `unpack` and an Unpacker read both kinds of stream. An Unpacker can't look ahead, so if a stretch was copied in from a collection with the very same sites before it, it gives that stretch before it refuses. Versions of this package from before landmarks refuse the new kind as `:unknown_format`.
@@ -134,7 +136,7 @@ The benchmark gave the times above. Its `--kind` can be `kin`, `tosses`, `rare`,
 ## How it works
 The stream is a header and then checksummed blocks (blocks.stet), which hold run lengths as Elias gamma codes (run_code.stet). decoder.stet reads those, and transform.stet does the sorting, in place.
 
-With landmarks, there are also blocks of orders, an index and a trailer (landmarks.stet). The index is a tree with a digest of every block, which is written as it fills (index.stet). regions.stet follows it down from the trailer (stretches.stet), or reads a plain stream through (scan.stet).
+With landmarks, there are also blocks of orders, an index and a trailer (landmarks.stet). The index is a tree with a digest of every block, which is written as it fills (index.stet). regions.stet follows it down from the trailer (stretches.stet), or reads a plain stream through (scan.stet). first_block.stet notices a stream that has been written over.
 
 Backwards, a region goes forwards to its last site, and then undoes one partition at a time (rewinder.stet). way_back.stet gets it the runs in reverse, by walking the index the other way, or with no landmarks, by reading on again from a few marks (trail.stet).
 
@@ -180,8 +182,9 @@ Three of a region's steps are proved too. That it finds the right order, runs an
 ## What's only tested
 - That a region's sites and orders are those that reading from the start gives, that the counts are right, and that a sound stream's regions are refused only past its end (regions.tests, against the plain versions).
 - That a region read backwards gives the sites and orders that it gives forwards, asks for the same bytes and is refused for the same flipped bits, and that it loses no site when your function fails. A forged stream can read differently in the two directions.
-- That a region refuses a flipped bit in any byte that it asks for, a cut or extended stream, and a moved or foreign stretch, and that it isn't stopped by damage to other stretches.
-- That a region asks for only its own stretches and a few KB, and what landmarks and reading backwards cost (test/regions.stet, and slow/landmark_cost.stet, which takes two minutes and is run by hand).
+- That a region refuses a flipped bit in any byte that it rests on, a cut or extended stream, and a moved or foreign stretch, and that it isn't stopped by damage to other stretches.
+- That a count and a region refuse a stream with landmarks that another was written over, and don't take plain damage for that.
+- That a region asks for only its own stretches, the first block and a few KB, and what landmarks and reading backwards cost (test/regions.stet, and slow/landmark_cost.stet, which takes two minutes and is run by hand).
 - That a flipped bit in a block's size is refused, barring that chance, and that a lost or repeated block is noticed.
 - That the format is the one that stored streams have: against a bit-by-bit version, a stored stream of each kind and the checksums of full-size streams. The proofs would allow a change that was made to both ends and to meaning.stet.
 - That working memory doesn't grow with the sites. test/memory.stet runs each end under a limit on its heap, for up to 300,000 sites, of close kin, of unrelated plants and of plants whose kinship keeps shifting. The limit counts room that's reserved, and is 18 bytes a haplotype for a Packer and 13 for an Unpacker, plus 48 KB. A Region is held to an Unpacker's limit, or backwards, to 16 bytes plus 72 KB. With landmarks, a Packer gets 8 bytes more, and there are up to a million stretches. That's for those collections, and isn't a bound for all.

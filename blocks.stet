@@ -98,6 +98,15 @@ pub fn is_end(bytes: [u8]) -> Bool {
   bytes.load_le32(4) == 0 and bytes.load_le32(8) == crc.crc32c(bytes.load_le32(0), bytes[4..8])
 }
 
+// Returns a block's whole size, if these bytes begin with a checksum and a block that follows it.
+pub fn sound_size(bytes: [u8]) -> Size? {
+  claim if result is some(size) { block_overhead <= size <= bytes.size - 4 }
+
+  size = Int(try bytes.le32(4)) + block_overhead
+  if (try bytes.le32(size)) != crc.crc32c(bytes.load_le32(0), bytes[4..size]) { return none }
+  size
+}
+
 // Reads a stream that arrives in pieces. A call that fails consumes nothing, so it would fail
 // again.
 pub type Reader {

@@ -117,7 +117,7 @@ pub fn unpack(
 }
 
 // Counts a stream of `stream_size` bytes. `fetch(at, size)` returns that range of it, or none if
-// it's not all there. With landmarks this reads just the two ends, and without them all of it.
+// it's not all there. With landmarks this reads little but the two ends. Without, it reads it all.
 pub fn count<E>(
   stream_size: Size,
   fetch: fn(Size, Size) -> List<u8>? fails E,

@@ -2,6 +2,7 @@
 
 import system
 import ./blocks
+import ./first_block
 import ./landmarks { Trailer }
 import ./ranges
 import ./refusal { Refusal }
@@ -258,7 +259,7 @@ spec fn Source.haplotypes(self) -> Int {
   }
 }
 
-// Checks the header, and if there are landmarks, that the stream ends where it should.
+// Checks the header, and if there are landmarks, that the stream begins and ends as it should.
 fn read_layout<E>(
   stream_size: Size,
   fetch: fn(Size, Size) -> List<u8>? fails E,
@@ -275,5 +276,7 @@ fn read_layout<E>(
 
   if stream_size < header.size + landmarks.tail_size { fail Refusal.truncated }
   tail = ranges.ask_for(stream_size - landmarks.tail_size, landmarks.tail_size, fetch)
-  (haplotypes, :indexed(Trailer.read(header, tail, stream_size)))
+  trailer = Trailer.read(header, tail, stream_size)
+  first_block.check(trailer.root, haplotypes, stream_size, fetch)
+  (haplotypes, :indexed(trailer))
 }

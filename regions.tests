@@ -273,20 +273,16 @@ test "a long stretch can be wiped out, with its order and its own index, and the
     == Outcome { ..refused(:bad_checksum), steps: steps[1000..1001] }
 }
 
-test "a flipped bit is refused exactly if it's asked for, and never gives a wrong step" {
+test "a flipped bit is refused exactly if the region rests on it, and never gives a wrong step" {
   spacing = Spacing.of(each(0, 1, 3))
   (first, sites) = each((0, 0), (0, 1), (2, 3), (4, 1), (6, 1))
-  var stream = packed(4, sites_of_a(), spacing), is_asked = List.filled(stream.size, false)
-  sound = region_by(stream.size, (at, size) => {
-    is_asked[at..at + size].fill(true)
-    stream[at..at + size]
-  }, first, sites)
-
-  expect spacing is not none or not is_asked.has(false)
+  var stream = packed(4, sites_of_a(), spacing)
+  (is_needed, sound) = (bytes_needed(stream, first, sites), region_of(stream, first, sites))
+  expect spacing is not none or not is_needed.has(false)
   for bit in 0..8 * stream.size {
     stream[bit / 8] ^= u8(1) << (bit % 8)
     outcome = region_of(stream, first, sites)
-    expect (outcome.problem is some(:refused(_))) == is_asked[bit / 8]
+    expect (outcome.problem is some(:refused(_))) == is_needed[bit / 8]
     expect sound.steps.starts_with(outcome.steps)
     stream[bit / 8] ^= u8(1) << (bit % 8)
   }
@@ -338,8 +334,11 @@ test "a stretch from a collection that differs only there is refused, with or wi
   expect other.size == stream.size
   stream[start..end].copy_from(other[start..end])
   expect region_of(stream, 3 * stretch + 1, 1) == refused(:bad_checksum)
+
+  // A foreign first block stops every region.
+  later_steps = all_steps(4, ours)[if stretch == 0 { 9 } else { 3 * stretch + 3 }..]
   expect backwards_of(stream, 0, 9)
-    == Outcome { ..refused(:bad_checksum), steps: all_steps(4, ours)[3 * stretch + 3..].reversed() }
+    == Outcome { ..refused(:bad_checksum), steps: later_steps.reversed() }
   expect haplopack.unpack(stream) fails :bad_checksum
 }
 
@@ -481,20 +480,30 @@ test "a region asks for its own stretches, each byte once, and little besides" {
   spacing = each(1, 7, 5000)
   sites = List.filled_by(100_000, i => site_of((i % 8).to_radix(2, 3)))
   stream = packed(3, sites, spacing)
-  starts = stretch_starts(stream)
+  (starts, first_block) = (stretch_starts(stream), blocks_of(stream)[0])
   for (first, end) in [(0, 1), (54_321, 54_323), (65_535, 75_000), (99_999, 100_000)] {
     (low, high) = (starts[first / spacing], starts[end.ceil_div(spacing)])
-    var inside = 0, outside = 0
+    var inside = 0, outside = 0, checked = 0
     outcome = region_by(stream.size, (at, size) => {
       if low <= at and at + size <= high { inside += size } else { outside += size }
       stream[at..at + size]
     }, first, end - first)
 
+    // Like a count, it first checks the first block, by the index that leads there.
+    _ = haplopack.count(stream.size, (at, size) => {
+      if 0 < at < stream.size - landmarks.tail_size {
+        checked += size
+        if low <= at and at + size <= high { inside -= size } else { outside -= size }
+      }
+
+      stream[at..at + size]
+    })
+
     expect outcome.steps.map(given => given.site) == sites[first..end]
-    expect inside <= high - low and outside < 2_500
+    expect inside <= high - low and outside < 2_500 and checked < first_block.end + 2_000
     if first == 54_321 {
       expect outcome == Outcome { steps: [step("001", [1, 0, 2]), step("010", [0, 2, 1])] }
-      expect inside + outside < 66_000
+      expect inside + outside + checked < 66_000
     }
   }
 }
@@ -613,14 +622,16 @@ test "whichever stream is written over whichever other, nothing of the old one i
   }
 }
 
-test "nor is it when the blocks are too large to be read within 64 KB" {
+test "an overwritten stream is told from a damaged one even if its blocks are over 64 KB" {
   set_time_limit(120s)
   var rng = random.new(1)
   sites = List.filled_by(7, _ => rng.bytes(600_000).map(byte => byte < 128))
   earlier = packed(600_000, sites, 3)
   for count in 1..=6 {
-    later = packed(600_000, sites[1..1 + count], each(2, 100))
-    if later.size < earlier.size { expect counted(written_over(earlier, later)) fails _ }
+    for spacing in [2, 100] {
+      later = packed(600_000, sites[1..1 + count], spacing)
+      if later.size < earlier.size { expect counted(written_over(earlier, later)) fails _ }
+    }
   }
 
   // A flipped bit in the index still costs a count neither its answer nor a large block.
@@ -631,6 +642,39 @@ test "nor is it when the blocks are too large to be read within 64 KB" {
       stream[bit / 8] ^= u8(1) << (bit % 8)
       expect counted_cheaply(stream, layout[0]).sites == 7
       stream[bit / 8] ^= u8(1) << (bit % 8)
+    }
+  }
+}
+
+test "an overwritten stream is refused if the writing stopped anywhere before the index" {
+  (earlier, later) = (packed(4, sites_of_a(), 3), packed(4, sites_of_a().reversed(), each(1, 3)))
+  [root, _] = path_to_first_block(earlier) else panic("the first stretch is one block")
+  for size in blocks_of(later)[0].end..=root {
+    expect counted(written_over(earlier, later[..size])) fails :bad_checksum
+  }
+}
+
+test "so it is if the index is damaged as well, just past the new stream's end" {
+  earlier = packed(4, sites_of_a(), 3)
+  var stream = written_over(earlier, packed(4, [site_of("0011")], 3))
+  stream[path_to_first_block(earlier)[0] + 30] ^= 1
+  expect counted(stream) fails :bad_checksum
+}
+
+test "one garbled answer doesn't make a stream that's been written over pass for a damaged one" {
+  later = packed(4, sites_of_a().reversed()[..each(1, 6)], 2)
+  stream = written_over(packed(4, sites_of_a(), 1), later)
+  for answer in 0..12 {
+    for at in 0..stream.size {
+      var answers = 0
+      outcome = region_by(stream.size, (start, size) => {
+        var bytes = copy stream[start..start + size]
+        if answers == answer and start <= at < start + size { bytes[at - start] ^= 1 }
+        answers += 1
+        bytes
+      }, 6, 1)
+
+      expect outcome.steps.is_empty() and outcome.problem is some(:refused(_))
     }
   }
 }
