@@ -250,3 +250,43 @@ pub fn region_is_whole_or_refused(stream: [u8], first: Size, sites: Size, backwa
 
   given == sites
 }
+
+// With no limit set, whatever the bytes are, no way of reading or counting them comes up with more
+// than 10,000,000 haplotypes, or with a site or an order of more rows.
+pub fn most_rows_by_default(stream: [u8], first: Size, sites: Size, backwards: Bool) -> Size {
+  claim result <= 10_000_000
+
+  var most: Size = 0
+  { most = haplopack.unpack(stream).haplotypes } catch _ {}
+  {
+    counts = haplopack.count(stream.size, (at, size) => stream.slice(at, at + size))
+    most = max(most, counts.haplotypes)
+  } catch _ {}
+
+  {
+    var unpacker = Unpacker.new()
+    unpacker.push(stream)
+    while unpacker.next() is some(site) {
+      invariant most <= 10_000_000 and unpacker.max_haplotypes() <= 10_000_000
+
+      most = max(most, max(site.size, unpacker.order().size))
+    }
+  } catch _ {}
+
+  {
+    var region = Region.open(
+      stream.size,
+      (at, size) => stream.slice(at, at + size),
+      first,
+      sites,
+      backwards: backwards,
+    )
+    while region.next((at, size) => stream.slice(at, at + size)) is some(site) {
+      invariant most <= 10_000_000 and region.haplotypes <= 10_000_000
+
+      most = max(most, max(site.size, region.order().size))
+    }
+  } catch _ {}
+
+  most
+}
