@@ -17,6 +17,7 @@
 9. With no spacing, the bytes are exactly those that were written before there were landmarks.
 10. A region read backwards gives exactly the sites and orders that it gives forwards, in the opposite sequence.
 11. With landmarks, if the first block passes its own checksum but isn't the one that the stream was finished with, a count and every region are refused, before any site. Plain damage, to that block or anywhere else, stops only what rests on it.
+12. With no limit set, no stream makes a reader find room for more than 10,000,000 haplotypes.
 
 ## Other rules
 - Checked sites may be given before later damage is found. The call that unpacks a whole stream gives everything or nothing.

@@ -38,7 +38,8 @@ fn main() {
 - `next`, `finish` and `unpack` fail with a `Refusal`, such as `:truncated` or `:bad_checksum`. `next` gives a site only after its block's checksum has passed, so you get the sites of the blocks before the damage. `unpack` gives everything or nothing.
 - `order()`, on a Packer or an Unpacker, is the rows sorted by the sites so far read backwards, with ties in original order.
 - For close kin, a Packer's heap peaks at about 15 bytes for each haplotype and an Unpacker's at about 11, however many sites there are. Sites with the most runs possible take about 6 more. An Unpacker also keeps room for the most bytes that you've ever pushed ahead of your reading, so push small pieces and read after each.
-- A few bytes can stand for billions of alleles. For a stream that you don't trust, set `max_haplotypes`, and on `unpack` also `max_sites`. Checksums catch accidents, and not forgery.
+- Every way of reading or counting refuses a stream of more than 10,000,000 haplotypes, unless you set another `max_haplotypes`, which may be higher.
+- **`unpack` needs room for all of a stream's alleles,** at a byte each, and a few KB can stand for billions. For a stream that you don't trust, set both `max_haplotypes` and `max_sites`, which has no default limit, or use an Unpacker. Checksums catch accidents, and not forgery.
 
 ### Reading a region
 Give `pack` or `Packer.new` a *spacing*, and every site whose number is a multiple of it becomes a *landmark*, at which the order is stored. A *stretch* runs from one landmark to the next. A Region then reads only the stretches that it touches, the stream's first block, and a few KB besides. It asks your function for each range of bytes, so the package itself needs no permissions.
@@ -147,7 +148,7 @@ The proofs are of the tuned code as it's shipped. meaning.stet says what any byt
 
 ### Packing and unpacking
 These hold for every input, at any spacing or none. They aren't about regions or `count`.
-- **Every allele comes back,** at its site and in its original row. That's so for `pack` and `unpack`, and for a Packer and an Unpacker however the stream is cut into pieces, as long as it's within the limits that you set.
+- **Every allele comes back,** at its site and in its original row. That's so for `pack` and `unpack`, and for a Packer and an Unpacker however the stream is cut into pieces, as long as it's within your limits.
 - **`order()` is the slow sort** of all the rows by the sites so far read backwards, with ties in original order, on a Packer and on an Unpacker. An Unpacker's is empty until it has given a site.
 - **A sound stream that's cut short anywhere is refused** as `:truncated`, and the sites that you got before that are right. One with anything after its end is refused as `:trailing_bytes`.
 - **A site only comes from a whole block whose checksum is right,** and only if the header's and every earlier block's are too. A stream that fails a checksum is refused. If any one byte of a sound stream is changed, other than in a block's size, it's refused, and you get just the sites of the blocks before that byte.
@@ -170,9 +171,12 @@ Three of a region's steps are proved too. That it finds the right order, runs an
 - **Going back undoes going forwards.** From the right last order, with the right runs in reverse, the same sites come in reverse, each with the same order.
 - **A block's digest in the index shows a change** to any one of its bytes.
 
+### With no limit set
+Whatever the bytes are, `unpack` and `count` never report more than 10,000,000 haplotypes, and no site or order from an Unpacker or a Region has more rows. That a larger stream is refused before any room is found for it is only tested.
+
 ### Where the proofs stop
 - A stream with landmarks counts its bytes and its sites in 64 bits. Nothing checks that a Packer stays under those 16 exabytes.
-- They don't cover running out of memory, or how long a call takes. A forged stream can ask for gigabytes unless you set the limits.
+- They don't cover running out of memory, or how long a call takes. A forged stream can ask `unpack` for gigabytes unless you set both limits.
 - An argument that's out of its type's range, such as a negative `first` or a spacing of 0, panics in your own code, before the call.
 - A checksum has 32 bits, so damage to several bytes, or to a block's size, passes about one time in four billion. `next` can then give wrong sites, even if the stream is refused further on. A forger can always make it pass.
 - If a stream's start was overwritten with another collection's, those blocks pass their checksums. An Unpacker, or a region with no landmarks, gives their sites, and only refuses further on.

@@ -14,7 +14,7 @@ import ./blocks { full_block_size }
 import ./decoder { Decoder }
 import ./landmarks { Marker }
 import ./meaning { More, Progress }
-import ./refusal
+import ./refusal { default_max_haplotypes }
 import ./regions
 import ./restorer { Restorer }
 import ./run_code
@@ -67,11 +67,11 @@ pub fn pack(collection: Collection, spacing: Spacing? = none) -> List<u8> fails 
   stream + packer.finish()
 }
 
-// Unpacks a whole stream, or refuses all of it. A few bytes can stand for billions of alleles, so
-// set both limits for a stream that you don't trust.
+// Unpacks a whole stream, or refuses all of it. It needs room for all the alleles, and a few bytes
+// can stand for billions, so set both limits for a stream that you don't trust.
 pub fn unpack(
   stream: [u8],
-  max_haplotypes: Size = system.default_decode_limit,
+  max_haplotypes: Size = default_max_haplotypes,
   max_sites: Size = system.default_decode_limit,
 ) -> Collection fails Refusal {
   claim never panics
@@ -121,7 +121,7 @@ pub fn unpack(
 pub fn count<E>(
   stream_size: Size,
   fetch: fn(Size, Size) -> List<u8>? fails E,
-  max_haplotypes: Size = system.default_decode_limit,
+  max_haplotypes: Size = default_max_haplotypes,
 ) -> Counts fails Refusal | E {
   regions.count(stream_size, fetch, max_haplotypes)
 }
@@ -351,8 +351,8 @@ pub unique type Unpacker {
       == meaning.of(@pushed + more.bytes).within(@decoder.max_haplotypes)
   }
 
-// The stream says how many haplotypes to make room for, so set the limit if you don't trust it.
-pub fn Unpacker.new(max_haplotypes: Size = system.default_decode_limit) -> Unpacker {
+// The stream says how many haplotypes to make room for, so it's refused if that's over the limit.
+pub fn Unpacker.new(max_haplotypes: Size = default_max_haplotypes) -> Unpacker {
   claim result.pushed.is_empty(),
     result.sites().is_empty(),
     result.max_haplotypes() == max_haplotypes

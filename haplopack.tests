@@ -10,7 +10,7 @@ fn packed(haplotypes: Haplotypes, sites: [List<Bool>], spacing: Spacing? = none)
 data Outcome { sites: List<List<Bool>>, refusal: Refusal? = none }
 
 fn streamed(stream: [u8], piece_size: Int = 1000) -> Outcome {
-  var unpacker = Unpacker.new(), sites = List<List<Bool>>()
+  var unpacker = Unpacker.new(max_haplotypes: 1 << 32), sites = List<List<Bool>>()
   {
     for piece in stream.chunks(piece_size) {
       unpacker.push(piece)

@@ -223,20 +223,31 @@ pub proof fn changed_block_is_refused(entry: Entry, block: [u8], at: Size, byte:
 
 // Whatever the bytes are, counting them and reading a region both end, and a region that isn't
 // refused has just as many sites as were asked for.
-pub fn region_is_whole_or_refused(stream: [u8], first: Size, sites: Size, backwards: Bool) -> Bool {
+pub fn region_is_whole_or_refused(
+  stream: [u8],
+  first: Size,
+  sites: Size,
+  max_haplotypes: Size,
+  backwards: Bool,
+) -> Bool {
   claim never panics
   claim terminates
   claim result
 
   var given: Size = 0
-  _ = haplopack.count(stream.size, (at, size) => stream.slice(at, at + size)) catch _ {}
+  _ = haplopack.count(
+    stream.size,
+    (at, size) => stream.slice(at, at + size),
+    max_haplotypes,
+  ) catch _ {}
   {
     var region = Region.open(
       stream.size,
       (at, size) => stream.slice(at, at + size),
       first,
       sites,
-      backwards: backwards,
+      max_haplotypes,
+      backwards,
     )
     while region.next((at, size) => stream.slice(at, at + size)) is not none {
       invariant given + region.sites_left() == sites

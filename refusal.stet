@@ -1,12 +1,15 @@
 // The reasons for which a stream is refused.
 
+// A few bytes can ask a reader for gigabytes, so there's a limit even if the caller sets none.
+pub const default_max_haplotypes = 10_000_000
+
 pub type Refusal =
   | unknown_format
   | truncated
   | bad_checksum
   | malformed
   | trailing_bytes
-  | too_many_haplotypes(Size)  // This and the next hold the limit that the caller set.
+  | too_many_haplotypes(Size)  // This and the next hold the limit.
   | too_many_sites(Size)
 
 Refusal is Shown {

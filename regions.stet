@@ -1,11 +1,10 @@
 // Answers questions about a stream that the caller holds, by asking for ranges of its bytes.
 
-import system
 import ./blocks
 import ./first_block
 import ./landmarks { Trailer }
 import ./ranges
-import ./refusal { Refusal }
+import ./refusal { Refusal, default_max_haplotypes }
 import ./restorer { Restorer }
 import ./rewinder { Rewinder }
 import ./scan { Scan }
@@ -75,14 +74,14 @@ type Source = plain(Scan) | indexed(Stretches)
 
 // Opens the region of `sites` sites from site `first`, in a stream of `stream_size` bytes.
 // `fetch(at, size)` returns that range of the stream, or none if it's not all there. The stream
-// says how many haplotypes to make room for, so set the limit if you don't trust it. With
+// says how many haplotypes to make room for, so it's refused if that's over the limit. With
 // `backwards`, the same sites come from the last to the first, each with the same order.
 pub fn Region.open<E>(
   stream_size: Size,
   fetch: fn(Size, Size) -> List<u8>? fails E,
   first: Size,
   sites: Size,
-  max_haplotypes: Size = system.default_decode_limit,
+  max_haplotypes: Size = default_max_haplotypes,
   backwards: Bool = false,
 ) -> Region fails Refusal | PastTheEnd | E {
   claim if succeeds {

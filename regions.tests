@@ -764,6 +764,12 @@ fn refusals_by_default(stream: [u8]) -> List<Refusal> {
   refusals
 }
 
+test "with no limit set, 37 bytes that stand for four billion haplotypes are refused" {
+  hex = "48504b31ffffffff800742730900000000000000010000000003d8821700000000b81fe636"
+  stream = codec.from_hex(hex) else panic("it's hex")
+  expect refusals_by_default(stream) == List.filled(5, :too_many_haplotypes(10_000_000))
+}
+
 test "with no limit set, a stream may have 10,000,000 haplotypes, and a caller can allow more" {
   set_time_limit(120s)
   spacing = Spacing.of(each(0, 3))

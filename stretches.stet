@@ -41,10 +41,11 @@ pub fn Stretches.read_order<E>(edit self, fetch: fn(Size, Size) -> List<u8>? fai
 
     payload = @walk.next(fetch)
     if payload[0] != Kind.order.byte { fail Refusal.malformed }
-    rows.append(landmarks.rows_in(payload[1..], @haplotypes))
+    more = landmarks.rows_in(payload[1..], @haplotypes)
+    if rows.size + more.size > @haplotypes { fail Refusal.malformed }
+    rows.append(more)
   }
 
-  if rows.size > @haplotypes { fail Refusal.malformed }
   Order.of(rows) else fail Refusal.malformed
 }
 

@@ -69,7 +69,8 @@ fn timed_pack(options: Options) -> (List<u8>, Duration) {
 
 // Returns none if the sites don't all come back.
 fn timed_unpack(stream: [u8], options: Options) -> Duration? {
-  var source = Source.new(options), unpacker = Unpacker.new(), sites = 0, spent = 0s
+  var source = Source.new(options), unpacker = Unpacker.new(options.haplotypes)
+  var sites = 0, spent = 0s
   for piece in stream.chunks(65_536) {
     var start = Clock.monotonic()
     unpacker.push(piece)
