@@ -781,3 +781,45 @@ test "with no limit set, a stream may have 10,000,000 haplotypes, and a caller c
   expect region_of(stream, 0, 1, 10_000_001).steps.map(given => given.site) == [site]
   expect refusals_by_default(packed(10_000_000, [site[1..]], spacing)).is_empty()
 }
+
+// Reads a region to its end, asking again after each refusal. Returns its steps, as they'd come
+// forwards, and how many refusals there were. It gives up after `patience` of those.
+fn persevere(
+  edit region: Region,
+  fetch: fn(Size, Size) -> List<u8>?,
+  patience: Size,
+) -> (List<Step>, Size) {
+  var steps = List<Step>(), refusals: Size = 0
+  while refusals < patience {
+    given = region.next(fetch) catch Refusal(_) {
+      expect region.order() == (steps.last()?.order else [])
+      refusals += 1
+      continue
+    }
+
+    steps.push(Step { site: given else break, order: region.order() })
+  }
+
+  if region.backwards is not none { steps.reverse() }
+  (steps, refusals)
+}
+
+test "with no landmarks, a region carries on after a garbled answer, but not while they last" {
+  stream = packed(4, sites_of_a(), none)
+  (garbled, backwards, times) = (each(16, 12), each(false, true), each(1, 99))
+  var region =
+    Region.open(stream.size, (at, size) => stream[at..at + size], 0, 3, backwards: backwards)
+  var times_left = times
+  outcome = persevere(edit region, (at, size) => {
+    var bytes = copy stream[at..at + size]
+    if times_left > 0 and at <= garbled < at + size {
+      bytes[garbled - at] ^= 1
+      times_left -= 1
+    }
+
+    bytes
+  }, patience: 5)
+
+  steps = [step("1010", [1, 3, 0, 2]), step("0110", [3, 0, 1, 2]), step("1100", [3, 2, 0, 1])]
+  expect outcome == if times == 1 { (steps, 1) } else { ([], 5) }
+}
