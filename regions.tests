@@ -823,3 +823,72 @@ test "with no landmarks, a region carries on after a garbled answer, but not whi
   steps = [step("1010", [1, 3, 0, 2]), step("0110", [3, 0, 1, 2]), step("1100", [3, 2, 0, 1])]
   expect outcome == if times == 1 { (steps, 1) } else { ([], 5) }
 }
+
+// Expects each garbled answer to cost a region at most one refusal, and nothing else. `bit_to_flip`
+// is given each answer's number, position and size, and may return one of the stream's bits.
+fn expect_to_get_past(
+  stream: [u8],
+  first: Size,
+  sites: Size,
+  backwards: Bool,
+  steps: [Step],
+  bit_to_flip: fn(Size, Size, Size) -> Int?,
+) {
+  var region = Region.open(
+    stream.size,
+    (at, size) => stream[at..at + size],
+    first,
+    sites,
+    backwards: backwards,
+  )
+  var answers: Size = 0, garbled = 0
+  (given, refusals) = persevere(edit region, (at, size) => {
+    var bytes = copy stream[at..at + size]
+    if bit_to_flip(answers, at, size) is some(bit) and at <= bit / 8 < at + size {
+      bytes[bit / 8 - at] ^= u8(1) << (bit % 8)
+      garbled += 1
+    }
+
+    answers += 1
+    bytes
+  }, patience: 50)
+
+  expect refusals <= garbled and given == steps[first..first + sites]
+}
+
+test "whichever bit of whichever answer is flipped, a region of A gets past it" {
+  set_time_limit(120s)
+  (stream, steps) = (packed(4, sites_of_a(), Spacing.of(each(0, 3))), all_steps(4, sites_of_a()))
+  (first, sites) = each((0, 0), (0, 3), (2, 5))
+  backwards = each(false, true)
+  for answer in 0..8 {
+    for bit in 0..8 * stream.size {
+      expect_to_get_past(stream, first, sites, backwards, steps, (number, _, _) => {
+        if number == answer { bit } else { none }
+      })
+    }
+  }
+}
+
+test "over many blocks, a region gets past any garbled answers, with no site lost or repeated" (
+  seed: Int,
+  backwards: Bool,
+  has_landmarks: Bool,
+) {
+  set_time_limit(120s)
+  sites = random_sites(1200, 400, 1)
+  stream = packed(1200, sites, if has_landmarks { 90 } else { none })
+  var rng = random.new(seed), block_starts: List<Size> = [12]
+  while block_starts.last() is some(start) and stream.load_le32(start) > 0 {
+    block_starts.push(start + Int(stream.load_le32(start)) + 8)
+  }
+
+  // Half of the flips aim at the low bytes of a block's size, where they may not show at once.
+  first = rng.below(401)
+  (length, steps) = (rng.below(401 - first), all_steps(1200, sites))
+  expect_to_get_past(stream, first, length, backwards, steps, (number, at, size) => {
+    if number > 60 or rng.chance(0.7) { return none }
+    start = block_starts.first_where(found => found >= at) else at
+    if rng.chance(0.5) { 8 * start + rng.below(16) } else { 8 * at + rng.below(8 * size) }
+  })
+}
