@@ -18,6 +18,7 @@
 10. A region read backwards gives exactly the sites and orders that it gives forwards, in the opposite sequence.
 11. With landmarks, if the first block passes its own checksum but isn't the one that the stream was finished with, a count and every region are refused, before any site. Plain damage, to that block or anywhere else, stops only what rests on it.
 12. With no limit set, no stream makes a reader find room for more than 10,000,000 haplotypes.
+13. A region that gets past a bad read gives exactly the sites and orders that it would have given without it.
 
 ## Other rules
 - Checked sites may be given before later damage is found. The call that unpacks a whole stream gives everything or nothing.
@@ -33,7 +34,8 @@
 - A spacing is obeyed however small it is, so rule 6 is for streams whose landmarks are far apart, or that have none.
 - A region or a count may refuse damage to the last bytes of a stream with landmarks as truncated, since it looks like a cut.
 - A range that the caller can't supply, or supplies at the wrong size, is refused as truncated.
-- A region's `next` that fails loses no site. It can be called again after the caller's own failure, and repeats a refusal as long as the bytes are the same.
+- A region's `next` that fails loses no site. It can be called again after the caller's own failure or a refusal. It repeats a refusal as long as the bytes are the same, and carries on once they're right, with or without landmarks.
+- With no landmarks, a garbled answer is refused when its block is reached, which may be some calls later. It costs one refusal.
 - The caller's limit on haplotypes also applies to a count, and to an empty region.
 - A region past the end is a failure of its own, `PastTheEnd`, and not a case of `Refusal`. Backwards, it comes before any site, even without landmarks.
 - One who unpacks in pieces may be given a stretch from a collection with the very same sites before it, and be refused afterwards. That's within rule 8.

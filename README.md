@@ -75,6 +75,7 @@ fn main() {
 ```
 
 - `count`, `open` and `next` fail with a `Refusal`, or with your function's own failure. A region that doesn't fit fails with `PastTheEnd`, which has the number of sites.
+- A `next` that fails loses no site, so you can call it again. If an answer was only garbled, the region asks for those bytes again and carries on, with or without landmarks. An Unpacker that has refused a stream always does.
 - With landmarks, `open` refuses a stream that's cut short or has bytes after its end, and a region past the end. `next` refuses a block that's damaged, moved or from another collection before giving any of its sites.
 - With landmarks, `count` and `open` also refuse a file that another stream was written over without truncating it. They go by the first block after the header, which then passes its own checksum but isn't the one that the index lists. So **two streams that begin alike aren't told apart,** and you may be given the old one. Always truncate a file that you replace.
 - Plain damage to that block, or to the index blocks that list it, stops only the regions that rest on it. If one of those index blocks is gone, about 50 KB around it are read, to see whether another stream's blocks run over its place. That can take more for very large blocks, and can miss a write that was interrupted just there. Your function has to supply these ranges too, so give zeros for a sector that can't be read.
@@ -116,7 +117,7 @@ fn main() {
 - **With no landmarks,** the first site is unpacked from the very start, so those 1,000 sites take 8 s, and all of them 32 s. A region past the end is refused by the first `next`, before any site.
 - **Bytes.** It asks for the same bytes as it does forwards. With landmarks, it asks for each at most twice. Without them, going back over n blocks takes about n log n reads.
 - **Memory.** It holds two orders, however long the region or the stretch is. For close kin, that takes up to about 3 more bytes for each haplotype than forwards. Unrelated plants take about 5 more, and sites with the most runs possible about 10.
-- **Damage.** If you call `next` until it returns none, it's refused for the same damage as it is forwards. With landmarks, it meets that from the other side, so you first get the sites of any later stretches. Damage between the region's first landmark and its first site may only be refused by that last call, since no site rested on it. Failures, and trying again after your own, are as they are forwards.
+- **Damage.** If you call `next` until it returns none, it's refused for the same damage as it is forwards. With landmarks, it meets that from the other side, so you first get the sites of any later stretches. Damage between the region's first landmark and its first site may only be refused by that last call, since no site rested on it. Failures, and trying again after one, are as they are forwards.
 
 ### Choosing a spacing
 A landmark costs 3 bytes for each haplotype (1 up to 256 haplotypes, 2 up to 65,536, and 4 past 16,777,216), and about 100 more. A region has to unpack from the landmark before it, which is half a spacing on average, and a damaged block can lose up to a whole one. So choose the smallest spacing whose size you can afford. To add about a tenth, make it ten times a landmark's bytes, divided by the average bytes of a site.
@@ -187,6 +188,7 @@ Whatever the bytes are, `unpack` and `count` never report more than 10,000,000 h
 - That a region's sites and orders are those that reading from the start gives, that the counts are right, and that a sound stream's regions are refused only past its end (regions.tests, against the plain versions).
 - That a region read backwards gives the sites and orders that it gives forwards, asks for the same bytes and is refused for the same flipped bits, and that it loses no site when your function fails. A forged stream can read differently in the two directions.
 - That a region refuses a flipped bit in any byte that it rests on, a cut or extended stream, and a moved or foreign stretch, and that it isn't stopped by damage to other stretches.
+- That a region gets past garbled answers, in either direction, with the same sites and orders.
 - That a count and a region refuse a stream with landmarks that another was written over, and don't take plain damage for that.
 - That a region asks for only its own stretches, the first block and a few KB, and what landmarks and reading backwards cost (test/regions.stet, and slow/landmark_cost.stet, which takes two minutes and is run by hand).
 - That a flipped bit in a block's size is refused, barring that chance, and that a lost or repeated block is noticed.

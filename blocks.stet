@@ -134,6 +134,9 @@ pub fn Reader.push(edit self, bytes: [u8]) {
   @input.extend(bytes)
 }
 
+// Forgets the bytes that no checksum has passed, so that they can be pushed again.
+pub fn Reader.drop_unread(edit self) { @input.truncate(@used) }
+
 pub fn Reader.unread(self) -> [u8] { @input[@used..] }
 
 // Returns the number of haplotypes, or none if the header hasn't all arrived.

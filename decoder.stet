@@ -21,6 +21,8 @@ pub fn Decoder.new(max_haplotypes: Size, take reader: blocks.Reader) -> Decoder 
 
 pub fn Decoder.push(edit self, bytes: [u8]) { @reader.push(bytes) }
 
+pub fn Decoder.drop_unread(edit self) { @reader.drop_unread() }
+
 // Reads the next site's runs into `ends`, and returns how many rows they cover. Returns none if the
 // bytes so far hold no more sites. `stated` is the header's number, once that has been read.
 pub fn Decoder.read_runs(

@@ -12,7 +12,7 @@ pub type Scan {
   pub readonly haplotypes: Haplotypes,
   stream_size: Size,
   header_checksum: u32,
-  asked: Size,  // How much of the stream has been asked for.
+  asked: Size,  // Where the next range to ask for starts.
   pub readonly decoder: Decoder,
   pub readonly sites: Size = 0,  // How many have been read.
 } where asked <= stream_size
@@ -38,9 +38,10 @@ pub fn Scan.read_runs<E>(edit self, fetch: fn(Size, Size) -> List<u8>? fails E) 
   loop {
     decreases @stream_size - @asked
 
-    if @decode_site() { return true }
+    has_site = @decode_site() catch refusal { fail @refuse(refusal) }
+    if has_site { return true }
     if @asked == @stream_size {
-      if not @decoder.has_ended { fail Refusal.truncated }
+      if not @decoder.has_ended { fail @refuse(:truncated) }
       return false
     }
 
@@ -56,6 +57,13 @@ fn Scan.decode_site(edit self) -> Bool fails Refusal {
   if @decoder.read_runs(edit stated, proof_only([])) is none { return false }
   @sites += 1
   true
+}
+
+// The bytes that led to a refusal may only have been garbled, so the next call asks for them again.
+fn Scan.refuse(edit self, refusal: Refusal) -> Refusal {
+  @asked -= @decoder.reader.unread().size
+  @decoder.drop_unread()
+  refusal
 }
 
 // Checks the rest of the stream, and returns how many sites it has in all.

@@ -77,9 +77,16 @@ fn Trail.read_block<E>(
   loop {
     decreases @end.at - start - @reader.unread().size
 
-    if @reader.read_block(@max_payload) is some(payload) { return payload }
+    block = @reader.read_block(@max_payload) catch refusal { fail @refuse(refusal) }
+    if block is some(payload) { return payload }
     at = start + @reader.unread().size
-    if at >= @end.at { fail Refusal.malformed }
+    if at >= @end.at { fail @refuse(:malformed) }
     @reader.push(ranges.ask_for(at, min(@end.at - at, full_block_size), fetch))
   }
+}
+
+// The bytes that led to a refusal may only have been garbled, so the next call asks for them again.
+fn Trail.refuse(edit self, refusal: Refusal) -> Refusal {
+  @reader.drop_unread()
+  refusal
 }
