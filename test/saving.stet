@@ -1,8 +1,9 @@
 // Builds the README's example of saving a damaged collection, and runs it on damaged files.
 
 import exec
-import haplopack { Collection }
+import haplopack { Collection, Region, Spacing, Unpacker }
 import io
+import random
 import haplopack/sample { Breeder }
 
 const heading = "### Saving a damaged collection"
@@ -25,6 +26,48 @@ fn main() {
   expect_saved("the last byte", flipped(stream, stream.size - 1), sites, all)
   expect_saved("the middle byte", flipped(stream, middle), sites, all[..2_000] + all[2_100..])
   expect_saved("a lost byte", without(stream, middle), sites, all[..2_000])
+
+  // Every byte of some short streams, and then some of streams whose stretches have many blocks.
+  var rng = random.new(1)
+  (few, many) = (tosses(4, 7, edit rng), tosses(2_000, 700, edit rng))
+  for spacing in [0, 1, 3] {
+    short = haplopack.pack(Collection { haplotypes: 4, sites: few }, Spacing.of(spacing))
+    for at in 0..short.size { try_damage_at(short, at, few) }
+  }
+
+  for spacing in [0, 30, 300] {
+    long = haplopack.pack(Collection { haplotypes: 2_000, sites: many }, Spacing.of(spacing))
+    for _ in 0..8 { try_damage_at(long, rng.below(long.size), many) }
+  }
+}
+
+fn tosses(haplotypes: Size, sites: Size, edit rng: random.Rng) -> List<List<Bool>> {
+  List.filled_by(sites, _ => List.filled_by(haplotypes, _ => rng.chance(0.5)))
+}
+
+fn try_damage_at(stream: [u8], at: Size, sites: [List<Bool>]) {
+  for damaged in [flipped(stream, at), without(stream, at)] {
+    expect_saved("byte {at} of {stream.size}", damaged, sites, reachable(damaged, sites.size))
+  }
+}
+
+// The numbers of the sites that an Unpacker gives, or a region of just that site does.
+fn reachable(stream: [u8], sites: Size) -> List<Int> {
+  var unpacker = Unpacker.new(), unpacked = 0
+  unpacker.push(stream)
+  {
+    while unpacker.next() is not none { unpacked += 1 }
+  } catch _ {}
+
+  List.filled_by(sites, number => number).filter(number => {
+    if number < unpacked { return true }
+    {
+      var region = Region.open(stream.size, (at, size) => stream[at..at + size], number, 1)
+      region.next((at, size) => stream[at..at + size]) is not none
+    } catch _ {
+      false
+    }
+  })
 }
 
 fn build_example() {
