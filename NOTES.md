@@ -36,7 +36,7 @@
 - A range that the caller can't supply, or supplies at the wrong size, is refused as truncated.
 - A region's `next` that fails loses no site. It can be called again after the caller's own failure or a refusal. It repeats a refusal as long as the bytes are the same, and carries on once they're right, with or without landmarks.
 - With no landmarks, a garbled answer is refused when its block is reached, which may be some calls later. It costs one refusal.
-- The caller's limit on haplotypes also applies to a count, and to an empty region.
+- The caller's limit on haplotypes also applies to a count, to the spacing and to an empty region.
 - A region past the end is a failure of its own, `PastTheEnd`, and not a case of `Refusal`. Backwards, it comes before any site, even without landmarks.
 - One who unpacks in pieces may be given a stretch from a collection with the very same sites before it, and be refused afterwards. That's within rule 8.
 - A region read backwards asks only for bytes that it may ask for going forwards, though it may ask more than once.

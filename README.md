@@ -74,7 +74,8 @@ fn main() {
 }
 ```
 
-- `count`, `open` and `next` fail with a `Refusal`, or with your function's own failure. A region that doesn't fit fails with `PastTheEnd`, which has the number of sites.
+- `haplopack.spacing_of` is called like `count`, and gives the stream's spacing, or none if it has no landmarks. With landmarks it reads and refuses just what `count` does, and without them it only reads the header.
+- `count`, `spacing_of`, `open` and `next` fail with a `Refusal`, or with your function's own failure. A region that doesn't fit fails with `PastTheEnd`, which has the number of sites.
 - A `next` that fails loses no site, so you can call it again. If an answer was only garbled, the region asks for those bytes again and carries on, with or without landmarks. An Unpacker that has refused a stream always does.
 - With landmarks, `open` refuses a stream that's cut short or has bytes after its end, and a region past the end. `next` refuses a block that's damaged, moved or from another collection before giving any of its sites.
 - With landmarks, `count` and `open` also refuse a file that another stream was written over without truncating it. They go by the first block after the header, which then passes its own checksum but isn't the one that the index lists. So **two streams that begin alike aren't told apart,** and you may be given the old one. Always truncate a file that you replace.
@@ -148,7 +149,7 @@ Reading or writing a site in sorted order would jump about in memory for every r
 The proofs are of the tuned code as it's shipped. meaning.stet says what any bytes mean as a stream, and packing and unpacking are each proved against it. proved.stet has the laws that follow, and proofs/ has the lemmas.
 
 ### Packing and unpacking
-These hold for every input, at any spacing or none. They aren't about regions or `count`.
+These hold for every input, at any spacing or none. They aren't about regions, `count` or `spacing_of`.
 - **Every allele comes back,** at its site and in its original row. That's so for `pack` and `unpack`, and for a Packer and an Unpacker however the stream is cut into pieces, as long as it's within your limits.
 - **`order()` is the slow sort** of all the rows by the sites so far read backwards, with ties in original order, on a Packer and on an Unpacker. An Unpacker's is empty until it has given a site.
 - **A sound stream that's cut short anywhere is refused** as `:truncated`, and the sites that you got before that are right. One with anything after its end is refused as `:trailing_bytes`.
@@ -162,7 +163,7 @@ These hold for every input, at any spacing or none. They aren't about regions or
 Less is proved here. **That a region gives the stream's own sites, refuses a damaged stream and accepts a sound one is only tested.** The proofs are also just for a stream in memory, whose fetching function gives a range or none. With a function that can fail, as reading a file can, the same rules are only tested.
 
 These hold in either direction, whatever the bytes are, forged or not:
-- `count`, `open` and `next` can't panic, and always end.
+- `count`, `spacing_of`, `open` and `next` can't panic, and always end.
 - Every order has each row exactly once, each site has one allele for each haplotype, and the haplotypes are within your limit.
 - The orders agree with the sites. Of two neighboring sites, the later one's order is the earlier one's, stably partitioned by the later site.
 - A region that isn't refused gives just as many sites as you asked for, and its order is empty until the first. A `next` that's refused changes neither the order nor the number of sites left.
@@ -185,7 +186,7 @@ Whatever the bytes are, `unpack` and `count` never report more than 10,000,000 h
 - They take the compiler on trust, with its vector code, and the claims of Stet's own libraries, such as the checksum's.
 
 ## What's only tested
-- That a region's sites and orders are those that reading from the start gives, that the counts are right, and that a sound stream's regions are refused only past its end (regions.tests, against the plain versions).
+- That a region's sites and orders are those that reading from the start gives, that the counts and the spacing are right, and that a sound stream's regions are refused only past its end (regions.tests, against the plain versions).
 - That a region read backwards gives the sites and orders that it gives forwards, asks for the same bytes and is refused for the same flipped bits, and that it loses no site when your function fails. A forged stream can read differently in the two directions.
 - That a region refuses a flipped bit in any byte that it rests on, a cut or extended stream, and a moved or foreign stretch, and that it isn't stopped by damage to other stretches.
 - That a region gets past garbled answers, in either direction, with the same sites and orders.

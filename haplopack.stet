@@ -126,6 +126,16 @@ pub fn count<E>(
   regions.count(stream_size, fetch, max_haplotypes)
 }
 
+// Returns the spacing that a stream was packed with, or none if it has no landmarks. It's called
+// like `count`, and with landmarks reads and refuses the same. Without, it reads just the header.
+pub fn spacing_of<E>(
+  stream_size: Size,
+  fetch: fn(Size, Size) -> List<u8>? fails E,
+  max_haplotypes: Size = default_max_haplotypes,
+) -> Spacing? fails Refusal | E {
+  regions.spacing_of(stream_size, fetch, max_haplotypes)
+}
+
 // Packs one site at a time. The stream is all that `add` and `finish` return, in order.
 pub unique type Packer {
   writer: blocks.Writer,

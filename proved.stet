@@ -221,8 +221,8 @@ pub proof fn changed_block_is_refused(entry: Entry, block: [u8], at: Size, byte:
   crc.crc32_shows_change(0, block, at, byte)
 }
 
-// Whatever the bytes are, counting them and reading a region both end, and a region that isn't
-// refused has just as many sites as were asked for.
+// Whatever the bytes are, counting them, finding their spacing and reading a region all end, and a
+// region that isn't refused has just as many sites as were asked for.
 pub fn region_is_whole_or_refused(
   stream: [u8],
   first: Size,
@@ -236,6 +236,11 @@ pub fn region_is_whole_or_refused(
 
   var given: Size = 0
   _ = haplopack.count(
+    stream.size,
+    (at, size) => stream.slice(at, at + size),
+    max_haplotypes,
+  ) catch _ {}
+  _ = haplopack.spacing_of(
     stream.size,
     (at, size) => stream.slice(at, at + size),
     max_haplotypes,

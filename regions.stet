@@ -2,7 +2,7 @@
 
 import ./blocks
 import ./first_block
-import ./landmarks { Trailer }
+import ./landmarks { Spacing, Trailer }
 import ./ranges
 import ./refusal { Refusal, default_max_haplotypes }
 import ./restorer { Restorer }
@@ -39,6 +39,15 @@ pub fn count<E>(
       Counts { haplotypes, sites: rest.count_all(fetch) }
     }
   }
+}
+
+pub fn spacing_of<E>(
+  stream_size: Size,
+  fetch: fn(Size, Size) -> List<u8>? fails E,
+  max_haplotypes: Size,
+) -> Spacing? fails Refusal | E {
+  (_, layout) = read_layout(stream_size, fetch, max_haplotypes)
+  if layout is :indexed(trailer) { trailer.spacing } else { none }
 }
 
 // To be read backwards, a region goes forwards to its end without giving a site, and then turns.

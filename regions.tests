@@ -2,7 +2,7 @@ import codec
 import crc
 import random
 import ./blocks { Kind }
-import ./haplopack { Collection, Spacing }
+import ./haplopack { Collection }
 import ./model { partitioned, random_sites, related_sites, site_of, slow_order }
 import ./sample { Breeder }
 
@@ -28,6 +28,27 @@ test "a stream is counted, with or without landmarks" {
   expect counted(packed(4, [], spacing)) == Counts { haplotypes: 4, sites: 0 }
   expect counted(packed(0, random_sites(0, 5, 1), spacing)) == Counts { haplotypes: 0, sites: 5 }
   expect counted(packed(400, random_sites(400, 400, 1), spacing)).sites == 400
+}
+
+fn stated_spacing(stream: [u8]) -> Spacing? {
+  haplopack.spacing_of(stream.size, (at, size) => stream[at..at + size])
+}
+
+test "a stream says what its spacing is, or that it has none, for no more bytes than a count" {
+  spacing = each_spacing()
+  stream = packed(4, sites_of_a()[..each(0, 7)], spacing)
+  var balance = 0
+  _ = haplopack.count(stream.size, (at, size) => {
+    balance += size
+    stream[at..at + size]
+  })
+
+  stated = haplopack.spacing_of(stream.size, (at, size) => {
+    balance -= size
+    stream[at..at + size]
+  })
+
+  expect stated == spacing and balance >= 0
 }
 
 test "a count obeys the caller's limit" {
@@ -558,6 +579,7 @@ test "A is refused once a shorter stream has been written over it" {
   later = packed(4, [site_of("0011")][..each(1, 0)], 3)
   stream = written_over(packed(4, sites_of_a(), 3), later)
   expect counted(stream) fails :bad_checksum
+  expect stated_spacing(stream) fails :bad_checksum
   expect region_of(stream, 6, 1) == refused(:bad_checksum)
   expect backwards_of(stream, 6, 1) == refused(:bad_checksum)
   expect region_of(stream, 0, 0) == refused(:bad_checksum)
@@ -579,10 +601,20 @@ test "so is the sample collection, though the first stretch's index has gone too
 test "plain damage to the first block stops just the regions that touch it" {
   var stream = packed(4, sites_of_a(), 3)
   stream[17] ^= 1
-  expect counted(stream) == Counts { haplotypes: 4, sites: 7 }
+  expect counted(stream) == Counts { haplotypes: 4, sites: 7 } and stated_spacing(stream) == 3
   expect region_of(stream, 6, 1) == Outcome { steps: [step("1001", [2, 1, 0, 3])] }
   expect backwards_of(stream, 6, 1) == Outcome { steps: [step("1001", [2, 1, 0, 3])] }
   expect region_of(stream, 0, 1) == refused(:bad_checksum)
+}
+
+test "nor does a flipped bit in the index that lists it stop a count, or the later stretches" {
+  set_time_limit(120s)
+  sites = bred(4000, 1)
+  var stream = packed(3000, sites, 100)
+  stream[stretch_starts(stream)[16] - 200] ^= 1
+  expect counted_cheaply(stream, blocks_of(stream)[0]) == Counts { haplotypes: 3000, sites: 4000 }
+  expect region_of(stream, 1599, 1) == refused(:bad_checksum)
+  expect region_of(stream, 1600, 2400) == Outcome { steps: all_steps(3000, sites)[1600..] }
 }
 
 // Counts a stream, and expects that to take at most 64 KB on top of its first block.
@@ -751,6 +783,7 @@ fn refusals_by_default(stream: [u8]) -> List<Refusal> {
   unpacker.push(stream)
   _ = unpacker.next() catch e { refusals.push(e) }
   _ = haplopack.count(stream.size, (at, size) => stream[at..at + size]) catch e { refusals.push(e) }
+  _ = stated_spacing(stream) catch e { refusals.push(e) }
   for backwards in [false, true] {
     {
       var region =
@@ -767,7 +800,7 @@ fn refusals_by_default(stream: [u8]) -> List<Refusal> {
 test "with no limit set, 37 bytes that stand for four billion haplotypes are refused" {
   hex = "48504b31ffffffff800742730900000000000000010000000003d8821700000000b81fe636"
   stream = codec.from_hex(hex) else panic("it's hex")
-  expect refusals_by_default(stream) == List.filled(5, :too_many_haplotypes(10_000_000))
+  expect refusals_by_default(stream) == List.filled(6, :too_many_haplotypes(10_000_000))
 }
 
 test "with no limit set, a stream may have 10,000,000 haplotypes, and a caller can allow more" {
@@ -775,7 +808,7 @@ test "with no limit set, a stream may have 10,000,000 haplotypes, and a caller c
   spacing = Spacing.of(each(0, 3))
   site = List.filled(10_000_001, false)
   stream = packed(site.size, [site], spacing)
-  expect refusals_by_default(stream) == List.filled(5, :too_many_haplotypes(10_000_000))
+  expect refusals_by_default(stream) == List.filled(6, :too_many_haplotypes(10_000_000))
   expect haplopack.unpack(stream, 10_000_001).sites == [site]
   expect counted(stream, 10_000_001) == Counts { haplotypes: 10_000_001, sites: 1 }
   expect region_of(stream, 0, 1, 10_000_001).steps.map(given => given.site) == [site]
