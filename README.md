@@ -80,7 +80,6 @@ fn main() {
 - With landmarks, `open` refuses a stream that's cut short or has bytes after its end, and a region past the end. `next` refuses a block that's damaged, moved or from another collection before giving any of its sites.
 - With landmarks, `count` and `open` also refuse a file that another stream was written over without truncating it. They go by the first block after the header, which then passes its own checksum but isn't the one that the index lists. So **two streams that begin alike aren't told apart,** and you may be given the old one. Always truncate a file that you replace.
 - Plain damage to that block, or to the index blocks that list it, stops only the regions that rest on it. If one of those index blocks is gone, about 50 KB around it are read, to see whether another stream's blocks run over its place. That can take more for very large blocks, and can miss a write that was interrupted just there. Your function has to supply these ranges too, so give zeros for a sector that can't be read.
-- To save a damaged collection, read each stretch as a region. Damage inside a stretch costs at most that stretch. But every region needs the header and the stream's end, which has the trailer and the top of the index. A 393-byte index block after every 16th stretch is needed by those 16, another after every 256th by those 256, and so on.
 - With no landmarks, the answers are the same, but the whole stream is read, and a refusal can come after right sites. Call `next` until it returns none, since that last call checks the rest.
 - `unpack` and an Unpacker read both kinds of stream. An Unpacker can't look ahead, so if a stretch was copied in from a collection with the very same sites before it, it gives that stretch before it refuses. Versions of this package from before landmarks refuse the new kind as `:unknown_format`.
 - A Region takes about as much memory as an Unpacker. At a landmark, `add` returns the whole order, which takes up to about 8 more bytes for each haplotype.
@@ -119,6 +118,68 @@ fn main() {
 - **Bytes.** It asks for the same bytes as it does forwards. With landmarks, it asks for each at most twice. Without them, going back over n blocks takes about n log n reads.
 - **Memory.** It holds two orders, however long the region or the stretch is. For close kin, that takes up to about 3 more bytes for each haplotype than forwards. Unrelated plants take about 5 more, and sites with the most runs possible about 10.
 - **Damage.** If you call `next` until it returns none, it's refused for the same damage as it is forwards. With landmarks, it meets that from the other side, so you first get the sites of any later stretches. Damage between the region's first landmark and its first site may only be refused by that last call, since no site rested on it. Failures, and trying again after one, are as they are forwards.
+
+### Saving a damaged collection
+An Unpacker gives the sites up to the first damage, and needs neither the index nor the stream's end. Regions give the stretches after it. So use both. This writes each site of the file above that they reach to saved.txt, once, with its number:
+
+```stet
+import io
+import seeds/haplopack { Refusal, Region, Unpacker }
+
+fn main() {
+  (file, out) = (io.open("barley.hpk"), io.create_new("saved.txt", replacing: none))
+  var next: Size = 0  // The number of the next site.
+
+  save_from_start(file, out, edit next) catch Refusal(why) {
+    Log.line("unpacking stopped at site {next}: {why}")
+    save_stretches(file, out, edit next) catch Refusal(reason) {
+      Log.line("no region can be read: {reason}")
+    }
+  }
+
+  out.close()
+}
+
+fn save_from_start(file: io.File, out: io.File, edit next: Size) {
+  var unpacker = Unpacker.new()
+  file.read_with(piece => {
+    unpacker.push(piece)
+    while unpacker.next() is some(site) { save(site, out, edit next) }
+  })
+
+  unpacker.finish()
+}
+
+fn save_stretches(file: io.File, out: io.File, edit next: Size) {
+  // With no landmarks, a region can't get past the damage either.
+  spacing = haplopack.spacing_of(file.size(), (at, size) => file.read_exact(at, size)) else return
+  sites = haplopack.count(file.size(), (at, size) => file.read_exact(at, size)).sites
+  while next < sites {
+    end = next + min(spacing - next % spacing, sites - next)
+    {
+      var region =
+        Region.open(file.size(), (at, size) => file.read_exact(at, size), next, end - next)
+      while region.next((at, size) => file.read_exact(at, size)) is some(site) {
+        save(site, out, edit next)
+      }
+    } catch Refusal(why) {
+      Log.line("skipped sites {next} to {end - 1}: {why}")
+      next = end
+    }
+  }
+}
+
+// Writes a line such as "7 0110", and moves on to the next number.
+fn save(site: [Bool], out: io.File, edit next: Size) {
+  out.add(concat(["{next} ", site.map(allele => if allele { u8('1') } else { u8('0') }), "\n"]))
+  next += 1
+}
+```
+
+- Damage inside a stretch costs at most that stretch. A region that's read backwards from the next stretch's first site can often give you more of it, as far back as the damaged block. So if sites 2,000 to 2,099 were skipped, try the 101 sites from site 2,000 with `backwards: true`.
+- Every region needs the stream's end, which has the trailer and the top of the index. A 393-byte index block after every 16th stretch is needed by those 16, another after every 256th by those 256, and so on. Those blocks come after the sites that they list, so damage to one loses no site, unless there's earlier damage too.
+- A damaged header loses every site. A lost byte, a cut, or any damage to a stream with no landmarks, loses the sites from its block on.
+- From a file that was written over, you get the new stream's sites. If the two streams begin alike, the old one's may follow them.
 
 ### Choosing a spacing
 A landmark costs 3 bytes for each haplotype (1 up to 256 haplotypes, 2 up to 65,536, and 4 past 16,777,216), and about 100 more. A region has to unpack from the landmark before it, which is half a spacing on average, and a damaged block can lose up to a whole one. So choose the smallest spacing whose size you can afford. To add about a tenth, make it ten times a landmark's bytes, divided by the average bytes of a site.
@@ -189,6 +250,7 @@ Whatever the bytes are, `unpack` and `count` never report more than 10,000,000 h
 - That a region's sites and orders are those that reading from the start gives, that the counts and the spacing are right, and that a sound stream's regions are refused only past its end (regions.tests, against the plain versions).
 - That a region read backwards gives the sites and orders that it gives forwards, asks for the same bytes and is refused for the same flipped bits, and that it loses no site when your function fails. A forged stream can read differently in the two directions.
 - That a region refuses a flipped bit in any byte that it rests on, a cut or extended stream, and a moved or foreign stretch, and that it isn't stopped by damage to other stretches.
+- That the example of saving a damaged collection runs as shown, and saves each site that an Unpacker or a forwards region reaches (test/saving.stet).
 - That a region gets past garbled answers, in either direction, with the same sites and orders.
 - That a count and a region refuse a stream with landmarks that another was written over, and don't take plain damage for that.
 - That a region asks for only its own stretches, the first block and a few KB, and what landmarks and reading backwards cost (test/regions.stet, and slow/landmark_cost.stet, which takes two minutes and is run by hand).

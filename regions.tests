@@ -617,6 +617,16 @@ test "nor does a flipped bit in the index that lists it stop a count, or the lat
   expect region_of(stream, 1600, 2400) == Outcome { steps: all_steps(3000, sites)[1600..] }
 }
 
+test "backwards from the next landmark, a region gives a stretch whose own order is damaged" {
+  set_time_limit(120s)
+  sites = bred(4000, 1)
+  var stream = packed(3000, sites, 100)
+  stream[stream.size / 2] ^= 1
+  expect region_of(stream, 2000, 100) == refused(:bad_checksum)
+  expect backwards_of(stream, 2000, 101)
+    == Outcome { ..refused(:bad_checksum), steps: all_steps(3000, sites)[2000..2101].reversed() }
+}
+
 // Counts a stream, and expects that to take at most 64 KB on top of its first block.
 fn counted_cheaply(stream: [u8], first_block: Block) -> Counts {
   var asked = 0

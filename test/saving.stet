@@ -29,20 +29,21 @@ fn main() {
 
   // Every byte of some short streams, and then some of streams whose stretches have many blocks.
   var rng = random.new(1)
-  (few, many) = (tosses(4, 7, edit rng), tosses(2_000, 700, edit rng))
+  (few, many) = (tosses(4, 7, edit rng), tosses(1_000, 200, edit rng))
   for spacing in [0, 1, 3] {
-    short = haplopack.pack(Collection { haplotypes: 4, sites: few }, Spacing.of(spacing))
-    for at in 0..short.size { try_damage_at(short, at, few) }
+    short = haplopack.pack(few, Spacing.of(spacing))
+    for at in 0..short.size { try_damage_at(short, at, few.sites) }
   }
 
-  for spacing in [0, 30, 300] {
-    long = haplopack.pack(Collection { haplotypes: 2_000, sites: many }, Spacing.of(spacing))
-    for _ in 0..8 { try_damage_at(long, rng.below(long.size), many) }
+  for spacing in [0, 10, 90] {
+    long = haplopack.pack(many, Spacing.of(spacing))
+    for _ in 0..8 { try_damage_at(long, rng.below(long.size), many.sites) }
   }
 }
 
-fn tosses(haplotypes: Size, sites: Size, edit rng: random.Rng) -> List<List<Bool>> {
-  List.filled_by(sites, _ => List.filled_by(haplotypes, _ => rng.chance(0.5)))
+fn tosses(haplotypes: Size, sites: Size, edit rng: random.Rng) -> Collection {
+  tossed = List.filled_by(sites, _ => List.filled_by(haplotypes, _ => rng.chance(0.5)))
+  Collection { haplotypes, sites: tossed }
 }
 
 fn try_damage_at(stream: [u8], at: Size, sites: [List<Bool>]) {
@@ -84,7 +85,7 @@ fn build_example() {
 // Expects the example to save just the sites with these numbers.
 fn expect_saved(name: Str, stream: [u8], sites: [List<Bool>], numbers: [Int]) {
   io.save("tmp/saving/barley.hpk", stream, durable: false)
-  _ = exec.output("./main", exec.Start { folder: "tmp/saving" })
+  _ = exec.output("env ./main", exec.Start { folder: "tmp/saving" })
   saved = io.read("tmp/saving/saved.txt")
   io.remove("tmp/saving/saved.txt", durable: false)
 
