@@ -4,7 +4,6 @@
 - Should the README's way of saving a collection also read backwards? It's taken not to, since you asked for sites 0 to 1,999 and 2,100 to 3,999 when the middle byte of your 4,000 sites is flipped. That byte is in the order at site 2,000, and a region read backwards from site 2,100 gives the other 100 too. The README says how.
 - Rule 11 needs the index to say what the first block was. What should happen when an index block that leads to it is gone? It's taken as overwritten if sound blocks run over its place, and otherwise as plain damage. So the old collection can still be read if the writing was interrupted within a block of that place, or if the file is both overwritten and damaged there. And whole stretches that were moved or copied over that place can stop every region.
 - May that test go over the 64 KB, rather than guess? It's taken that it may. That needs such an index block to be gone, and blocks of over 15 KB or a collection of over 100,000 haplotypes.
-- Is rule 10 meant to cover a damaged or forged stream? It's taken not to. A region read backwards starts from its last landmark, so that stopping early is cheap. So it meets damage from the other side, and gives the right sites after the damage where forwards gives those before it. And it trusts a different landmark, so a forger can make the two directions differ, as they can a region and `unpack`.
 
 ## Rules that must always hold
 1. Every allele comes back, at its site and in its original row, however unrelated the plants are.
@@ -16,7 +15,7 @@
 7. A region's sites, and the order after each, are exactly those that reading from the very start gives, whatever the spacing.
 8. I'm never given a site or an order that rests on damaged bytes. That includes a stretch that was moved, or copied in from a different collection.
 9. With no spacing, the bytes are exactly those that were written before there were landmarks.
-10. A region read backwards gives exactly the sites and orders that it gives forwards, in the opposite sequence.
+10. In a sound stream, a region read backwards gives exactly the sites and orders that it gives forwards, in the opposite sequence. With damage, each direction gives only right sites, and is then refused.
 11. With landmarks, if the first block passes its own checksum but isn't the one that the stream was finished with, a count and every region are refused, before any site. Plain damage, to that block or anywhere else, stops only what rests on it.
 12. With no limit set, no stream makes a reader find room for more than 10,000,000 haplotypes.
 13. A region that gets past a bad read gives exactly the sites and orders that it would have given without it.
@@ -40,6 +39,9 @@
 - The caller's limit on haplotypes also applies to a count, to the spacing and to an empty region.
 - A region past the end is a failure of its own, `PastTheEnd`, and not a case of `Refusal`. Backwards, it comes before any site, even without landmarks.
 - One who unpacks in pieces may be given a stretch from a collection with the very same sites before it, and be refused afterwards. That's within rule 8.
+- With no landmarks, a region may give the sites of a collection that overwrote the stream's start, and be refused afterwards. That's within rule 8 too. One who stops early should count first.
+- Nothing checks a forged landmark against the sites. So a forger can make a region differ from `unpack`, and one direction from the other.
+- A damaged header loses every site, and a lost byte loses those from its block on.
 - A region read backwards asks only for bytes that it may ask for going forwards, though it may ask more than once.
 - A region that's read until `next` returns none is refused for the same damage in either direction. Backwards, the refusal may come after all its sites, if none of them rests on the damage.
 - On the sample collection of 100,000 haplotypes and 300,000 sites, at a spacing of 10,000, the last 1,000 sites come backwards in under half the time of unpacking everything.

@@ -80,7 +80,7 @@ fn main() {
 - With landmarks, `open` refuses a stream that's cut short or has bytes after its end, and a region past the end. `next` refuses a block that's damaged, moved or from another collection before giving any of its sites.
 - With landmarks, `count` and `open` also refuse a file that another stream was written over without truncating it. They go by the first block after the header, which then passes its own checksum but isn't the one that the index lists. So **two streams that begin alike aren't told apart,** and you may be given the old one. Always truncate a file that you replace.
 - Plain damage to that block, or to the index blocks that list it, stops only the regions that rest on it. If one of those index blocks is gone, about 50 KB around it are read, to see whether another stream's blocks run over its place. That can take more for very large blocks, and can miss a write that was interrupted just there. Your function has to supply these ranges too, so give zeros for a sector that can't be read.
-- With no landmarks, the answers are the same, but the whole stream is read, and a refusal can come after right sites. Call `next` until it returns none, since that last call checks the rest.
+- With no landmarks, the answers are the same, but the whole stream is read, and a refusal can come after right sites. Call `next` until it returns none, since that last call checks the rest. If another collection overwrote the stream's start, its sites can come before the refusal, so if you may stop early, call `count` first.
 - `unpack` and an Unpacker read both kinds of stream. An Unpacker can't look ahead, so if a stretch was copied in from a collection with the very same sites before it, it gives that stretch before it refuses. Versions of this package from before landmarks refuse the new kind as `:unknown_format`.
 - A Region takes about as much memory as an Unpacker. At a landmark, `add` returns the whole order, which takes up to about 8 more bytes for each haplotype.
 
@@ -242,6 +242,7 @@ Whatever the bytes are, `unpack` and `count` never report more than 10,000,000 h
 - They don't cover running out of memory, or how long a call takes. A forged stream can ask `unpack` for gigabytes unless you set both limits.
 - An argument that's out of its type's range, such as a negative `first` or a spacing of 0, panics in your own code, before the call.
 - A checksum has 32 bits, so damage to several bytes, or to a block's size, passes about one time in four billion. `next` can then give wrong sites, even if the stream is refused further on. A forger can always make it pass.
+- Nothing checks a forged landmark against the sites, so a forged stream that unpacks correctly can still have wrong regions.
 - If a stream's start was overwritten with another collection's, those blocks pass their checksums. An Unpacker, or a region with no landmarks, gives their sites, and only refuses further on.
 - An Unpacker only refuses a stream that's cut short when you call `finish`, and nothing makes you call it.
 - They take the compiler on trust, with its vector code, and the claims of Stet's own libraries, such as the checksum's.

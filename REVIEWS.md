@@ -1,4 +1,5 @@
 # Reviews
+The owner has since decided all seven gaps below. NOTES.md has the rules as they stand.
 
 ## 2027-01-07, at 32b656f
 **No bug found in the program.** One memory figure in the README was too low, and five gaps are listed for the owner.
