@@ -79,16 +79,15 @@ fn Bounds.has_chain_over<E>(
     at = @start_of_block_over(place, fetch) else return false
   }
 
-  while at <= place {
+  loop {
+    invariant at <= place
     decreases place - at
 
     seen = if at >= start { blocks.sound_size(nearby[at - start..]) } else { none }
     size = seen else @sound_block(at, fetch)?.size else return false
-    if size == block_overhead { return true }
+    if at + size > place or size == block_overhead { return true }
     at += size
   }
-
-  true
 }
 
 // Finds a block that's too large to be seen nearby, by the sizes of all those before it.
@@ -97,6 +96,8 @@ fn Bounds.start_of_block_over<E>(
   place: BlockStart,
   fetch: fn(Size, Size) -> List<u8>? fails E,
 ) -> BlockStart? fails Refusal | E {
+  claim if succeeds and result is some(start) { start <= place }
+
   var at: BlockStart = header_size
   loop {
     decreases @stream_size - at
