@@ -63,8 +63,8 @@ fn reachable(stream: [u8], sites: Size) -> List<Int> {
   List.filled_by(sites, number => number).filter(number => {
     if number < unpacked { return true }
     {
-      var region = Region.open(stream.size, (at, size) => stream[at..at + size], number, 1)
-      region.next((at, size) => stream[at..at + size]) is not none
+      var region = Region.open(stream.size, (at, size) => stream.slice(at, at + size), number, 1)
+      region.next((at, size) => stream.slice(at, at + size)) is not none
     } catch _ {
       false
     }
