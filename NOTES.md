@@ -2,7 +2,7 @@
 
 ## Open questions
 - Should the README's way of saving a collection also read backwards? It's taken not to, since you asked for sites 0 to 1,999 and 2,100 to 3,999 when the middle byte of your 4,000 sites is flipped. That byte is in the order at site 2,000, and a region read backwards from site 2,100 gives the other 100 too. The README says how.
-- Rule 11 needs the index to say what the first block was. What should happen when an index block that leads to it is gone? It's taken as overwritten if sound blocks run over its place, and otherwise as plain damage. So the old collection can still be read if the writing was interrupted within a block of that place, or if the file is both overwritten and damaged there. And whole stretches that were moved or copied over that place can stop every region.
+- Rule 11 needs the index to say what the first block was. What should happen when an index block that leads to it is gone? It's taken as overwritten if sound blocks run over its place, and otherwise as plain damage. So the old collection can still be read if the writing was interrupted within a block of that place, or if an overwritten file is also damaged there, or has a first block of over 24 KB that's garbled as it's read. And whole stretches that were moved or copied over that place can stop every region.
 - May that test go over the 64 KB, rather than guess? It's taken that it may. That needs such an index block to be gone, and blocks of over 15 KB or a collection of over 100,000 haplotypes.
 
 ## Rules that must always hold

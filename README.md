@@ -79,7 +79,7 @@ fn main() {
 - A `next` that fails loses no site, so you can call it again. If an answer was only garbled, the region asks for those bytes again and carries on, with or without landmarks. An Unpacker that has refused a stream always does.
 - With landmarks, `open` refuses a stream that's cut short or has bytes after its end, and a region past the end. `next` refuses a block that's damaged, moved or from another collection before giving any of its sites.
 - With landmarks, `count` and `open` also refuse a file that another stream was written over without truncating it. They go by the first block after the header, which then passes its own checksum but isn't the one that the index lists. So **two streams that begin alike aren't told apart,** and you may be given the old one. Always truncate a file that you replace.
-- Plain damage to that block, or to the index blocks that list it, stops only the regions that rest on it. If one of those index blocks is gone, about 50 KB around it are read, to see whether another stream's blocks run over its place. That can take more for very large blocks, and can miss a write that was interrupted just there. Your function has to supply these ranges too, so give zeros for a sector that can't be read.
+- Plain damage to that block, or to the index blocks that list it, stops only the regions that rest on it. If one of those index blocks is gone, about 50 KB around it are read, to see whether another stream's blocks run over its place. That can take more with very large blocks or over 100,000 haplotypes. It can miss a write that was interrupted just there, and can take whole stretches that were moved there for another stream. Your function has to supply these ranges too, so give zeros for a sector that can't be read.
 - With no landmarks, the answers are the same, but the whole stream is read, and a refusal can come after right sites. Call `next` until it returns none, since that last call checks the rest. If another collection overwrote the stream's start, its sites can come before the refusal, so if you may stop early, call `count` first.
 - `unpack` and an Unpacker read both kinds of stream. An Unpacker can't look ahead, so if a stretch was copied in from a collection with the very same sites before it, it gives that stretch before it refuses. Versions of this package from before landmarks refuse the new kind as `:unknown_format`.
 - A Region takes about as much memory as an Unpacker. At a landmark, `add` returns the whole order, which takes up to about 8 more bytes for each haplotype.
@@ -115,7 +115,7 @@ fn main() {
 
 - **Time.** The first site costs as much as a region of just that site does, since it's unpacked from the landmark before it. Each later one costs two or three times what it does forwards. So with landmarks, a long region costs nothing extra if you stop early. On 300,000 sites of the sample collection of 100,000 haplotypes, at a spacing of 10,000, the last 1,000 sites take 0.3 to 0.4 s and all of them 22 s, where unpacking everything takes 8 s.
 - **With no landmarks,** the first site is unpacked from the very start, so those 1,000 sites take 8 s, and all of them 32 s. A region past the end is refused by the first `next`, before any site.
-- **Bytes.** It asks for the same bytes as it does forwards. With landmarks, it asks for each at most twice. Without them, going back over n blocks takes about n log n reads.
+- **Bytes.** It asks for the same bytes as it does forwards. With landmarks, it asks for each at most twice, besides checking the first block. Without them, going back over n blocks takes about n log n reads.
 - **Memory.** It holds two orders, however long the region or the stretch is. For close kin, that takes up to about 3 more bytes for each haplotype than forwards. Unrelated plants take about 5 more, and sites with the most runs possible about 10.
 - **Damage.** If you call `next` until it returns none, it's refused for the same damage as it is forwards. With landmarks, it meets that from the other side, so you first get the sites of any later stretches. Damage between the region's first landmark and its first site may only be refused by that last call, since no site rested on it. Failures, and trying again after one, are as they are forwards.
 
@@ -235,7 +235,7 @@ Three of a region's steps are proved too. That it finds the right order, runs an
 - **A block's digest in the index shows a change** to any one of its bytes.
 
 ### With no limit set
-Whatever the bytes are, `unpack` and `count` never report more than 10,000,000 haplotypes, and no site or order from an Unpacker or a Region has more rows. That a larger stream is refused before any room is found for it is only tested.
+Whatever the bytes are, `unpack` and `count` never report more than 10,000,000 haplotypes, and no site or order from an Unpacker or a Region has more rows. For `count` and a Region, that's again for a stream in memory. That a larger stream is refused before any room is found for it is only tested.
 
 ### Where the proofs stop
 - A stream with landmarks counts its bytes and its sites in 64 bits. Nothing checks that a Packer stays under those 16 exabytes.
