@@ -80,7 +80,6 @@ fn Bounds.has_chain_over<E>(
   }
 
   loop {
-    invariant at <= place
     decreases place - at
 
     seen = if at >= start { blocks.sound_size(nearby[at - start..]) } else { none }
