@@ -79,7 +79,7 @@ fn main() {
 - A `next` that fails loses no site, so you can call it again. If an answer was only garbled, the region asks for those bytes again and carries on, with or without landmarks. An Unpacker that has refused a stream always does.
 - With landmarks, `open` refuses a stream that's cut short or has bytes after its end, and a region past the end. `next` refuses a block that's damaged, moved or from another collection before giving any of its sites.
 - With landmarks, `count` and `open` also refuse a file that another stream was written over without truncating it. They go by the first block after the header, which then passes its own checksum but isn't the one that the index lists. So **two streams that begin alike aren't told apart,** and you may be given the old one. Always truncate a file that you replace.
-- Plain damage to that block, or to the index blocks that list it, stops only the regions that rest on it. If one of those index blocks is gone, about 50 KB around it are read, to see whether another stream's blocks run over its place. That can take more with very large blocks or over 100,000 haplotypes. It can miss a write that was interrupted just there, and can take whole stretches that were moved there for another stream. Your function has to supply these ranges too, so give zeros for a sector that can't be read.
+- Plain damage to that block, or to the index blocks that list it, stops only the regions that rest on it. If one of those index blocks is gone, about 50 KB around it are read, to see whether another stream's blocks run over its place. That can take over 64 KB with blocks of over 15 KB or with over 100,000 haplotypes. It can miss a write that was interrupted within a block of that place, an overwritten file that's also damaged there, or one whose first block is over 24 KB and is garbled as it's read. And it can take whole stretches that were moved there for another stream. Your function has to supply these ranges too, so give zeros for a sector that can't be read.
 - With no landmarks, the answers are the same, but the whole stream is read, and a refusal can come after right sites. Call `next` until it returns none, since that last call checks the rest. If another collection overwrote the stream's start, its sites can come before the refusal, so if you may stop early, call `count` first.
 - `unpack` and an Unpacker read both kinds of stream. An Unpacker can't look ahead, so if a stretch was copied in from a collection with the very same sites before it, it gives that stretch before it refuses. Versions of this package from before landmarks refuse the new kind as `:unknown_format`.
 - A Region takes about as much memory as an Unpacker. At a landmark, `add` returns the whole order, which takes up to about 8 more bytes for each haplotype.
