@@ -1,10 +1,7 @@
 import codec
 import ./model { partitioned, random_sites, related_sites, run_ends, site_of, slow_order }
 import ./proved
-
-fn packed(haplotypes: Haplotypes, sites: [List<Bool>], spacing: Spacing? = none) -> List<u8> {
-  pack(Collection { haplotypes, sites }, spacing)
-}
+import ./streams { packed }
 
 // What a caller sees of a stream: the sites that it's given, and then any refusal.
 data Outcome { sites: List<List<Bool>>, refusal: Refusal? = none }

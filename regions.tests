@@ -1,26 +1,16 @@
 import codec
-import crc
 import random
-import ./blocks { Kind }
+import ./callers { Unplugged }
 import ./haplopack { Collection }
-import ./model { partitioned, random_sites, related_sites, site_of, slow_order }
+import ./model { random_sites, related_sites, site_of, slow_order }
+import ./outcomes {
+  Outcome, Step, all_steps, backwards_of, counted, refused, region_by, region_of, stated_spacing,
+  step,
+}
 import ./sample { Breeder }
-
-fn packed(haplotypes: Haplotypes, sites: [List<Bool>], spacing: Spacing?) -> List<u8> {
-  haplopack.pack(Collection { haplotypes, sites }, spacing)
+import ./streams {
+  Block, blocks_of, each_spacing, forge_checksums, packed, sites_of_a, stretch_starts,
 }
-
-// This is the collection of the owner's examples.
-fn sites_of_a() -> List<List<Bool>> {
-  ["1010", "0110", "1100", "0001", "1111", "0100", "1001"].map(digits => site_of(digits))
-}
-
-// The slice would panic if a range outside the stream were asked for.
-fn counted(stream: [u8], max_haplotypes: Size = 1 << 32) -> Counts {
-  haplopack.count(stream.size, (at, size) => stream[at..at + size], max_haplotypes)
-}
-
-fn each_spacing() -> Spacing? { Spacing.of(each(0, 1, 2, 3, 7, 100)) }
 
 test "a stream is counted, with or without landmarks" {
   spacing = each_spacing()
@@ -28,10 +18,6 @@ test "a stream is counted, with or without landmarks" {
   expect counted(packed(4, [], spacing)) == Counts { haplotypes: 4, sites: 0 }
   expect counted(packed(0, random_sites(0, 5, 1), spacing)) == Counts { haplotypes: 0, sites: 5 }
   expect counted(packed(400, random_sites(400, 400, 1), spacing)).sites == 400
-}
-
-fn stated_spacing(stream: [u8]) -> Spacing? {
-  haplopack.spacing_of(stream.size, (at, size) => stream[at..at + size])
 }
 
 test "a stream says what its spacing is, or that it has none, for no more bytes than a count" {
@@ -82,59 +68,6 @@ test "a count is refused for a flipped bit anywhere, or with landmarks, just at 
 
     stream[bit / 8] ^= u8(1) << (bit % 8)
   }
-}
-
-// A site, and the order after it.
-data Step { site: List<Bool>, order: List<u32> }
-
-type Problem = refused(Refusal) | past_the_end(Size)
-
-// What a caller sees of a region: the steps that it's given, and then any failure.
-data Outcome { steps: List<Step> = [], problem: Problem? = none }
-
-fn step(digits: Str, order: [u32]) -> Step { Step { site: site_of(digits), order } }
-
-fn region_of(stream: [u8], first: Size, sites: Size, max_haplotypes: Size = 1 << 32) -> Outcome {
-  region_by(stream.size, (at, size) => stream[at..at + size], first, sites, max_haplotypes)
-}
-
-fn backwards_of(stream: [u8], first: Size, sites: Size, max_haplotypes: Size = 1 << 32) -> Outcome {
-  region_by(stream.size, (at, size) => stream[at..at + size], first, sites, max_haplotypes, true)
-}
-
-fn region_by(
-  stream_size: Size,
-  fetch: fn(Size, Size) -> List<u8>?,
-  first: Size,
-  sites: Size,
-  max_haplotypes: Size = 1 << 32,
-  backwards: Bool = false,
-) -> Outcome {
-  var steps = List<Step>()
-  {
-    var region = Region.open(stream_size, fetch, first, sites, max_haplotypes, backwards)
-    expect region.order().is_empty()
-    while region.next(fetch) is some(site) { steps.push(Step { site, order: region.order() }) }
-    expect region.order() == (steps.last()?.order else []) and region.next(fetch) is none
-  } catch e {
-    problem: Problem = match e {
-      Refusal(refusal) => :refused(refusal)
-      PastTheEnd(past) => :past_the_end(past.sites)
-    }
-
-    return Outcome { steps, problem }
-  }
-
-  Outcome { steps }
-}
-
-// Every step from the very start, by the plain model.
-fn all_steps(haplotypes: Size, sites: [List<Bool>]) -> List<Step> {
-  var order = slow_order(haplotypes, [])
-  sites.map(site => {
-    order = partitioned(order, site)
-    Step { site, order }
-  })
 }
 
 test "the owner's regions of A, at every spacing" {
@@ -237,33 +170,6 @@ test "a stored stream with landmarks still reads, and is still what's written" {
   expect packed(4, sites_of_a(), 4) == stream
 }
 
-// Where a block of a sound stream with landmarks is, from its size to its checksum.
-data Block { kind: Kind, start: Size, end: Size }
-
-fn blocks_of(stream: [u8]) -> List<Block> {
-  var found = List<Block>(), start: Size = 12
-  while stream.load_le32(start) > 0 {
-    end = start + Int(stream.load_le32(start)) + 8
-    found.push(Block { kind: Kind.all[stream[start + 4]], start, end })
-    start = end
-  }
-
-  found
-}
-
-// Where each stretch starts, and then where the trailer does.
-fn stretch_starts(stream: [u8]) -> List<Size> {
-  var starts: List<Size> = [12], previous = Kind.sites
-  for block in blocks_of(stream).filter(found => found.kind != :index) {
-    if block.kind != :sites and previous == :sites { starts.push(block.start) }
-    previous = block.kind
-  }
-
-  starts
-}
-
-fn refused(refusal: Refusal) -> Outcome { Outcome { problem: :refused(refusal) } }
-
 test "damage to one stretch's sites stops just the regions that touch it" {
   var stream = packed(4, sites_of_a(), 3)
   middle = blocks_of(stream).filter(block => block.kind == :sites)[1]
@@ -363,31 +269,6 @@ test "a stretch from a collection that differs only there is refused, with or wi
   expect haplopack.unpack(stream) fails :bad_checksum
 }
 
-// Makes every digest and checksum right again, for blocks that are where they were.
-fn forge_checksums(edit stream: [u8], layout: [Block]) {
-  var checksum = crc.crc32c(0, stream[..8])
-  stream.store_le32(8, checksum)
-  for Block { kind, start, end } in layout {
-    if kind == :index {
-      for at in start + 5..end - 4 by 24 { forge_entry(edit stream, at) }
-    } else if kind == :trailer {
-      forge_entry(edit stream, end - 32)
-      stream.store_le32(end - 8, crc.crc32(0, stream[..12] + stream[start..end - 8]))
-    }
-
-    checksum = crc.crc32c(checksum, stream[start..end - 4])
-    stream.store_le32(end - 4, checksum)
-  }
-
-  stream.store_le32(stream.size - 4, crc.crc32c(checksum, [0, 0, 0, 0]))
-}
-
-fn forge_entry(edit stream: [u8], at: Size) {
-  start = Int(stream.load_le32(at + 8))
-  block = stream.slice(start, start + stream.load_le32(at + 16)) else return
-  stream.store_le32(at + 20, crc.crc32(0, block))
-}
-
 test "whichever byte is forged, each order has every row once, and a region has all its sites" {
   set_time_limit(120s)
   sound = packed(4, sites_of_a(), 3)
@@ -428,8 +309,6 @@ test "a forged header of four billion rows allocates nothing for a count or a la
   expect region_of(stream, 3, 1) == refused(:malformed)
   expect backwards_of(stream, each(0, 3), 1) == refused(:malformed)
 }
-
-type Unplugged {}
 
 test "a region carries on after the caller fails, or supplies a range of the wrong size" (
   seed: Int,

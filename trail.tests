@@ -1,3 +1,5 @@
+import ./callers { Unplugged }
+
 data Written { stream: List<u8>, start: Mark, end: Mark }
 
 // Blocks differ in size, and some are larger than a piece that's asked for.
@@ -30,8 +32,6 @@ test "a trail gives every block in reverse, with few marks and about n log n rea
   expect reads <= count * (halvings + 1)
   expect trail.next_in(stream) fails :malformed
 }
-
-type Unplugged {}
 
 test "a trail gets there even if the caller only ever supplies one range to a call" {
   payloads = List.filled_by(20, i => payload_of(i))
