@@ -1,6 +1,8 @@
 // Helpers that count a stream or read a region of it, and return what a caller would see.
 
+import ./callers { Caller }
 import ./haplopack { Counts, PastTheEnd, Refusal, Region, Spacing }
+import ./landmarks
 import ./model { partitioned, site_of, slow_order }
 
 // The slice would panic if a range outside the stream were asked for.
@@ -75,4 +77,40 @@ pub fn region_by(
   }
 
   Outcome { steps }
+}
+
+// Returns a caller that has answered a count, to say what that asked for.
+pub fn caller_of_count(stream: [u8]) -> Caller {
+  var caller = Caller.new(stream)
+  _ = haplopack.count(stream.size, (at, size) => caller.answer(at, size))
+  caller
+}
+
+fn caller_of_region(stream: [u8], first: Size, sites: Size, backwards: Bool = false) -> Caller {
+  var caller = Caller.new(stream)
+  _ = region_by(
+    stream.size,
+    (at, size) => caller.answer(at, size),
+    first,
+    sites,
+    backwards: backwards,
+  )
+  caller
+}
+
+// Says of each byte whether a region asks for it.
+pub fn bytes_seen(stream: [u8], first: Size, sites: Size, backwards: Bool = false) -> List<Bool> {
+  caller_of_region(stream, first, sites, backwards).times_asked().map(times => times > 0)
+}
+
+// Says of each byte whether a region rests on it. With landmarks, those are the two ends, and any
+// that it asks for more often than a count does.
+pub fn bytes_needed(stream: [u8], first: Size, sites: Size) -> List<Bool> {
+  if stream.starts_with("HPK1") { return bytes_seen(stream, first, sites) }
+  by_region = caller_of_region(stream, first, sites).times_asked()
+  by_count = caller_of_count(stream).times_asked()
+  List.filled_by(
+    stream.size,
+    at => by_region[at] > by_count[at] or not 12 <= at < stream.size - landmarks.tail_size,
+  )
 }

@@ -1,11 +1,11 @@
 import codec
 import random
-import ./callers { Unplugged }
+import ./callers { Caller, Unplugged }
 import ./haplopack { Collection }
 import ./model { random_sites, related_sites, site_of, slow_order }
 import ./outcomes {
-  Outcome, Step, all_steps, backwards_of, counted, refused, region_by, region_of, stated_spacing,
-  step,
+  Outcome, Step, all_steps, backwards_of, bytes_needed, bytes_seen, caller_of_count, counted,
+  refused, region_by, region_of, stated_spacing, step,
 }
 import ./sample { Breeder }
 import ./streams {
@@ -23,18 +23,9 @@ test "a stream is counted, with or without landmarks" {
 test "a stream says what its spacing is, or that it has none, for no more bytes than a count" {
   spacing = each_spacing()
   stream = packed(4, sites_of_a()[..each(0, 7)], spacing)
-  var balance = 0
-  _ = haplopack.count(stream.size, (at, size) => {
-    balance += size
-    stream[at..at + size]
-  })
-
-  stated = haplopack.spacing_of(stream.size, (at, size) => {
-    balance -= size
-    stream[at..at + size]
-  })
-
-  expect stated == spacing and balance >= 0
+  var caller = Caller.new(stream)
+  expect haplopack.spacing_of(stream.size, (at, size) => caller.answer(at, size)) == spacing
+  expect caller.bytes_asked() <= caller_of_count(stream).bytes_asked()
 }
 
 test "a count obeys the caller's limit" {
@@ -310,24 +301,36 @@ test "a forged header of four billion rows allocates nothing for a count or a la
   expect backwards_of(stream, each(0, 3), 1) == refused(:malformed)
 }
 
-test "a region carries on after the caller fails, or supplies a range of the wrong size" (
-  seed: Int,
+type Setback = unplugged | refused(Refusal)
+
+// Opens a region with the right bytes, and then reads it by `fetch`, trying again after each
+// setback. Returns its steps, as they'd come forwards, and the setbacks. It gives up after
+// `patience` of those.
+fn persevere(
+  stream: [u8],
+  first: Size,
+  sites: Size,
   backwards: Bool,
-) {
-  sites = random_sites(400, 200, 1)
-  stream = packed(400, sites, Spacing.of(seed.floor_mod(3) * 40))
-  var region =
-    Region.open(stream.size, (at, size) => stream[at..at + size], 50, 120, backwards: backwards)
-  var rng = random.new(seed), steps = List<Step>()
-  loop {
-    given = region.next((at, size) => match rng.below(6) {
-      0 => fail Unplugged {}
-      1 => none
-      2 => some(stream[at..at + size] + [0])
-      else => some(copy stream[at..at + size])
-    }) catch e {
-      expect e is Unplugged(_) or e is Refusal(:truncated)
+  fetch: fn(Size, Size) -> List<u8>? fails Unplugged,
+  patience: Int = Int.max_value(),
+) -> (List<Step>, List<Setback>) {
+  var region = Region.open(
+    stream.size,
+    (at, size) => stream[at..at + size],
+    first,
+    sites,
+    backwards: backwards,
+  )
+  var steps = List<Step>(), setbacks = List<Setback>()
+  while setbacks.size < patience {
+    given = region.next(fetch) catch e {
       expect region.order() == (steps.last()?.order else [])
+      setbacks.push(match e {
+        Unplugged(_) => :unplugged
+        Refusal(refusal) => :refused(refusal)
+        PastTheEnd(past) => fail past
+      })
+
       continue
     }
 
@@ -335,28 +338,40 @@ test "a region carries on after the caller fails, or supplies a range of the wro
   }
 
   if backwards { steps.reverse() }
+  (steps, setbacks)
+}
+
+test "a region carries on after the caller fails, or supplies a range of the wrong size" (
+  seed: Int,
+  backwards: Bool,
+) {
+  sites = random_sites(400, 200, 1)
+  stream = packed(400, sites, Spacing.of(seed.floor_mod(3) * 40))
+  var rng = random.new(seed)
+  (steps, setbacks) = persevere(stream, 50, 120, backwards, (at, size) => match rng.below(6) {
+    0 => fail Unplugged {}
+    1 => none
+    2 => some(stream[at..at + size] + [0])
+    else => some(copy stream[at..at + size])
+  })
+
+  expect setbacks.all(setback => setback is :unplugged | :refused(:truncated))
   expect steps == all_steps(400, sites)[50..170]
 }
 
 test "backwards, a caller that fails the first time for each range gets each site just once" {
   stream = packed(4, sites_of_a(), each_spacing())
-  var region = Region.open(stream.size, (at, size) => stream[at..at + size], 0, 3, backwards: true)
-  var asked = Set<(Size, Size)>(), steps = List<Step>()
-  loop {
-    given = region.next((at, size) => {
-      is_new = not asked.has((at, size))
-      asked.add((at, size))
-      if is_new { fail Unplugged {} }
-      stream[at..at + size]
-    }) catch Unplugged(_) {
-      continue
-    }
+  var asked = Set<(Size, Size)>()
+  (steps, setbacks) = persevere(stream, 0, 3, true, (at, size) => {
+    is_new = not asked.has((at, size))
+    asked.add((at, size))
+    if is_new { fail Unplugged {} }
+    stream[at..at + size]
+  })
 
-    steps.push(Step { site: given else break, order: region.order() })
-  }
-
+  expect setbacks.all(setback => setback is :unplugged)
   expect steps
-    == [step("1100", [3, 2, 0, 1]), step("0110", [3, 0, 1, 2]), step("1010", [1, 3, 0, 2])]
+    == [step("1010", [1, 3, 0, 2]), step("0110", [3, 0, 1, 2]), step("1100", [3, 2, 0, 1])]
 }
 
 test "backwards, a refusal is repeated, and leaves the order as it was" {
@@ -383,21 +398,14 @@ test "a region asks for its own stretches, each byte once, and little besides" {
   (starts, first_block) = (stretch_starts(stream), blocks_of(stream)[0])
   for (first, end) in [(0, 1), (54_321, 54_323), (65_535, 75_000), (99_999, 100_000)] {
     (low, high) = (starts[first / spacing], starts[end.ceil_div(spacing)])
-    var inside = 0, outside = 0, checked = 0
-    outcome = region_by(stream.size, (at, size) => {
-      if low <= at and at + size <= high { inside += size } else { outside += size }
-      stream[at..at + size]
-    }, first, end - first)
+    var caller = Caller.new(stream)
+    outcome = region_by(stream.size, (at, size) => caller.answer(at, size), first, end - first)
 
     // Like a count, it first checks the first block, by the index that leads there.
-    _ = haplopack.count(stream.size, (at, size) => {
-      if 0 < at < stream.size - landmarks.tail_size {
-        checked += size
-        if low <= at and at + size <= high { inside -= size } else { outside -= size }
-      }
-
-      stream[at..at + size]
-    })
+    counter = caller_of_count(stream)
+    checked = counter.bytes_asked_between(1, stream.size - landmarks.tail_size)
+    inside = caller.bytes_asked_between(low, high) - counter.bytes_asked_between(low, high)
+    outside = caller.bytes_asked() - checked - inside
 
     expect outcome.steps.map(given => given.site) == sites[first..end]
     expect inside <= high - low and outside < 2_500 and checked < first_block.end + 2_000
@@ -406,17 +414,6 @@ test "a region asks for its own stretches, each byte once, and little besides" {
       expect inside + outside + checked < 66_000
     }
   }
-}
-
-// Says of each byte whether a region asks for it.
-fn bytes_asked(stream: [u8], first: Size, sites: Size, backwards: Bool) -> List<Bool> {
-  var is_asked = List.filled(stream.size, false)
-  _ = region_by(stream.size, (at, size) => {
-    is_asked[at..at + size].fill(true)
-    stream[at..at + size]
-  }, first, sites, backwards: backwards)
-
-  is_asked
 }
 
 test "over many blocks, backwards gives the steps and asks for the bytes that forwards does" {
@@ -428,7 +425,7 @@ test "over many blocks, backwards gives the steps and asks for the bytes that fo
     sites = min(rng.below([3, 100, 1500][rng.below(3)]), 1500 - first)
     expect backwards_of(stream, first, sites)
       == Outcome { steps: region_of(stream, first, sites).steps.reversed() }
-    expect bytes_asked(stream, first, sites, true) == bytes_asked(stream, first, sites, false)
+    expect bytes_seen(stream, first, sites, true) == bytes_seen(stream, first, sites, false)
   }
 }
 
@@ -508,11 +505,10 @@ test "backwards from the next landmark, a region gives a stretch whose own order
 
 // Counts a stream, and expects that to take at most 64 KB on top of its first block.
 fn counted_cheaply(stream: [u8], first_block: Block) -> Counts {
-  var asked = 0
+  var caller = Caller.new(stream)
   haplopack.count(stream.size, (at, size) => {
-    asked += size
-    expect asked <= 64_000 + first_block.end - first_block.start
-    stream[at..at + size]
+    expect caller.bytes_asked() + size <= 64_000 + first_block.end - first_block.start
+    caller.answer(at, size)
   })
 }
 
@@ -586,39 +582,15 @@ test "one garbled answer doesn't make a stream that's been written over pass for
   later = packed(4, sites_of_a().reversed()[..each(1, 6)], 2)
   stream = written_over(packed(4, sites_of_a(), 1), later)
   for answer in 0..12 {
-    for at in 0..stream.size {
-      var answers = 0
-      outcome = region_by(stream.size, (start, size) => {
-        var bytes = copy stream[start..start + size]
-        if answers == answer and start <= at < start + size { bytes[at - start] ^= 1 }
-        answers += 1
-        bytes
+    for byte in 0..stream.size {
+      var caller = Caller.new(stream)
+      outcome = region_by(stream.size, (at, size) => {
+        caller.answer(at, size, flip: if caller.asked.size == answer { 8 * byte } else { none })
       }, 6, 1)
 
       expect outcome.steps.is_empty() and outcome.problem is some(:refused(_))
     }
   }
-}
-
-// Says of each byte whether a region rests on it. With landmarks, those are the two ends, and any
-// that it asks for more often than a count does.
-fn bytes_needed(stream: [u8], first: Size, sites: Size) -> List<Bool> {
-  var times = List.filled(stream.size, 0)
-  _ = region_by(stream.size, (at, size) => {
-    for edit asked in times[at..at + size] { asked += 1 }
-    stream[at..at + size]
-  }, first, sites)
-
-  if stream.starts_with("HPK1") { return times.map(asked => asked > 0) }
-  _ = haplopack.count(stream.size, (at, size) => {
-    for edit asked in times[at..at + size] { asked -= 1 }
-    stream[at..at + size]
-  })
-
-  List.filled_by(
-    stream.size,
-    at => times[at] > 0 or not 12 <= at < stream.size - landmarks.tail_size,
-  )
 }
 
 // Where each block starts, from the index's root down to the first block.
@@ -704,46 +676,16 @@ test "with no limit set, a stream may have 10,000,000 haplotypes, and a caller c
   expect refusals_by_default(packed(10_000_000, [site[1..]], spacing)).is_empty()
 }
 
-// Reads a region to its end, asking again after each refusal. Returns its steps, as they'd come
-// forwards, and how many refusals there were. It gives up after `patience` of those.
-fn persevere(
-  edit region: Region,
-  fetch: fn(Size, Size) -> List<u8>?,
-  patience: Size,
-) -> (List<Step>, Size) {
-  var steps = List<Step>(), refusals: Size = 0
-  while refusals < patience {
-    given = region.next(fetch) catch Refusal(_) {
-      expect region.order() == (steps.last()?.order else [])
-      refusals += 1
-      continue
-    }
-
-    steps.push(Step { site: given else break, order: region.order() })
-  }
-
-  if region.backwards is not none { steps.reverse() }
-  (steps, refusals)
-}
-
 test "with no landmarks, a region carries on after a garbled answer, but not while they last" {
   stream = packed(4, sites_of_a(), none)
-  (garbled, backwards, times) = (each(16, 12), each(false, true), each(1, 99))
-  var region =
-    Region.open(stream.size, (at, size) => stream[at..at + size], 0, 3, backwards: backwards)
-  var times_left = times
-  outcome = persevere(edit region, (at, size) => {
-    var bytes = copy stream[at..at + size]
-    if times_left > 0 and at <= garbled < at + size {
-      bytes[garbled - at] ^= 1
-      times_left -= 1
-    }
-
-    bytes
+  (byte, backwards, times) = (each(16, 12), each(false, true), each(1, 99))
+  var caller = Caller.new(stream)
+  (given, refusals) = persevere(stream, 0, 3, backwards, (at, size) => {
+    caller.answer(at, size, flip: if caller.garbled < times { 8 * byte } else { none })
   }, patience: 5)
 
   steps = [step("1010", [1, 3, 0, 2]), step("0110", [3, 0, 1, 2]), step("1100", [3, 2, 0, 1])]
-  expect outcome == if times == 1 { (steps, 1) } else { ([], 5) }
+  expect (given, refusals.size) == if times == 1 { (steps, 1) } else { ([], 5) }
 }
 
 // Expects each garbled answer to cost a region at most one refusal, and nothing else. `bit_to_flip`
@@ -756,26 +698,12 @@ fn expect_to_get_past(
   steps: [Step],
   bit_to_flip: fn(Size, Size, Size) -> Int?,
 ) {
-  var region = Region.open(
-    stream.size,
-    (at, size) => stream[at..at + size],
-    first,
-    sites,
-    backwards: backwards,
-  )
-  var answers: Size = 0, garbled = 0
-  (given, refusals) = persevere(edit region, (at, size) => {
-    var bytes = copy stream[at..at + size]
-    if bit_to_flip(answers, at, size) is some(bit) and at <= bit / 8 < at + size {
-      bytes[bit / 8 - at] ^= u8(1) << (bit % 8)
-      garbled += 1
-    }
-
-    answers += 1
-    bytes
+  var caller = Caller.new(stream)
+  (given, refusals) = persevere(stream, first, sites, backwards, (at, size) => {
+    caller.answer(at, size, flip: bit_to_flip(caller.asked.size, at, size))
   }, patience: 50)
 
-  expect refusals <= garbled and given == steps[first..first + sites]
+  expect refusals.size <= caller.garbled and given == steps[first..first + sites]
 }
 
 test "whichever bit of whichever answer is flipped, a region of A gets past it" {
