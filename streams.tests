@@ -4,6 +4,7 @@ import crc
 import ./blocks { Kind }
 import ./haplopack { Collection, Haplotypes, Spacing }
 import ./model { site_of }
+import ./sample { Breeder }
 
 pub fn packed(haplotypes: Haplotypes, sites: [List<Bool>], spacing: Spacing? = none) -> List<u8> {
   haplopack.pack(Collection { haplotypes, sites }, spacing)
@@ -64,4 +65,10 @@ fn forge_entry(edit stream: [u8], at: Size) {
   start = Int(stream.load_le32(at + 8))
   block = stream.slice(start, start + stream.load_le32(at + 16)) else return
   stream.store_le32(at + 20, crc.crc32(0, block))
+}
+
+// Returns sites of the sample collection, with 3,000 haplotypes.
+pub fn bred(sites: Size, seed: Int) -> List<List<Bool>> {
+  var breeder = Breeder.new(3000, seed)
+  List.filled_by(sites, _ => breeder.next_site())
 }
