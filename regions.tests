@@ -1,3 +1,6 @@
+// What a count and a region give for a sound stream, and which bytes they ask for. For other
+// streams and callers, see damage.tests, first_block.tests, forgery.tests and retries.tests.
+
 import codec
 import random
 import ./callers { Caller }
@@ -5,7 +8,7 @@ import ./haplopack { Collection }
 import ./model { random_sites, related_sites, site_of }
 import ./outcomes {
   Outcome, all_steps, backwards_of, bytes_seen, caller_of_count, counted, refused, region_by,
-  region_of, stated_spacing, step,
+  region_of, step,
 }
 import ./streams { blocks_of, each_spacing, packed, sites_of_a, stretch_starts }
 
@@ -25,12 +28,6 @@ test "a stream says what its spacing is, or that it has none, for no more bytes 
   expect caller.bytes_asked() <= caller_of_count(stream).bytes_asked()
 }
 
-test "a count obeys the caller's limit" {
-  stream = packed(4, sites_of_a(), each_spacing())
-  expect counted(stream, 4) succeeds
-  expect counted(stream, 3) fails :too_many_haplotypes(3)
-}
-
 test "the owner's regions of A, at every spacing" {
   stream = packed(4, sites_of_a(), each_spacing())
   expect region_of(stream, 3, 3) == Outcome {
@@ -47,24 +44,6 @@ test "the owner's regions of A, at every spacing" {
   expect haplopack.unpack(stream) == Collection { haplotypes: 4, sites: sites_of_a() }
 }
 
-test "a region past the end gives no site with landmarks, and only right ones without" {
-  (marked, plain) = (packed(4, sites_of_a(), 3), packed(4, sites_of_a(), none))
-  sites = each(2, 1 << 56)
-  expect region_of(marked, each(6, 1 << 56), sites) == Outcome { problem: :past_the_end(7) }
-  expect region_of(plain, 6, sites)
-    == Outcome { steps: [step("1001", [2, 1, 0, 3])], problem: :past_the_end(7) }
-}
-
-test "a collection with no sites or no haplotypes has regions" {
-  spacing = each_spacing()
-  expect region_of(packed(4, [], spacing), 0, 0) == Outcome {}
-  expect region_of(packed(0, random_sites(0, 5, 1), spacing), 3, 2)
-    == Outcome { steps: [step("", []), step("", [])] }
-  expect backwards_of(packed(4, [], spacing), 0, 0) == Outcome {}
-  expect backwards_of(packed(0, random_sites(0, 5, 1), spacing), 3, 2)
-    == Outcome { steps: [step("", []), step("", [])] }
-}
-
 test "the owner's regions of A backwards, at every spacing" {
   stream = packed(4, sites_of_a(), each_spacing())
   expect backwards_of(stream, 3, 3) == Outcome {
@@ -77,16 +56,6 @@ test "the owner's regions of A backwards, at every spacing" {
   Outcome { steps, problem } = backwards_of(stream, 0, 7)
   expect problem is none and steps.map(given => given.site) == sites_of_a().reversed()
   expect steps[0] == step("1001", [2, 1, 0, 3]) and steps[6] == step("1010", [1, 3, 0, 2])
-}
-
-test "backwards, a region that's empty, past the end or over the limit gives no site" {
-  stream = packed(4, sites_of_a(), each_spacing())
-  expect backwards_of(stream, 7, 0) == Outcome {}
-  for (first, sites) in [(6, 2), (8, 0), (0, 1 << 56), (1 << 56, 1 << 56)] {
-    expect backwards_of(stream, first, sites) == Outcome { problem: :past_the_end(7) }
-  }
-
-  expect backwards_of(stream, 0, each(0, 1), 3) == refused(:too_many_haplotypes(3))
 }
 
 test "a region is what reading from the start gives" (
@@ -105,7 +74,7 @@ test "a region is what reading from the start gives" (
     == Outcome { steps: all_steps(haplotypes, sites)[first..end].reversed() }
 }
 
-test "so it is with rows of each size, groups, and stretches of many blocks" {
+test "a region is right with rows of each size, with groups, and with stretches of many blocks" {
   set_time_limit(120s)
   haplotypes = each(256, 257, 1000, 1001, 4096, 65_536, 65_537)
   sites = related_sites(haplotypes, 8, 3) + random_sites(haplotypes, 8, 3)
@@ -114,6 +83,16 @@ test "so it is with rows of each size, groups, and stretches of many blocks" {
     expect region_of(stream, first, 3) == Outcome { steps: steps[first..first + 3] }
     expect backwards_of(stream, first, 3) == Outcome { steps: steps[first..first + 3].reversed() }
   }
+}
+
+test "a collection with no sites or no haplotypes has regions" {
+  spacing = each_spacing()
+  expect region_of(packed(4, [], spacing), 0, 0) == Outcome {}
+  expect region_of(packed(0, random_sites(0, 5, 1), spacing), 3, 2)
+    == Outcome { steps: [step("", []), step("", [])] }
+  expect backwards_of(packed(4, [], spacing), 0, 0) == Outcome {}
+  expect backwards_of(packed(0, random_sites(0, 5, 1), spacing), 3, 2)
+    == Outcome { steps: [step("", []), step("", [])] }
 }
 
 // These bytes were worked out without this package, from the description in landmarks.stet.
@@ -129,6 +108,24 @@ test "a stored stream with landmarks still reads, and is still what's written" {
   stream = codec.from_hex(lines.join("")) else panic("it's hex")
   expect region_of(stream, 5, 2) == Outcome { steps: all_steps(4, sites_of_a())[5..] }
   expect packed(4, sites_of_a(), 4) == stream
+}
+
+test "a region past the end gives no site with landmarks, and only right ones without" {
+  (marked, plain) = (packed(4, sites_of_a(), 3), packed(4, sites_of_a(), none))
+  sites = each(2, 1 << 56)
+  expect region_of(marked, each(6, 1 << 56), sites) == Outcome { problem: :past_the_end(7) }
+  expect region_of(plain, 6, sites)
+    == Outcome { steps: [step("1001", [2, 1, 0, 3])], problem: :past_the_end(7) }
+}
+
+test "backwards, a region that's empty, past the end or over the limit gives no site" {
+  stream = packed(4, sites_of_a(), each_spacing())
+  expect backwards_of(stream, 7, 0) == Outcome {}
+  for (first, sites) in [(6, 2), (8, 0), (0, 1 << 56), (1 << 56, 1 << 56)] {
+    expect backwards_of(stream, first, sites) == Outcome { problem: :past_the_end(7) }
+  }
+
+  expect backwards_of(stream, 0, each(0, 1), 3) == refused(:too_many_haplotypes(3))
 }
 
 test "a region asks for its own stretches, each byte once, and little besides" {
@@ -168,43 +165,4 @@ test "over many blocks, backwards gives the steps and asks for the bytes that fo
       == Outcome { steps: region_of(stream, first, sites).steps.reversed() }
     expect bytes_seen(stream, first, sites, true) == bytes_seen(stream, first, sites, false)
   }
-}
-
-// Reads a stream in each way that there is, with no limit set, and returns any refusals.
-fn refusals_by_default(stream: [u8]) -> List<Refusal> {
-  var refusals = List<Refusal>(), unpacker = haplopack.Unpacker.new()
-  _ = haplopack.unpack(stream) catch e { refusals.push(e) }
-  unpacker.push(stream)
-  _ = unpacker.next() catch e { refusals.push(e) }
-  _ = haplopack.count(stream.size, (at, size) => stream[at..at + size]) catch e { refusals.push(e) }
-  _ = stated_spacing(stream) catch e { refusals.push(e) }
-  for backwards in [false, true] {
-    {
-      var region =
-        Region.open(stream.size, (at, size) => stream[at..at + size], 0, 1, backwards: backwards)
-      _ = region.next((at, size) => stream[at..at + size])
-    } catch Refusal(e) {
-      refusals.push(e)
-    }
-  }
-
-  refusals
-}
-
-test "with no limit set, 37 bytes that stand for four billion haplotypes are refused" {
-  hex = "48504b31ffffffff800742730900000000000000010000000003d8821700000000b81fe636"
-  stream = codec.from_hex(hex) else panic("it's hex")
-  expect refusals_by_default(stream) == List.filled(6, :too_many_haplotypes(10_000_000))
-}
-
-test "with no limit set, a stream may have 10,000,000 haplotypes, and a caller can allow more" {
-  set_time_limit(120s)
-  spacing = Spacing.of(each(0, 3))
-  site = List.filled(10_000_001, false)
-  stream = packed(site.size, [site], spacing)
-  expect refusals_by_default(stream) == List.filled(6, :too_many_haplotypes(10_000_000))
-  expect haplopack.unpack(stream, 10_000_001).sites == [site]
-  expect counted(stream, 10_000_001) == Counts { haplotypes: 10_000_001, sites: 1 }
-  expect region_of(stream, 0, 1, 10_000_001).steps.map(given => given.site) == [site]
-  expect refusals_by_default(packed(10_000_000, [site[1..]], spacing)).is_empty()
 }
