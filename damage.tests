@@ -4,7 +4,7 @@ import ./haplopack { Counts, Spacing }
 import ./landmarks
 import ./model { random_sites, site_of }
 import ./outcomes {
-  Outcome, all_steps, backwards_of, bytes_needed, counted, refused, region_of, step,
+  Outcome, all_steps, backwards_of, bytes_needed, counted, refused, region_of, stated_spacing, step,
 }
 import ./streams { blocks_of, bred, each_spacing, packed, sites_of_a, stretch_starts }
 
@@ -18,6 +18,15 @@ test "a stream that's cut short, or has bytes after its end, isn't counted" {
   } else {
     expect counted(stream + [0]) fails :truncated
   }
+}
+
+test "a whole header is enough to say that a stream has no spacing, but not what its spacing is" {
+  (plain, indexed) = (packed(4, sites_of_a()), packed(4, sites_of_a(), 3))
+  expect plain.size == 35 and indexed.size == 336
+  expect stated_spacing(plain[..12]) is none
+  expect counted(plain[..12]) fails :truncated
+  expect stated_spacing(plain[..11]) fails :truncated
+  expect stated_spacing(indexed[..12]) fails :truncated
 }
 
 test "a stream that's cut short, or has bytes after its end, gives no site of a region" {

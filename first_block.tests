@@ -1,8 +1,8 @@
 // A stream that has been written over is refused, and one that's only damaged isn't taken for that.
 
 import random
-import ./callers { Caller }
-import ./haplopack { Counts }
+import ./callers { Caller, Unplugged }
+import ./haplopack { Counts, Region }
 import ./landmarks
 import ./model { random_sites, site_of }
 import ./outcomes {
@@ -37,6 +37,13 @@ fn counted_cheaply(stream: [u8], first_block: Block) -> Counts {
     expect caller.bytes_asked() + size <= 64_000 + first_block.end - first_block.start
     caller.answer(at, size)
   })
+}
+
+// Reads one site, and expects the same outcome in either direction.
+fn both_ways(stream: [u8], site: Size) -> Outcome {
+  outcome = region_of(stream, site, 1)
+  expect backwards_of(stream, site, 1) == outcome
+  outcome
 }
 
 test "A is refused once a shorter stream has been written over it" {
@@ -137,12 +144,69 @@ test "one garbled answer doesn't make a stream that's been written over pass for
   }
 }
 
+test "a stream that begins like the one it's written over is only refused where they differ" {
+  later = packed(4, sites_of_a()[..3], 3)
+  stream = written_over(packed(4, sites_of_a(), 3), later)
+  expect later.size == 93 and counted(stream).sites == 7
+  expect both_ways(stream, 0) == Outcome { steps: [step("1010", [1, 3, 0, 2])] }
+  expect both_ways(stream, 6) == Outcome { steps: [step("1001", [2, 1, 0, 3])] }
+  expect both_ways(stream, 3) == refused(:bad_checksum)
+}
+
+test "a stream with no landmarks that's written over one with them has bytes after its end" {
+  stream = written_over(packed(4, sites_of_a(), 3), packed(4, sites_of_a()))
+  expect stated_spacing(stream) is none
+  expect counted(stream) fails :trailing_bytes
+  expect both_ways(stream, 6)
+    == Outcome { ..refused(:trailing_bytes), steps: [step("1001", [2, 1, 0, 3])] }
+}
+
+test "with no landmarks, a region gives the site that overwrote the start, and is then refused" {
+  later = packed(4, [site_of("0011")])
+  stream = written_over(packed(4, sites_of_a()), later[..21])
+  expect later.size == 29
+  expect counted(stream) fails :malformed
+  expect both_ways(stream, 0)
+    == Outcome { ..refused(:malformed), steps: [step("0011", [0, 1, 2, 3])] }
+}
+
 test "plain damage to the first block stops just the regions that touch it" {
   var stream = packed(4, sites_of_a(), 3)
   stream[17] ^= 1
   expect counted(stream) == Counts { haplotypes: 4, sites: 7 } and stated_spacing(stream) == 3
   expect region_of(stream, 6, 1) == Outcome { steps: [step("1001", [2, 1, 0, 3])] }
   expect backwards_of(stream, 6, 1) == Outcome { steps: [step("1001", [2, 1, 0, 3])] }
+  expect region_of(stream, 0, 1) == refused(:bad_checksum)
+}
+
+// The calls that check the first block.
+type Call = count | spacing_of | open
+
+fn Call.make(self, stream_size: Size, fetch: fn(Size, Size) -> List<u8>? fails Unplugged) {
+  match self {
+    :count => _ = haplopack.count(stream_size, fetch)
+    :spacing_of => _ = haplopack.spacing_of(stream_size, fetch)
+    :open => _ = Region.open(stream_size, fetch, 6, 1)
+  }
+}
+
+test "a caller has to supply the first block, if only as zeros" {
+  var stream = packed(4, sites_of_a(), 3)
+  for call in Call.all {
+    expect call.make(stream.size, (at, size) => {
+      if at <= 17 < at + size { fail Unplugged {} }
+      stream[at..at + size]
+    }) fails Unplugged(_)
+
+    expect call.make(stream.size, (at, size) => {
+      if at <= 17 < at + size { return none }
+      stream[at..at + size]
+    }) fails Refusal(:truncated)
+  }
+
+  stream[12..24].fill(0)
+  expect counted(stream).sites == 7
+  expect region_of(stream, 6, 1) == Outcome { steps: [step("1001", [2, 1, 0, 3])] }
   expect region_of(stream, 0, 1) == refused(:bad_checksum)
 }
 

@@ -1,7 +1,7 @@
 import codec
 import ./model { partitioned, random_sites, related_sites, run_ends, site_of, slow_order }
 import ./proved
-import ./streams { packed }
+import ./streams { each_spacing, packed, sites_of_a }
 
 // What a caller sees of a stream: the sites that it's given, and then any refusal.
 data Outcome { sites: List<List<Bool>>, refusal: Refusal? = none }
@@ -106,6 +106,25 @@ test "a site of the wrong size is refused, and changes nothing" {
   expect packer.add(wrong) fails WrongSiteSize { expected: 3, .. }
   stream = packer.add(site_of("101"))
   expect stream + packer.finish() == packed(3, [site_of("101")])
+}
+
+test "with landmarks, a site of the wrong size changes nothing either, and its failure says why" {
+  var packer = Packer.new(4, spacing: 3), stream = List<u8>()
+  for site in sites_of_a() {
+    expect packer.add(site_of("101")) fails wrong
+      and "{wrong}" == "a site has 3 alleles, but there are 4 haplotypes"
+    stream.append(packer.add(site))
+  }
+
+  expect stream + packer.finish() == packed(4, sites_of_a(), 3)
+}
+
+test "an unpacker knows its haplotypes once next has read the header, but has no order yet" {
+  var unpacker = Unpacker.new()
+  unpacker.push(packed(4, sites_of_a(), each_spacing())[..12])
+  expect unpacker.haplotypes is none
+  expect unpacker.next() is none
+  expect unpacker.haplotypes == 4 and unpacker.order().is_empty()
 }
 
 test "a stream that's cut short anywhere is refused" {

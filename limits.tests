@@ -11,6 +11,13 @@ test "a count obeys the caller's limit" {
   expect counted(stream, 3) fails :too_many_haplotypes(3)
 }
 
+test "asking for the spacing obeys the caller's limit" {
+  spacing = each_spacing()
+  stream = packed(4, sites_of_a(), spacing)
+  expect stated_spacing(stream, 4) == spacing
+  expect stated_spacing(stream, 3) fails :too_many_haplotypes(3)
+}
+
 // Reads a stream in each way that there is, with no limit set, and returns any refusals.
 fn refusals_by_default(stream: [u8]) -> List<Refusal> {
   var refusals = List<Refusal>(), unpacker = haplopack.Unpacker.new()
@@ -18,7 +25,10 @@ fn refusals_by_default(stream: [u8]) -> List<Refusal> {
   unpacker.push(stream)
   _ = unpacker.next() catch e { refusals.push(e) }
   _ = haplopack.count(stream.size, (at, size) => stream[at..at + size]) catch e { refusals.push(e) }
-  _ = stated_spacing(stream) catch e { refusals.push(e) }
+  _ = haplopack.spacing_of(stream.size, (at, size) => stream[at..at + size]) catch e {
+    refusals.push(e)
+  }
+
   for backwards in [false, true] {
     {
       var region =

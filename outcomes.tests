@@ -10,8 +10,8 @@ pub fn counted(stream: [u8], max_haplotypes: Size = 1 << 32) -> Counts {
   haplopack.count(stream.size, (at, size) => stream[at..at + size], max_haplotypes)
 }
 
-pub fn stated_spacing(stream: [u8]) -> Spacing? {
-  haplopack.spacing_of(stream.size, (at, size) => stream[at..at + size])
+pub fn stated_spacing(stream: [u8], max_haplotypes: Size = 1 << 32) -> Spacing? {
+  haplopack.spacing_of(stream.size, (at, size) => stream[at..at + size], max_haplotypes)
 }
 
 // A site, and the order after it.

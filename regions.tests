@@ -8,7 +8,7 @@ import ./haplopack { Collection }
 import ./model { random_sites, related_sites, site_of }
 import ./outcomes {
   Outcome, all_steps, backwards_of, bytes_seen, caller_of_count, counted, refused, region_by,
-  region_of, step,
+  region_of, stated_spacing, step,
 }
 import ./streams { blocks_of, each_spacing, packed, sites_of_a, stretch_starts }
 
@@ -95,6 +95,13 @@ test "a collection with no sites or no haplotypes has regions" {
     == Outcome { steps: [step("", []), step("", [])] }
 }
 
+test "a stream can have the largest spacing that there is" {
+  stream = packed(4, sites_of_a(), Int.max_value())
+  expect stream.size == 97 and stated_spacing(stream) == 9_223_372_036_854_775_807
+  expect region_of(stream, 6, 1) == Outcome { steps: [step("1001", [2, 1, 0, 3])] }
+  expect backwards_of(stream, 6, 1) == Outcome { steps: [step("1001", [2, 1, 0, 3])] }
+}
+
 // These bytes were worked out without this package, from the description in landmarks.stet.
 test "a stored stream with landmarks still reads, and is still what's written" {
   lines = [
@@ -116,6 +123,12 @@ test "a region past the end gives no site with landmarks, and only right ones wi
   expect region_of(marked, each(6, 1 << 56), sites) == Outcome { problem: :past_the_end(7) }
   expect region_of(plain, 6, sites)
     == Outcome { steps: [step("1001", [2, 1, 0, 3])], problem: :past_the_end(7) }
+}
+
+test "a region past the end says how many sites there are" {
+  stream = packed(4, [site_of("0011")], each_spacing())
+  expect region_of(stream, 1, 1) == Outcome { problem: :past_the_end(1) }
+  expect "{PastTheEnd { sites: 1 }}" == "the region goes past the end of the stream's 1 site"
 }
 
 test "backwards, a region that's empty, past the end or over the limit gives no site" {
