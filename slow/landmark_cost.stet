@@ -1,17 +1,12 @@
 // Checks what landmarks cost and save on 300,000 sites of the sample collection.
 
+import error
 import haplopack { Packer, Region, Unpacker }
 import haplopack/sample { Breeder }
 
 const haplotypes = 100_000
 const sites = 300_000
 const wanted = 1_000
-
-type Failed { reason: Text }
-
-Failed is Shown {
-  fn text(self) -> Text { @reason }
-}
 
 fn main() {
   var breeder = Breeder.new(haplotypes, 1), expected = List<List<Bool>>()
@@ -27,18 +22,18 @@ fn main() {
   plain.append(plain_packer.finish())
   stream.append(packer.finish())
   Console.print("{plain.size} bytes with no landmarks, and {stream.size} with them")
-  if 8 * stream.size > 9 * plain.size { fail Failed { reason: "the landmarks are too large" } }
+  if 8 * stream.size > 9 * plain.size { fail error.other("the landmarks are too large") }
 
   whole = min(time_to_unpack(plain), time_to_unpack(stream))
   part = time_to_read_last(stream, expected)
   Console.print("{whole} to unpack everything, and {part} for the last {wanted} sites")
-  if part * 10 >= whole { fail Failed { reason: "the region is too slow" } }
+  if part * 10 >= whole { fail error.other("the region is too slow") }
 
   expected.reverse()
   back = time_to_read_last(stream, expected, backwards: true)
   plain_back = time_to_read_last(plain, expected, backwards: true)
   Console.print("{back} for those backwards, and {plain_back} with no landmarks")
-  if back * 2 >= whole { fail Failed { reason: "the region is too slow backwards" } }
+  if back * 2 >= whole { fail error.other("the region is too slow backwards") }
 }
 
 fn time_to_unpack(stream: [u8]) -> Duration {
@@ -64,7 +59,7 @@ fn time_to_read_last(stream: [u8], expected: [List<Bool>], backwards: Bool = fal
   )
   for site in expected {
     if region.next((at, size) => stream.slice(at, at + size)) != site {
-      fail Failed { reason: "a site came back changed" }
+      fail error.other("a site came back changed")
     }
   }
 

@@ -1,6 +1,7 @@
 // Sends collections of the size that SPEC.md speaks of through a Packer and an Unpacker.
 
 import crc
+import error
 import haplopack { Haplotypes, Packer, Unpacker }
 import random
 import haplopack/sample { Breeder }
@@ -18,12 +19,6 @@ data Trial {
 
 // The order is compared with a plain partition at this many sites, which is slow.
 const plain_sites = 400
-
-type Failed { reason: Text }
-
-Failed is Shown {
-  fn text(self) -> Text { @reason }
-}
 
 fn main() {
   bred(Trial {
@@ -93,7 +88,7 @@ fn round_trip(trial: Trial, make: fn() -> List<Bool>, remake: fn() -> List<Bool>
     packing += Clock.monotonic() - before
     if i < plain_sites {
       plain_order = plain_order.filter(row => not site[row]) + plain_order.filter(row => site[row])
-      if packer.order() != plain_order { fail Failed { reason: "{name}: the order is wrong" } }
+      if packer.order() != plain_order { fail error.other("{name}: the order is wrong") }
     }
 
     checksum = crc.crc32c(checksum, piece)
@@ -105,23 +100,21 @@ fn round_trip(trial: Trial, make: fn() -> List<Bool>, remake: fn() -> List<Bool>
   last_piece = packer.finish()
   size += last_piece.size
   restored += compare_sites(edit unpacker, last_piece, edit unpacking, remake)
-  if unpacker.order() != order {
-    fail Failed { reason: "{name}: the two ends' orders differ" }
-  }
+  if unpacker.order() != order { fail error.other("{name}: the two ends' orders differ") }
 
   unpacker.finish()
-  if restored != sites { fail Failed { reason: "{name}: {restored} sites came back" } }
+  if restored != sites { fail error.other("{name}: {restored} sites came back") }
 
   checksum = crc.crc32c(checksum, last_piece)
   if checksum != trial.checksum {
-    fail Failed { reason: "{name}: the stream has changed, and has the checksum {checksum.hex(8)}" }
+    fail error.other("{name}: the stream has changed, and has the checksum {checksum.hex(8)}")
   }
 
   bits = 8.0 * F64(size) / F64(haplotypes * sites)
   Console.print("{name}: {bits.to_fixed(4)} bits for each allele, in {Clock.monotonic() - start}")
-  if bits > max_bits { fail Failed { reason: "{name}: the stream is too large" } }
+  if bits > max_bits { fail error.other("{name}: the stream is too large") }
   if max(packing, unpacking) > trial.max_time {
-    fail Failed { reason: "{name}: packing took {packing}, and unpacking {unpacking}" }
+    fail error.other("{name}: packing took {packing}, and unpacking {unpacking}")
   }
 }
 
@@ -136,7 +129,7 @@ fn compare_sites(
   unpacker.push(piece)
   while unpacker.next() is some(site) {
     spent += Clock.monotonic() - start
-    if site != remake() { fail Failed { reason: "a site came back changed" } }
+    if site != remake() { fail error.other("a site came back changed") }
     count += 1
     start = Clock.monotonic()
   }

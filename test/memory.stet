@@ -1,6 +1,7 @@
 // Packs, unpacks and reads a region under limits on the heap that depend on the haplotypes, and not
 // on the sites.
 
+import error
 import haplopack { Haplotypes, Packer, Region, Spacing, Unpacker }
 import random
 import tasks
@@ -34,12 +35,6 @@ const fixed_limit = 48_000
 
 // The way back has a block, and a piece of the stream or a path through the index, of its own.
 const fixed_backwards_limit = fixed_limit + 24_000
-
-type Failed { reason: Text }
-
-Failed is Shown {
-  fn text(self) -> Text { @reason }
-}
 
 const piece_size = 4096
 
@@ -94,25 +89,25 @@ fn measure(trial: Trial) {
     limits: limit(trial, packer_limit + source_limit + order_limit),
     () => pack_all(trial, _ => {}),
   ) catch e {
-    fail Failed { reason: "{trial.name}: packing stopped: {e}" }
+    fail error.other("{trial.name}: packing stopped: {e}")
   }
 
   tasks.isolated(limits: limit(trial, unpacker_limit), () => unpack_all(stream)) catch e {
-    fail Failed { reason: "{trial.name}: unpacking stopped: {e}" }
+    fail error.other("{trial.name}: unpacking stopped: {e}")
   }
 
   tasks.isolated(
     limits: limit(trial, unpacker_limit),
     () => read_second_half(stream, trial.sites),
   ) catch e {
-    fail Failed { reason: "{trial.name}: reading a region stopped: {e}" }
+    fail error.other("{trial.name}: reading a region stopped: {e}")
   }
 
   tasks.isolated(
     limits: limit(trial, backwards_limit, fixed_backwards_limit),
     () => read_second_half(stream, trial.sites, backwards: true),
   ) catch e {
-    fail Failed { reason: "{trial.name}: reading backwards stopped: {e}" }
+    fail error.other("{trial.name}: reading backwards stopped: {e}")
   }
 
   Console.print("{trial.name}: within the limits, for a stream of {stream.size} bytes")

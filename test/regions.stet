@@ -1,6 +1,7 @@
 // Reads a region of the sample collection, of the size that SPEC.md speaks of, from a real file, in
 // both directions.
 
+import error
 import haplopack { Counts, Packer, Region }
 import io
 import haplopack/sample { Breeder }
@@ -10,12 +11,6 @@ const sites = 3_000
 const first = 2_900
 
 data Step { site: List<Bool>, order: List<u32> }
-
-type Failed { reason: Text }
-
-Failed is Shown {
-  fn text(self) -> Text { @reason }
-}
 
 fn main() {
   var breeder = Breeder.new(haplotypes, 1), packer = Packer.new(haplotypes, spacing: 500)
@@ -33,7 +28,7 @@ fn main() {
 
   var sizes = List<Size>(), steps = List<Step>()
   counts = haplopack.count(file.size(), (at, size) => fetch(file, at, size, edit sizes))
-  if counts != (Counts { haplotypes, sites }) { fail Failed { reason: "the counts are {counts}" } }
+  if counts != (Counts { haplotypes, sites }) { fail error.other("the counts are {counts}") }
 
   var region =
     Region.open(file.size(), (at, size) => fetch(file, at, size, edit sizes), first, sites - first)
@@ -43,8 +38,8 @@ fn main() {
 
   asked = sizes.sum()
   Console.print("asked for {asked} of {file.size()} bytes")
-  if steps != expected { fail Failed { reason: "the region isn't what was packed" } }
-  if 4 * asked >= file.size() { fail Failed { reason: "too much was asked for" } }
+  if steps != expected { fail error.other("the region isn't what was packed") }
+  if 4 * asked >= file.size() { fail error.other("too much was asked for") }
 
   var backwards =
     Region.open(file.size(), (at, size) => file.read_exact(at, size), 0, sites, backwards: true)
@@ -52,12 +47,12 @@ fn main() {
   for step in reverse expected {
     site = backwards.next((at, size) => fetch(file, at, size, edit sizes))
     if site != step.site or backwards.order() != step.order {
-      fail Failed { reason: "backwards, the region isn't what was packed" }
+      fail error.other("backwards, the region isn't what was packed")
     }
   }
 
   // That region is the whole stream, but one who stops early only pays for the last stretch.
-  if 4 * sizes.sum() >= file.size() { fail Failed { reason: "backwards, too much was asked for" } }
+  if 4 * sizes.sum() >= file.size() { fail error.other("backwards, too much was asked for") }
 }
 
 fn fetch(file: io.File, at: Size, size: Size, edit sizes: List<Size>) -> List<u8>? {

@@ -1,5 +1,6 @@
 // Builds the README's example of saving a damaged collection, and runs it on damaged files.
 
+import error
 import exec
 import haplopack { Collection, Region, Spacing, Unpacker }
 import io
@@ -7,12 +8,6 @@ import random
 import haplopack/sample { Breeder }
 
 const heading = "### Saving a damaged collection"
-
-type Failed { reason: Text }
-
-Failed is Shown {
-  fn text(self) -> Text { @reason }
-}
 
 fn main() {
   build_example()
@@ -72,8 +67,8 @@ fn reachable(stream: [u8], sites: Size) -> List<Int> {
 }
 
 fn build_example() {
-  readme = io.read("README.md").into_text() else fail Failed { reason: "the README isn't text" }
-  section = readme.cut_text(heading).1 else fail Failed { reason: "the README has no example" }
+  readme = io.read("README.md").into_text() else fail error.other("the README isn't text")
+  section = readme.cut_text(heading).1 else fail error.other("the README has no example")
   code = (section.cut_text("```stet\n").1 else "").cut_text("```").0
 
   // Inside its own folder, the package has no scope.
@@ -97,7 +92,7 @@ fn expect_saved(name: Str, stream: [u8], sites: [List<Bool>], numbers: [Int]) {
   }
 
   if saved != expected {
-    fail Failed { reason: "{name}: the example didn't save just those {numbers.size} sites" }
+    fail error.other("{name}: the example didn't save just those {numbers.size} sites")
   }
 }
 
