@@ -13,8 +13,9 @@ import system
 import ./blocks { full_block_size }
 import ./decoder { Decoder }
 import ./landmarks { Marker }
+import ./limits { default_max_haplotypes }
 import ./meaning { More, Progress }
-import ./refusal { default_max_haplotypes }
+import ./refusal
 import ./regions
 import ./restorer { Restorer }
 import ./run_code

@@ -1,8 +1,5 @@
 // The reasons for which a stream is refused.
 
-// A few bytes can ask a reader for gigabytes, so there's a limit even if the caller sets none.
-pub const default_max_haplotypes = 10_000_000
-
 pub type Refusal =
   | unknown_format
   | truncated

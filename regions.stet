@@ -3,8 +3,9 @@
 import ./blocks
 import ./first_block
 import ./landmarks { Spacing, Trailer }
+import ./limits { default_max_haplotypes }
 import ./ranges
-import ./refusal { Refusal, default_max_haplotypes }
+import ./refusal { Refusal }
 import ./restorer { Restorer }
 import ./rewinder { Rewinder }
 import ./scan { Scan }

@@ -10,6 +10,7 @@
 import masks
 import cpu/simd512
 import ./labels { Alleles, Label, max_labels, set_labels }
+import ./limits { usual_min_grouped }
 import ./transform { Haplotypes, Order, is_true, rows_with }
 
 part proofs/restorer
@@ -34,9 +35,6 @@ pub type Restorer {
   parts: List<Group> = [],  // This and the next are scratch space.
   true_parts: List<Group> = [],
 } where labels.size == order.rows.size
-
-// With fewer rows than this, keeping groups would cost more than it saves.
-const usual_min_grouped = 4096
 
 pub fn Restorer.new(haplotypes: Haplotypes, min_grouped: Size = usual_min_grouped) -> Restorer {
   claim result.is_consistent(), result.order.rows.size == haplotypes, result.order.sites.is_empty()

@@ -14,6 +14,7 @@
 
 import masks
 import ./labels { Alleles, Label, max_labels, set_labels }
+import ./limits { usual_min_grouped }
 import ./proofs/bits
 import ./proofs/run_ends { are_right_before, has_ended_at, has_rows_at, in_order, open_allele }
 import ./roster { Roster, Seat }
@@ -46,6 +47,11 @@ type Group {
 // A group becomes a family at `min` rows, and stays one down to half of that.
 pub data FamilySizes { min: Size, max: Size } where 2 <= min <= max <= roster.max_rows
 
+// Groups are only kept if there are enough rows for this many of the smallest families.
+const families_to_group = 8
+
+fn FamilySizes.min_grouped(self) -> Int { families_to_group * @min }
+
 pub type RunFinder {
   pub readonly order: Order,
   sizes: FamilySizes,
@@ -66,9 +72,11 @@ pub type RunFinder {
 pub fn RunFinder.new(haplotypes: Haplotypes) -> RunFinder {
   claim result.is_consistent(), result.order.rows.size == haplotypes, result.order.sites.is_empty()
   claim result.order.start == transform.original_order(haplotypes)
+  claim (haplotypes >= result.sizes.min_grouped()) == (haplotypes >= usual_min_grouped)
 
   // The labels are kept for the groups that hold most of the rows.
-  smallest = (haplotypes / (2 * max_labels)).clamp(512, roster.max_rows / 4)
+  least = usual_min_grouped / families_to_group
+  smallest = (haplotypes / (2 * max_labels)).clamp(least, roster.max_rows / 4)
   RunFinder.with_sizes(haplotypes, FamilySizes { min: smallest, max: roster.max_rows })
 }
 
@@ -104,8 +112,7 @@ pub fn RunFinder.find_runs(edit self, site: [Bool], edit ends: List<u32>) {
   claim @is_consistent(), @order.rows.size == site.size, @order.sites == old @order.sites + [site]
   claim @order.start == old @order.start
 
-  // With so few rows, keeping groups would cost more than it saves.
-  if site.size < 8 * @sizes.min {
+  if site.size < @sizes.min_grouped() {
     ends.clear()
     _ = read_loose(@order.rows, 0, site, edit ends, proof_only(in_order(before, site)))
     end_last_run(edit ends, site, proof_only(before))
@@ -723,6 +730,6 @@ inline fn RunFinder.release(edit self, label: Label) {
 // Whether the groups cover the order, each row holds its group's label, and each family has a label
 // of its own and a roster that seats its rows in order. A small collection doesn't use its groups.
 pub spec fn RunFinder.is_consistent(self) -> Bool {
-  @order.rows.size < 8 * @sizes.min
+  @order.rows.size < @sizes.min_grouped()
     or (are_groups_of(@groups, @order.rows, @seating()) and @strays.has_room_for(@order.rows.size))
 }
