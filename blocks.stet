@@ -16,6 +16,8 @@ must not panic
 
 import crc
 import ./refusal { Refusal }
+import ./run_code
+import ./transform { Haplotypes }
 
 part proofs/blocks
 
@@ -30,6 +32,11 @@ pub const block_overhead = 8
 // A block holds whole sites, and is closed once it has this many bytes. This is part of the format,
 // since a reader refuses a block that has grown further than one more site could take it.
 pub const full_block_size = 4096
+
+// The largest payload is that of a block that was a byte short of full, and took one more site.
+pub fn largest_payload(haplotypes: Haplotypes) -> Size {
+  full_block_size - 1 + run_code.max_size(haplotypes)
+}
 
 pub table Kind | byte: u8 {
   sites        | 0

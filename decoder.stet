@@ -1,6 +1,6 @@
 // The part of an Unpacker that turns the bytes of a stream into each site's runs.
 
-import ./blocks { full_block_size }
+import ./blocks
 import ./meaning { Meaning, More }
 import ./refusal { Refusal }
 import ./run_code
@@ -91,7 +91,7 @@ pub fn Decoder.read_runs(
     spec before = self
     prove @outlook(stated, sites, nothing.bytes) == expected
     prove @reader.unread() + nothing.bytes == @reader.unread()
-    block = try @reader.read_block(full_block_size - 1 + run_code.max_size(haplotypes))
+    block = try @reader.read_block(blocks.largest_payload(haplotypes))
     @block_used = 0
     @block = block
     @block_used = blocks.start_of_sites(@block, @reader.has_landmarks)

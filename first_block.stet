@@ -9,7 +9,6 @@ import ./blocks { Kind, block_overhead, full_block_size, header_size }
 import ./index { Entry }
 import ./ranges
 import ./refusal { Refusal }
-import ./run_code
 import ./transform { Haplotypes }
 
 // How far the chain is looked for on each side of a missing index block. Twice this leaves room in
@@ -27,7 +26,7 @@ pub fn check<E>(
   stream_size: Size,
   fetch: fn(Size, Size) -> List<u8>? fails E,
 ) fails Refusal | E {
-  max_block = full_block_size - 1 + run_code.max_size(haplotypes) + block_overhead
+  max_block = blocks.largest_payload(haplotypes) + block_overhead
   bounds = Bounds { stream_size, max_block }
 
   // One garbled answer mustn't pass for damage, so a block that fails is asked for again, unless

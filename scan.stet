@@ -4,7 +4,6 @@ import ./blocks { full_block_size }
 import ./decoder { Decoder }
 import ./ranges
 import ./refusal { Refusal }
-import ./run_code
 import ./trail { Mark, Trail }
 import ./transform { Haplotypes }
 
@@ -81,6 +80,6 @@ pub fn Scan.trail(self) -> Trail {
   Trail.new(
     Mark { at: blocks.header_size, checksum: @header_checksum },
     Mark { at: @asked - @decoder.reader.unread().size, checksum: @decoder.reader.checksum },
-    max_payload: full_block_size - 1 + run_code.max_size(@haplotypes),
+    max_payload: blocks.largest_payload(@haplotypes),
   )
 }

@@ -1,6 +1,6 @@
 // Reads a stream from one of its landmarks on. landmarks.stet has the layout.
 
-import ./blocks { Kind, full_block_size }
+import ./blocks { Kind }
 import ./index { Entry, Walk }
 import ./landmarks
 import ./refusal { Refusal }
@@ -21,7 +21,7 @@ pub fn Stretches.new(
   haplotypes: Haplotypes,
   stream_size: Size,
 ) -> Stretches {
-  max_payload = full_block_size - 1 + run_code.max_size(haplotypes)
+  max_payload = blocks.largest_payload(haplotypes)
   Stretches { haplotypes, walk: Walk.new(root, u64(landmark), stream_size, max_payload) }
 }
 
