@@ -26,8 +26,11 @@ const landmarks_magic = "HPL1"
 const magic_size = 4
 pub const header_size = 12
 
-// What a block adds to its payload: the size and the checksum.
-pub const block_overhead = 8
+const size_field_size = 4
+pub const checksum_size = 4
+
+// What a block adds to its payload.
+pub const block_overhead = size_field_size + checksum_size
 
 // A block holds whole sites, and is closed once it has this many bytes. This is part of the format,
 // since a reader refuses a block that has grown further than one more site could take it.
@@ -45,12 +48,29 @@ pub table Kind | byte: u8 {
   trailer      | 3
 }
 
+pub const kind_size = 1
+
+// With landmarks, a block's *head* is its first bytes, which give its size and its kind.
+pub const head_size = size_field_size + kind_size
+
+// What a head says, before any checksum has vouched for it. The size is that of the whole block.
+pub data Head { size: Size, has_sites: Bool }
+
+pub fn Head.read(bytes: [u8]) -> Head {
+  require bytes.size == head_size
+
+  Head {
+    size: Int(bytes.load_le32(0)) + block_overhead,
+    has_sites: bytes[size_field_size] == Kind.sites.byte,
+  }
+}
+
 // Where a payload's sites begin, which is at its end if it has none.
 pub fn start_of_sites(payload: [u8], has_landmarks: Bool) -> Size {
   claim result <= payload.size
 
   if not has_landmarks { return 0 }
-  if payload.first() == Kind.sites.byte { 1 } else { payload.size }
+  if payload.first() == Kind.sites.byte { kind_size } else { payload.size }
 }
 
 // Holds the bytes that have been written and not yet taken.

@@ -149,9 +149,10 @@ pub inline fn Walk.next<E>(edit self, fetch: fn(Size, Size) -> List<u8>? fails E
     decreases @allowance
 
     entry = @pending.last() else fail Refusal.malformed
-    (at, size) = (Size.of(entry.at) else fail Refusal.malformed, Int(entry.size))
-    if not 0 < size - block_overhead <= @max_payload { fail Refusal.malformed }
-    if at + size > @stream_size or size > @allowance { fail Refusal.malformed }
+
+    // It may be for a block of any kind.
+    (at, size) = entry.range(@stream_size, blocks.kind_size, @max_payload)
+    if size > @allowance { fail Refusal.malformed }
 
     block = ranges.ask_for(at, size, fetch)
     payload = entry.payload_of(block) else fail Refusal.bad_checksum
@@ -187,6 +188,20 @@ fn Walk.push_earlier(edit self, entries: [u8]) {
     // An index block comes straight after its leaves, so the rest have only later ones.
     if child.at >= @latest { return }
   }
+}
+
+// Returns the position and the size of the entry's block. It's refused, before anything is asked
+// for, unless that's inside the stream and has a payload within these sizes.
+pub inline fn Entry.range(
+  self,
+  stream_size: Size,
+  min_payload: Size,
+  max_payload: Size,
+) -> (Size, Size) fails Refusal {
+  (at, size) = (Size.of(@at) else fail :malformed, Int(@size))
+  if not min_payload <= size - block_overhead <= max_payload { fail :malformed }
+  if at + size > stream_size { fail :malformed }
+  (at, size)
 }
 
 // Returns none unless this is the block that the entry was made for.

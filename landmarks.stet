@@ -123,13 +123,13 @@ pub fn Trailer.read(header: [u8], tail: [u8], stream_size: Size) -> Trailer fail
   require tail.size == tail_size
 
   // A damaged trailer can't be told from whatever a cut has left at the end.
-  covered = tail[..5 + trailer_fields_size]
+  covered = tail[..blocks.head_size + trailer_fields_size]
   digest = index.digest_of(covered, index.digest_of(header))
   if digest != tail.load_le32(covered.size) or not blocks.is_end(tail[covered.size + 4..]) {
     fail :truncated
   }
 
-  fields = covered[5..]
+  fields = covered[blocks.head_size..]
   if u64(stream_size) < fields.load_le64(0) { fail :truncated }
   if u64(stream_size) > fields.load_le64(0) { fail :trailing_bytes }
   Trailer {
