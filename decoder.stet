@@ -8,7 +8,7 @@ import ./transform { Haplotypes }
 
 pub type Decoder {
   pub readonly max_haplotypes: Size,
-  pub readonly reader: blocks.Reader,
+  pub reader: blocks.Reader,
   block: List<u8> = [],
   pub readonly block_used: Size = 0,
   pub readonly has_ended: Bool = false,
@@ -20,8 +20,6 @@ pub fn Decoder.new(max_haplotypes: Size, take reader: blocks.Reader) -> Decoder 
 }
 
 pub fn Decoder.push(edit self, bytes: [u8]) { @reader.push(bytes) }
-
-pub fn Decoder.drop_unread(edit self) { @reader.drop_unread() }
 
 // Reads the next site's runs into `ends`, and returns how many rows they cover. Returns none if the
 // bytes so far hold no more sites. `stated` is the header's number, once that has been read.

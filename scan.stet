@@ -1,8 +1,8 @@
 // Reads a stream through from its start, which is the only way to read one with no landmarks.
 
-import ./blocks { full_block_size }
+import ./blocks
 import ./decoder { Decoder }
-import ./ranges
+import ./feed { Feed }
 import ./refusal { Refusal }
 import ./trail { Mark, Trail }
 import ./transform { Haplotypes }
@@ -11,11 +11,11 @@ pub type Scan {
   pub readonly haplotypes: Haplotypes,
   stream_size: Size,
   header_checksum: u32,
-  asked: Size,  // Where the next range to ask for starts.
+  feed: Feed,
   pub readonly decoder: Decoder,
   pub readonly sites: Size = 0,  // How many have been read.
-} where asked <= stream_size
-  claim @decoder.fits(@haplotypes), @sites + @decoder.bytes_left() <= @asked
+}
+  claim @decoder.fits(@haplotypes), @sites + @decoder.bytes_left() <= @feed.at <= @stream_size
 
 // `reader` has read the header, and holds nothing more.
 pub fn Scan.new(take reader: blocks.Reader, haplotypes: Haplotypes, stream_size: Size) -> Scan {
@@ -23,7 +23,7 @@ pub fn Scan.new(take reader: blocks.Reader, haplotypes: Haplotypes, stream_size:
 
   header_checksum = reader.checksum
   decoder = Decoder.new(haplotypes, reader)
-  Scan { haplotypes, stream_size, header_checksum, asked: blocks.header_size, decoder }
+  Scan { haplotypes, stream_size, header_checksum, feed: Feed { at: blocks.header_size }, decoder }
 }
 
 // Reads the next site's runs. Returns false if the stream has ended, and all of it is sound.
@@ -35,18 +35,14 @@ pub fn Scan.read_runs<E>(edit self, fetch: fn(Size, Size) -> List<u8>? fails E) 
   }
 
   loop {
-    decreases @stream_size - @asked
+    decreases @stream_size - @feed.at
 
-    has_site = @decode_site() catch refusal { fail @refuse(refusal) }
+    has_site = @decode_site() catch refusal { fail @feed.refuse(edit @decoder.reader, refusal) }
     if has_site { return true }
-    if @asked == @stream_size {
-      if not @decoder.has_ended { fail @refuse(:truncated) }
+    if not @feed.push_piece(edit @decoder.reader, @stream_size, fetch) {
+      if not @decoder.has_ended { fail @feed.refuse(edit @decoder.reader, :truncated) }
       return false
     }
-
-    piece = ranges.ask_for(@asked, min(@stream_size - @asked, full_block_size), fetch)
-    @decoder.push(piece)
-    @asked += piece.size
   }
 }
 
@@ -56,13 +52,6 @@ fn Scan.decode_site(edit self) -> Bool fails Refusal {
   if @decoder.read_runs(edit stated, proof_only([])) is none { return false }
   @sites += 1
   true
-}
-
-// The bytes that led to a refusal may only have been garbled, so the next call asks for them again.
-fn Scan.refuse(edit self, refusal: Refusal) -> Refusal {
-  @asked -= @decoder.reader.unread().size
-  @decoder.drop_unread()
-  refusal
 }
 
 // Checks the rest of the stream, and returns how many sites it has in all.
@@ -79,7 +68,7 @@ pub fn Scan.count_all<E>(edit self, fetch: fn(Size, Size) -> List<u8>? fails E) 
 pub fn Scan.trail(self) -> Trail {
   Trail.new(
     Mark { at: blocks.header_size, checksum: @header_checksum },
-    Mark { at: @asked - @decoder.reader.unread().size, checksum: @decoder.reader.checksum },
+    Mark { at: @feed.at - @decoder.reader.unread().size, checksum: @decoder.reader.checksum },
     max_payload: blocks.largest_payload(@haplotypes),
   )
 }

@@ -5,8 +5,8 @@
 // least halfway from the one before it to the end. Going back over n blocks then takes about
 // n log n reads.
 
-import ./blocks { full_block_size }
-import ./ranges
+import ./blocks
+import ./feed { Feed }
 import ./refusal { Refusal }
 
 // A position between two blocks, and the stream's checksum up to there.
@@ -18,16 +18,19 @@ const max_marks = 64
 pub type Trail {
   max_payload: Size,
   marks: List<Mark>,
-  reader: blocks.Reader,   // It holds bytes from the last mark on.
+  reader: blocks.Reader,  // It holds bytes from the last mark on.
+  feed: Feed,
   pub readonly end: Mark,  // Where the next block to give ends.
 }
+  claim @reader.unread().size <= @feed.at
 
 // It has room for every mark from the start, so that its memory doesn't grow with the sites.
 pub fn Trail.new(start: Mark, end: Mark, max_payload: Size) -> Trail {
   var marks = List<Mark>()
   marks.reserve_exact(max_marks)
   marks.push(start)
-  Trail { max_payload, marks, reader: blocks.Reader.after(start.checksum), end }
+  reader = blocks.Reader.after(start.checksum)
+  Trail { max_payload, marks, reader, feed: Feed { at: start.at }, end }
 }
 
 // Returns the payload of the block before the last one given, and refuses the stream if there's
@@ -40,7 +43,7 @@ pub fn Trail.next<E>(edit self, fetch: fn(Size, Size) -> List<u8>? fails E) -> L
     decreases @end.at - (@marks.last()?.at else 0)
 
     start = @marks.last() else fail Refusal.malformed
-    payload = @read_block(start.at, fetch)
+    payload = @read_block(fetch)
     at = start.at + payload.size + blocks.block_overhead
     if at < @end.at {
       if not @is_last_mark_needed() { _ = @marks.pop() }
@@ -55,7 +58,11 @@ pub fn Trail.next<E>(edit self, fetch: fn(Size, Size) -> List<u8>? fails E) -> L
       _ = @marks.pop()
     }
 
-    if @marks.last() is some(mark) { @reader = blocks.Reader.after(mark.checksum) }
+    if @marks.last() is some(mark) {
+      @reader = blocks.Reader.after(mark.checksum)
+      @feed = Feed { at: mark.at }
+    }
+
     if not is_same { fail Refusal.bad_checksum }
     return payload
   }
@@ -66,27 +73,21 @@ fn Trail.is_last_mark_needed(self) -> Bool {
   last.at - before.at >= @end.at - last.at
 }
 
-// Reads the block at the last mark, which is at `start`.
-fn Trail.read_block<E>(
-  edit self,
-  start: Size,
-  fetch: fn(Size, Size) -> List<u8>? fails E,
-) -> List<u8> fails Refusal | E {
+// Reads the block at the last mark.
+fn Trail.read_block<E>(edit self, fetch: fn(Size, Size) -> List<u8>? fails E) -> List<u8>
+    fails Refusal | E {
   claim @end == old @end, @marks == old @marks
 
   loop {
-    decreases @end.at - start - @reader.unread().size
+    decreases @end.at - @feed.at
 
-    block = @reader.read_block(@max_payload) catch refusal { fail @refuse(refusal) }
+    block = @reader.read_block(@max_payload) catch refusal {
+      fail @feed.refuse(edit @reader, refusal)
+    }
+
     if block is some(payload) { return payload }
-    at = start + @reader.unread().size
-    if at >= @end.at { fail @refuse(:malformed) }
-    @reader.push(ranges.ask_for(at, min(@end.at - at, full_block_size), fetch))
+    if not @feed.push_piece(edit @reader, @end.at, fetch) {
+      fail @feed.refuse(edit @reader, :malformed)
+    }
   }
-}
-
-// The bytes that led to a refusal may only have been garbled, so the next call asks for them again.
-fn Trail.refuse(edit self, refusal: Refusal) -> Refusal {
-  @reader.drop_unread()
-  refusal
 }
