@@ -1,4 +1,5 @@
-// The part of an Unpacker that turns the bytes of a stream into each site's runs.
+// Turns the bytes of a stream, in order, into each site's runs. An Unpacker uses it, and so does a
+// Scan, for a count or a region of a stream with no landmarks.
 
 import ./blocks
 import ./meaning { Meaning, More }
@@ -23,6 +24,7 @@ pub fn Decoder.push(edit self, bytes: [u8]) { @reader.push(bytes) }
 
 // Reads the next site's runs into `ends`, and returns how many rows they cover. Returns none if the
 // bytes so far hold no more sites. `stated` is the header's number, once that has been read.
+// `sites` are those before this one, which only the claims need, to say what the runs mean.
 pub fn Decoder.read_runs(
   edit self,
   edit stated: Haplotypes?,
@@ -90,9 +92,8 @@ pub fn Decoder.read_runs(
     prove @outlook(stated, sites, nothing.bytes) == expected
     prove @reader.unread() + nothing.bytes == @reader.unread()
     block = try @reader.read_block(blocks.largest_payload(haplotypes))
-    @block_used = 0
-    @block = block
-    @block_used = blocks.start_of_sites(@block, @reader.has_landmarks)
+    start = blocks.start_of_sites(block, @reader.has_landmarks)
+    (@block, @block_used) = (block, start)
     @has_ended = @block.is_empty()
     prove @block[@block_used..] == meaning.codes_in(@block, @reader.has_landmarks)
     prove every more: More {
@@ -117,6 +118,16 @@ pub fn Decoder.read_runs(
   prove @block[@block_used..][size..] == @block[@block_used + size..]
   @block_used += size
   haplotypes
+}
+
+// Does the same, for a caller that read the header itself and claims nothing about what the runs
+// mean. Returns false if the bytes so far hold no more sites.
+pub fn Decoder.read_runs_after_header(edit self, haplotypes: Haplotypes) -> Bool fails Refusal {
+  proved require @fits(haplotypes)
+
+  // Given a number, `read_runs` reads no header and leaves the number as it is.
+  var stated: Haplotypes? = haplotypes
+  @read_runs(edit stated, sites: proof_only([])) is not none
 }
 
 // How much of the stream has been pushed and not yet decoded. Each site uses some of it up.

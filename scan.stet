@@ -48,8 +48,7 @@ pub fn Scan.read_runs<E>(edit self, fetch: fn(Size, Size) -> List<u8>? fails E) 
 
 // Returns false if the bytes so far hold no more sites.
 fn Scan.decode_site(edit self) -> Bool fails Refusal {
-  var stated: Haplotypes? = @haplotypes
-  if @decoder.read_runs(edit stated, proof_only([])) is none { return false }
+  if not @decoder.read_runs_after_header(@haplotypes) { return false }
   @sites += 1
   true
 }

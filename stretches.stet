@@ -60,9 +60,8 @@ pub fn Stretches.read_runs<E>(edit self, fetch: fn(Size, Size) -> List<u8>? fail
     decreases @walk.allowance
 
     block = @walk.next(fetch)
-    @block_used = 0
-    @block = block
-    @block_used = blocks.start_of_sites(@block, has_landmarks: true)
+    start = blocks.start_of_sites(block, has_landmarks: true)
+    (@block, @block_used) = (block, start)
   }
 
   size = run_code.read(@block[@block_used..], @haplotypes, edit @ends) else fail Refusal.malformed
