@@ -202,7 +202,7 @@ The stream is a header and then checksummed blocks (blocks.stet), which hold run
 
 With landmarks, there are also blocks of orders, an index and a trailer (landmarks.stet). The index is a tree with a digest of every block, which is written as it fills (index.stet). regions.stet follows it down from the trailer (stretches.stet), or reads a plain stream through (scan.stet). first_block.stet notices a stream that has been written over.
 
-Backwards, a region goes forwards to its last site, and then undoes one partition at a time (rewinder.stet). way_back.stet gets it the runs in reverse, by walking the index the other way, or with no landmarks, by reading on again from a few marks (trail.stet).
+Backwards, a region goes forwards to its last site, and then undoes one partition at a time (rewinder.stet). way_back.stet gets it the runs in reverse, by walking the index the other way, or with no landmarks, by reading on again from a few checkpoints (trail.stet).
 
 Reading or writing a site in sorted order would jump about in memory for every row. So each row holds a label that it shares with its close kin, a site is one vector pass over those labels, and only the few rows that differ from their kin are handled singly. run_finder.stet does that for packing, and restorer.stet for unpacking. About half of the remaining time is spent moving the order, which `order()` has to have ready after every site.
 

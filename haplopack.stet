@@ -12,7 +12,7 @@ must not panic
 import system
 import ./blocks { full_block_size }
 import ./decoder { Decoder }
-import ./landmarks { Marker }
+import ./landmarks { LandmarkWriter }
 import ./limits { default_max_haplotypes }
 import ./meaning { More, Progress }
 import ./refusal
@@ -140,20 +140,20 @@ pub fn spacing_of<E>(
 // Packs one site at a time. The stream is all that `add` and `finish` return, in order.
 pub unique type Packer {
   writer: blocks.Writer,
-  marker: Marker?,  // It's none if there are no landmarks.
+  landmark_writer: LandmarkWriter?,  // It's none if there are no landmarks.
   block: List<u8> = [],
   finder: RunFinder,
   ends: List<u32> = [],
   pub readonly returned: ProofOnly<List<u8>> = proof_only([]),  // All that `add` has returned.
   closed_sites: ProofOnly<List<List<Bool>>> = proof_only([]),   // The sites before `block`.
 }
-  claim @finder.is_consistent(), @block.size + Int(@marker is not none) < full_block_size
+  claim @finder.is_consistent(), @block.size + Int(@landmark_writer is not none) < full_block_size
   claim @finder.order.start == transform.original_order(@finder.order.rows.size)
   // The blocks that are closed and the one that's open hold just the sites that were added.
   claim meaning.begins_stream(
     @returned + @writer.output,
     @writer.checksum,
-    @marker is not none,
+    @landmark_writer is not none,
     @finder.order.rows.size,
     @closed_sites,
   )
@@ -164,9 +164,9 @@ pub fn Packer.new(haplotypes: Haplotypes, spacing: Spacing? = none) -> Packer {
   claim result.order().size == haplotypes, result.returned.is_empty(), result.sites().is_empty()
 
   writer = blocks.Writer.new(u32(haplotypes), spacing is not none)
-  marker = spacing.map(sites => Marker.new(sites, writer.output))
+  landmark_writer = spacing.map(sites => LandmarkWriter.new(sites, writer.output))
   proof meaning.header_begins_stream(writer.output, writer.checksum, haplotypes)
-  Packer { writer, marker, finder: RunFinder.new(haplotypes) }
+  Packer { writer, landmark_writer, finder: RunFinder.new(haplotypes) }
 }
 
 // Packs the next site, and returns the stream's next bytes, of which there are often none yet.
@@ -187,7 +187,9 @@ pub fn Packer.add(edit self, site: [Bool]) -> List<u8> fails WrongSiteSize {
     fail WrongSiteSize { expected: haplotypes, found: site.size }
   }
 
-  if @marker is some(marker) and marker.is_stretch_full() { @start_stretch() }
+  if @landmark_writer is some(landmark_writer) and landmark_writer.is_stretch_full() {
+    @start_stretch()
+  }
 
   spec (earlier, payload) = (@sites(), @block)
   @finder.find_runs(site, edit @ends)
@@ -200,13 +202,13 @@ pub fn Packer.add(edit self, site: [Bool]) -> List<u8> fails WrongSiteSize {
     @closed_sites,
     earlier,
   )
-  if edit @marker is some(marker) { marker.count_site() }
+  if edit @landmark_writer is some(landmark_writer) { landmark_writer.count_site() }
 
   // With landmarks, the block's kind takes a byte.
-  if @block.size + Int(@marker is not none) >= full_block_size {
+  if @block.size + Int(@landmark_writer is not none) >= full_block_size {
     put_sites(
       edit @writer,
-      edit @marker,
+      edit @landmark_writer,
       @block,
       @returned,
       proof_only(haplotypes),
@@ -230,8 +232,8 @@ fn Packer.start_stretch(edit self) {
     sites: @sites(),
   }
 
-  if edit @marker is some(marker) {
-    marker.put_landmark(@finder.order.rows, edit @writer)
+  if edit @landmark_writer is some(landmark_writer) {
+    landmark_writer.put_landmark(@finder.order.rows, edit @writer)
     prove progress.is_that_of(@writer)
   }
 }
@@ -243,7 +245,7 @@ fn Packer.close_block(edit self) {
   if @block.is_empty() { return }
   put_sites(
     edit @writer,
-    edit @marker,
+    edit @landmark_writer,
     @block,
     @returned,
     proof_only(@finder.order.rows.size),
@@ -257,7 +259,7 @@ fn Packer.close_block(edit self) {
 // Writes the block that takes the stream from one list of sites to the next.
 inline fn put_sites(
   edit writer: blocks.Writer,
-  edit marker: Marker?,
+  edit landmark_writer: LandmarkWriter?,
   payload: [u8],
   returned: ProofOnly<List<u8>>,
   haplotypes: ProofOnly<Haplotypes>,
@@ -267,21 +269,21 @@ inline fn put_sites(
   proved require meaning.begins_stream(
     returned + writer.output,
     writer.checksum,
-    marker is not none,
+    landmark_writer is not none,
     haplotypes,
     before,
   )
   proved require meaning.holds_sites(payload, haplotypes, before, after),
-    0 < payload.size <= meaning.max_payload(haplotypes) - Int(marker is not none)
+    0 < payload.size <= meaning.max_payload(haplotypes) - Int(landmark_writer is not none)
   claim meaning.begins_stream(
     returned + writer.output,
     writer.checksum,
-    marker is not none,
+    landmark_writer is not none,
     haplotypes,
     after,
   )
 
-  if edit marker is some(present) {
+  if edit landmark_writer is some(present) {
     spec progress = Progress { taken: returned, haplotypes, sites: before }
     return present.put_sites(payload, edit writer, proof_only(progress), after)
   }
@@ -320,8 +322,8 @@ pub fn Packer.finish(take self) -> List<u8> {
 
   @close_block()
   spec (haplotypes, returned, sites) = (@finder.order.rows.size, @returned, @sites())
-  var writer = take @writer, marker = take @marker
-  if edit marker is some(present) {
+  var writer = take @writer, landmark_writer = take @landmark_writer
+  if edit landmark_writer is some(present) {
     present.put_trailer(edit writer)
     prove Progress { taken: returned, haplotypes, sites }.is_that_of(writer)
   }
@@ -334,7 +336,7 @@ pub fn Packer.finish(take self) -> List<u8> {
     end,
     before.checksum,
     writer.checksum,
-    marker is not none,
+    landmark_writer is not none,
     haplotypes,
     sites,
   )

@@ -29,7 +29,7 @@ const trailer_payload_size = 1 + trailer_fields_size + 4
 // The trailer's block and the empty one.
 pub const tail_size = trailer_payload_size + 2 * block_overhead
 
-pub type Marker {
+pub type LandmarkWriter {
   spacing: Spacing,
   header_digest: u32,
   sites: u64 = 0,
@@ -38,8 +38,8 @@ pub type Marker {
   stretches: Tree,
 }
 
-pub fn Marker.new(spacing: Spacing, header: [u8]) -> Marker {
-  Marker {
+pub fn LandmarkWriter.new(spacing: Spacing, header: [u8]) -> LandmarkWriter {
+  LandmarkWriter {
     spacing,
     header_digest: index.digest_of(header),
     stretch: Tree.new(),
@@ -47,11 +47,11 @@ pub fn Marker.new(spacing: Spacing, header: [u8]) -> Marker {
   }
 }
 
-pub fn Marker.count_site(edit self) { @sites +%= 1 }
+pub fn LandmarkWriter.count_site(edit self) { @sites +%= 1 }
 
-pub fn Marker.is_stretch_full(self) -> Bool { @sites -% @landmark == u64(@spacing) }
+pub fn LandmarkWriter.is_stretch_full(self) -> Bool { @sites -% @landmark == u64(@spacing) }
 
-pub fn Marker.put_sites(
+pub fn LandmarkWriter.put_sites(
   edit self,
   codes: [u8],
   edit writer: blocks.Writer,
@@ -79,7 +79,7 @@ pub fn Marker.put_sites(
 }
 
 // Ends a stretch whose sites have all been written, and starts the next with this order.
-pub fn Marker.put_landmark(edit self, rows: [u32], edit writer: blocks.Writer) {
+pub fn LandmarkWriter.put_landmark(edit self, rows: [u32], edit writer: blocks.Writer) {
   require rows.size < 1 << 32
   claim adds_no_sites(old writer, writer)
 
@@ -92,7 +92,7 @@ pub fn Marker.put_landmark(edit self, rows: [u32], edit writer: blocks.Writer) {
 }
 
 // Writes all that comes between the last site and the empty block.
-pub fn Marker.put_trailer(edit self, edit writer: blocks.Writer) {
+pub fn LandmarkWriter.put_trailer(edit self, edit writer: blocks.Writer) {
   claim adds_no_sites(old writer, writer)
 
   @end_stretch(edit writer)
@@ -110,7 +110,7 @@ pub fn Marker.put_trailer(edit self, edit writer: blocks.Writer) {
   proof meaning.block_is_skipped(before, writer, payload)
 }
 
-fn Marker.end_stretch(edit self, edit writer: blocks.Writer) {
+fn LandmarkWriter.end_stretch(edit self, edit writer: blocks.Writer) {
   claim adds_no_sites(old writer, writer)
 
   @stretches.add(@stretch.close(@landmark, edit writer), edit writer)

@@ -4,7 +4,7 @@ import ./blocks
 import ./decoder { Decoder }
 import ./feed { Feed }
 import ./refusal { Refusal }
-import ./trail { Mark, Trail }
+import ./trail { Checkpoint, Trail }
 import ./transform { Haplotypes }
 
 pub type Scan {
@@ -66,8 +66,8 @@ pub fn Scan.count_all<E>(edit self, fetch: fn(Size, Size) -> List<u8>? fails E) 
 // Returns a trail that leads from the latest block back to the first.
 pub fn Scan.trail(self) -> Trail {
   Trail.new(
-    Mark { at: blocks.header_size, checksum: @header_checksum },
-    Mark { at: @feed.at - @decoder.reader.unread().size, checksum: @decoder.reader.checksum },
+    Checkpoint { at: blocks.header_size, checksum: @header_checksum },
+    Checkpoint { at: @feed.at - @decoder.reader.unread().size, checksum: @decoder.reader.checksum },
     max_payload: blocks.largest_payload(@haplotypes),
   )
 }

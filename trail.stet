@@ -1,8 +1,8 @@
 // Gives the blocks of a stream with no landmarks from the last to the first.
 //
 // Nothing in such a stream says where the block before begins, so that's found by reading on from
-// a *mark*. A mark for every block would make memory grow with the sites, so each that's kept is at
-// least halfway from the one before it to the end. Going back over n blocks then takes about
+// a *checkpoint*. One for every block would make memory grow with the sites, so each that's kept is
+// at least halfway from the one before it to the end. Going back over n blocks then takes about
 // n log n reads.
 
 import ./blocks
@@ -10,27 +10,27 @@ import ./feed { Feed }
 import ./refusal { Refusal }
 
 // A position between two blocks, and the stream's checksum up to there.
-pub data Mark { at: Size, checksum: u32 }
+pub data Checkpoint { at: Size, checksum: u32 }
 
 // No stream's size can be halved this many times.
-const max_marks = 64
+const max_checkpoints = 64
 
 pub type Trail {
   max_payload: Size,
-  marks: List<Mark>,
-  reader: blocks.Reader,  // It holds bytes from the last mark on.
+  checkpoints: List<Checkpoint>,
+  reader: blocks.Reader,  // It holds bytes from the last checkpoint on.
   feed: Feed,
-  pub readonly end: Mark,  // Where the next block to give ends.
+  pub readonly end: Checkpoint,  // Where the next block to give ends.
 }
   claim @reader.unread().size <= @feed.at
 
-// It has room for every mark from the start, so that its memory doesn't grow with the sites.
-pub fn Trail.new(start: Mark, end: Mark, max_payload: Size) -> Trail {
-  var marks = List<Mark>()
-  marks.reserve_exact(max_marks)
-  marks.push(start)
+// It has room for every checkpoint from the start, so that its memory doesn't grow with the sites.
+pub fn Trail.new(start: Checkpoint, end: Checkpoint, max_payload: Size) -> Trail {
+  var checkpoints = List<Checkpoint>()
+  checkpoints.reserve_exact(max_checkpoints)
+  checkpoints.push(start)
   reader = blocks.Reader.after(start.checksum)
-  Trail { max_payload, marks, reader, feed: Feed { at: start.at }, end }
+  Trail { max_payload, checkpoints, reader, feed: Feed { at: start.at }, end }
 }
 
 // Returns the payload of the block before the last one given, and refuses the stream if there's
@@ -40,14 +40,14 @@ pub fn Trail.next<E>(edit self, fetch: fn(Size, Size) -> List<u8>? fails E) -> L
   claim if succeeds { @end.at < old @end.at }
 
   loop {
-    decreases @end.at - (@marks.last()?.at else 0)
+    decreases @end.at - (@checkpoints.last()?.at else 0)
 
-    start = @marks.last() else fail Refusal.malformed
+    start = @checkpoints.last() else fail Refusal.malformed
     payload = @read_block(fetch)
     at = start.at + payload.size + blocks.block_overhead
     if at < @end.at {
-      if not @is_last_mark_needed() { _ = @marks.pop() }
-      @marks.push(Mark { at, checksum: @reader.checksum })
+      if not @is_last_checkpoint_needed() { _ = @checkpoints.pop() }
+      @checkpoints.push(Checkpoint { at, checksum: @reader.checksum })
       continue
     }
 
@@ -55,12 +55,12 @@ pub fn Trail.next<E>(edit self, fetch: fn(Size, Size) -> List<u8>? fails E) -> L
     is_same = at == @end.at and @reader.checksum == @end.checksum
     if is_same {
       @end = start
-      _ = @marks.pop()
+      _ = @checkpoints.pop()
     }
 
-    if @marks.last() is some(mark) {
-      @reader = blocks.Reader.after(mark.checksum)
-      @feed = Feed { at: mark.at }
+    if @checkpoints.last() is some(checkpoint) {
+      @reader = blocks.Reader.after(checkpoint.checksum)
+      @feed = Feed { at: checkpoint.at }
     }
 
     if not is_same { fail Refusal.bad_checksum }
@@ -68,15 +68,15 @@ pub fn Trail.next<E>(edit self, fetch: fn(Size, Size) -> List<u8>? fails E) -> L
   }
 }
 
-fn Trail.is_last_mark_needed(self) -> Bool {
-  [.., before, last] = @marks else return true
+fn Trail.is_last_checkpoint_needed(self) -> Bool {
+  [.., before, last] = @checkpoints else return true
   last.at - before.at >= @end.at - last.at
 }
 
-// Reads the block at the last mark.
+// Reads the block at the last checkpoint.
 fn Trail.read_block<E>(edit self, fetch: fn(Size, Size) -> List<u8>? fails E) -> List<u8>
     fails Refusal | E {
-  claim @end == old @end, @marks == old @marks
+  claim @end == old @end, @checkpoints == old @checkpoints
 
   loop {
     decreases @end.at - @feed.at

@@ -1,21 +1,21 @@
 import ./callers { Unplugged }
 
-data Written { stream: List<u8>, start: Mark, end: Mark }
+data Written { stream: List<u8>, start: Checkpoint, end: Checkpoint }
 
 // Blocks differ in size, and some are larger than a piece that's asked for.
 fn payload_of(number: Size) -> List<u8> { List.filled(1 + number * 997 % 6000, u8.wrap(number)) }
 
 fn written(payloads: [List<u8>]) -> Written {
   var writer = blocks.Writer.new(0)
-  start = Mark { at: writer.output.size, checksum: writer.checksum }
+  start = Checkpoint { at: writer.output.size, checksum: writer.checksum }
   for payload in payloads { writer.put_block(payload) }
-  end = Mark { at: writer.output.size, checksum: writer.checksum }
+  end = Checkpoint { at: writer.output.size, checksum: writer.checksum }
   Written { stream: writer.take_output(), start, end }
 }
 
 fn Trail.next_in(edit self, stream: [u8]) -> List<u8> { @next((at, size) => stream[at..at + size]) }
 
-test "a trail gives every block in reverse, with few marks and about n log n reads" {
+test "a trail gives every block in reverse, with few checkpoints and about n log n reads" {
   count = each(1, 2, 3, 7, 8, 9, 1000)
   Written { stream, start, end } = written(List.filled_by(count, i => payload_of(i)))
   halvings = u64(count).bit_width()
@@ -26,7 +26,7 @@ test "a trail gives every block in reverse, with few marks and about n log n rea
       stream[at..at + size]
     })
 
-    expect payload == payload_of(i) and trail.marks.size <= halvings + 1
+    expect payload == payload_of(i) and trail.checkpoints.size <= halvings + 1
   }
 
   expect reads <= count * (halvings + 1)
