@@ -10,15 +10,15 @@ pub module
 must not panic
 
 import system
-import ./blocks { full_block_size }
+import ./blocks
 import ./decoder { Decoder }
-import ./landmarks { LandmarkWriter }
+import ./encoder { Encoder }
+import ./landmarks
 import ./limits { default_max_haplotypes }
-import ./meaning { More, Progress }
+import ./meaning { More }
 import ./refusal
 import ./regions
 import ./restorer { Restorer }
-import ./run_code
 import ./run_finder { RunFinder }
 import ./transform
 
@@ -139,34 +139,23 @@ pub fn spacing_of<E>(
 
 // Packs one site at a time. The stream is all that `add` and `finish` return, in order.
 pub unique type Packer {
-  writer: blocks.Writer,
-  landmark_writer: LandmarkWriter?,  // It's none if there are no landmarks.
-  block: List<u8> = [],
   finder: RunFinder,
   ends: List<u32> = [],
+  encoder: Encoder,
   pub readonly returned: ProofOnly<List<u8>> = proof_only([]),  // All that `add` has returned.
-  closed_sites: ProofOnly<List<List<Bool>>> = proof_only([]),   // The sites before `block`.
 }
-  claim @finder.is_consistent(), @block.size + Int(@landmark_writer is not none) < full_block_size
+  claim @finder.is_consistent(), not @encoder.is_block_full()
   claim @finder.order.start == transform.original_order(@finder.order.rows.size)
-  // The blocks that are closed and the one that's open hold just the sites that were added.
-  claim meaning.begins_stream(
-    @returned + @writer.output,
-    @writer.checksum,
-    @landmark_writer is not none,
-    @finder.order.rows.size,
-    @closed_sites,
-  )
-  claim meaning.holds_sites(@block, @finder.order.rows.size, @closed_sites, @sites())
+  // The encoder's stream holds just the sites that were added.
+  claim @encoder.haplotypes == @finder.order.rows.size,
+    @encoder.sites == @sites(),
+    @encoder.taken == @returned
 
 // With a spacing, the stream has landmarks, from which a Region can start reading.
 pub fn Packer.new(haplotypes: Haplotypes, spacing: Spacing? = none) -> Packer {
   claim result.order().size == haplotypes, result.returned.is_empty(), result.sites().is_empty()
 
-  writer = blocks.Writer.new(u32(haplotypes), spacing is not none)
-  landmark_writer = spacing.map(sites => LandmarkWriter.new(sites, writer.output))
-  proof meaning.header_begins_stream(writer.output, writer.checksum, haplotypes)
-  Packer { writer, landmark_writer, finder: RunFinder.new(haplotypes) }
+  Packer { finder: RunFinder.new(haplotypes), encoder: Encoder.new(haplotypes, spacing) }
 }
 
 // Packs the next site, and returns the stream's next bytes, of which there are often none yet.
@@ -187,120 +176,12 @@ pub fn Packer.add(edit self, site: [Bool]) -> List<u8> fails WrongSiteSize {
     fail WrongSiteSize { expected: haplotypes, found: site.size }
   }
 
-  if @landmark_writer is some(landmark_writer) and landmark_writer.is_stretch_full() {
-    @start_stretch()
-  }
-
-  spec (earlier, payload) = (@sites(), @block)
+  @encoder.put_any_landmark(@finder.order.rows)
   @finder.find_runs(site, edit @ends)
-  run_code.write(@ends, edit @block)
-  proof meaning.code_adds_site(
-    payload,
-    @block[payload.size..],
-    @ends,
-    haplotypes,
-    @closed_sites,
-    earlier,
-  )
-  if edit @landmark_writer is some(landmark_writer) { landmark_writer.count_site() }
-
-  // With landmarks, the block's kind takes a byte.
-  if @block.size + Int(@landmark_writer is not none) >= full_block_size {
-    put_sites(
-      edit @writer,
-      edit @landmark_writer,
-      @block,
-      @returned,
-      proof_only(haplotypes),
-      @closed_sites,
-      @finder.order.sites,
-    )
-    @block.clear()
-    @closed_sites = @finder.order.sites
-  }
-
-  output = @writer.take_output()
-  @returned = proof_only(@returned + output)
+  @encoder.put_runs(@ends)
+  output = @encoder.take_output()
+  @returned = @encoder.taken
   output
-}
-
-fn Packer.start_stretch(edit self) {
-  @close_block()
-  spec progress = Progress {
-    taken: @returned,
-    haplotypes: @finder.order.rows.size,
-    sites: @sites(),
-  }
-
-  if edit @landmark_writer is some(landmark_writer) {
-    landmark_writer.put_landmark(@finder.order.rows, edit @writer)
-    prove progress.is_that_of(@writer)
-  }
-}
-
-// Writes any sites that are waiting for their block to fill.
-fn Packer.close_block(edit self) {
-  claim @closed_sites == @sites()
-
-  if @block.is_empty() { return }
-  put_sites(
-    edit @writer,
-    edit @landmark_writer,
-    @block,
-    @returned,
-    proof_only(@finder.order.rows.size),
-    @closed_sites,
-    @finder.order.sites,
-  )
-  @block.clear()
-  @closed_sites = @finder.order.sites
-}
-
-// Writes the block that takes the stream from one list of sites to the next.
-inline fn put_sites(
-  edit writer: blocks.Writer,
-  edit landmark_writer: LandmarkWriter?,
-  payload: [u8],
-  returned: ProofOnly<List<u8>>,
-  haplotypes: ProofOnly<Haplotypes>,
-  before: ProofOnly<List<List<Bool>>>,
-  after: ProofOnly<List<List<Bool>>>,
-) {
-  proved require meaning.begins_stream(
-    returned + writer.output,
-    writer.checksum,
-    landmark_writer is not none,
-    haplotypes,
-    before,
-  )
-  proved require meaning.holds_sites(payload, haplotypes, before, after),
-    0 < payload.size <= meaning.max_payload(haplotypes) - Int(landmark_writer is not none)
-  claim meaning.begins_stream(
-    returned + writer.output,
-    writer.checksum,
-    landmark_writer is not none,
-    haplotypes,
-    after,
-  )
-
-  if edit landmark_writer is some(present) {
-    spec progress = Progress { taken: returned, haplotypes, sites: before }
-    return present.put_sites(payload, edit writer, proof_only(progress), after)
-  }
-
-  writer.put_block(payload)
-  spec block = writer.output[old writer.output.size..]
-  proof meaning.block_adds_sites(
-    returned + old writer.output,
-    block,
-    payload,
-    old writer.checksum,
-    writer.checksum,
-    false,
-    haplotypes,
-    before,
-    after,
-  )
 }
 
 // The rows, sorted by the sites so far read backwards, with ties in original order.
@@ -320,27 +201,8 @@ pub fn Packer.finish(take self) -> List<u8> {
   claim terminates
   claim meaning.of(old @returned + result).is_whole((old self).order().size, (old self).sites())
 
-  @close_block()
-  spec (haplotypes, returned, sites) = (@finder.order.rows.size, @returned, @sites())
-  var writer = take @writer, landmark_writer = take @landmark_writer
-  if edit landmark_writer is some(present) {
-    present.put_trailer(edit writer)
-    prove Progress { taken: returned, haplotypes, sites }.is_that_of(writer)
-  }
-
-  spec before = writer
-  writer.put_block([])
-  spec end = writer.output[before.output.size..]
-  proof meaning.empty_block_ends_stream(
-    returned + before.output,
-    end,
-    before.checksum,
-    writer.checksum,
-    landmark_writer is not none,
-    haplotypes,
-    sites,
-  )
-  writer.take_output()
+  encoder = take @encoder
+  encoder.finish()
 }
 
 // Unpacks one site at a time. Give it each piece of the stream with `push`, call `next` until it

@@ -1,6 +1,8 @@
 import codec
+import ./blocks { full_block_size }
 import ./model { partitioned, random_sites, related_sites, run_ends, site_of, slow_order }
 import ./proved
+import ./run_code
 import ./streams { each_spacing, packed, sites_of_a }
 
 // What a caller sees of a stream: the sites that it's given, and then any refusal.

@@ -1,5 +1,5 @@
-// The layout of a stream with landmarks, and the part of a Packer that writes it. After the header,
-// each stretch has these blocks (blocks.stet):
+// The layout of a stream with landmarks, and the part of an Encoder that writes it. After the
+// header, each stretch has these blocks (blocks.stet):
 //
 //   order     The order before the landmark's site, up to 1,000 rows to a block. Each row takes the
 //             fewest whole bytes that hold the last row's number. The first stretch has none.
