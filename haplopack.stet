@@ -20,6 +20,7 @@ import ./refusal
 import ./regions
 import ./restorer { Restorer }
 import ./run_finder { RunFinder }
+import ./source
 import ./transform
 
 pub type Haplotypes = transform.Haplotypes
@@ -33,7 +34,7 @@ pub type Counts = regions.Counts
 
 // Reads some of a stream's sites, without unpacking all those before them if it has landmarks.
 pub type Region = regions.Region
-pub type PastTheEnd = regions.PastTheEnd
+pub type PastTheEnd = source.PastTheEnd
 
 // A site didn't have one allele for each haplotype.
 pub data WrongSiteSize { expected: Size, found: Size }

@@ -109,27 +109,35 @@ pub fn Tree.close(edit self, landmark: u64, edit writer: blocks.Writer) -> Entry
 // Goes through a tree's leaves in order, from a landmark on, or in reverse, back to a landmark.
 pub type Walk {
   root: Entry,
-  pub readonly landmark: u64,
+  pub readonly landmark: u64 = 0,
   stream_size: Size,
   max_payload: Size,
   is_reversed: Bool = false,
-  latest: u64 = 0,       // The position of the leaf that was last returned.
-  pending: List<Entry>,  // The next is at the end.
+  latest: u64 = 0,            // The position of the leaf that was last returned.
+  pending: List<Entry> = [],  // The next is at the end.
 
   // No block is listed twice, so a walk that reads more than the whole stream is going in circles.
-  pub readonly allowance: Size,
+  pub readonly allowance: Size = 0,
 }
 
-pub fn Walk.new(root: Entry, landmark: u64, stream_size: Size, max_payload: Size) -> Walk {
-  var pending = List<Entry>()
-  pending.reserve_exact(max_pending)
-  if root.landmark >= landmark { pending.push(root) }
-  Walk { root, landmark, stream_size, max_payload, pending, allowance: stream_size }
+// It has no leaves to give until it's started.
+pub fn Walk.new(root: Entry, stream_size: Size, max_payload: Size) -> Walk {
+  Walk { root, stream_size, max_payload }
+}
+
+// Starts from the root, to give the leaves of this landmark and of those after it.
+pub fn Walk.start(edit self, landmark: u64) {
+  @landmark = landmark
+  @allowance = @stream_size
+  @pending.clear()
+  @pending.reserve_exact(max_pending)
+  if @root.landmark >= landmark { @pending.push(@root) }
 }
 
 // Returns a walk that starts with this one's latest leaf, and ends with the first at `landmark`.
 pub fn Walk.back_to(self, landmark: u64) -> Walk {
-  var walk = Walk.new(@root, landmark, @stream_size, @max_payload)
+  var walk = Walk.new(@root, @stream_size, @max_payload)
+  walk.start(landmark)
   walk.is_reversed = true
   walk.latest = @latest
   walk

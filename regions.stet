@@ -1,45 +1,23 @@
 // Answers questions about a stream that the caller holds, by asking for ranges of its bytes.
 
-import ./blocks
-import ./first_block
-import ./landmarks { Spacing, Trailer }
+import ./landmarks { Spacing }
 import ./limits { default_max_haplotypes }
-import ./ranges
 import ./refusal { Refusal }
 import ./restorer { Restorer }
 import ./rewinder { Rewinder }
-import ./scan { Scan }
-import ./stretches { Stretches }
+import ./source { PastTheEnd, Source }
 import ./transform { Haplotypes }
 import ./way_back { WayBack }
 
 pub data Counts { haplotypes: Haplotypes, sites: Size }
-
-// A region went past the end of a stream, which has this many sites.
-pub data PastTheEnd { sites: Size }
-
-PastTheEnd is Shown {
-  fn text(self) -> Text {
-    "the region goes past the end of the stream's {@sites.with_noun("site", "sites")}"
-  }
-}
-
-// How a stream can be read, once its header has been.
-type Layout = plain(Scan) | indexed(Trailer)
 
 pub fn count<E>(
   stream_size: Size,
   fetch: fn(Size, Size) -> List<u8>? fails E,
   max_haplotypes: Size,
 ) -> Counts fails Refusal | E {
-  (haplotypes, layout) = read_layout(stream_size, fetch, max_haplotypes)
-  match take layout {
-    :indexed(trailer) => Counts { haplotypes, sites: trailer.sites }
-    :plain(start) => {
-      var rest = start
-      Counts { haplotypes, sites: rest.count_all(fetch) }
-    }
-  }
+  var source = Source.open(stream_size, fetch, max_haplotypes)
+  Counts { haplotypes: source.haplotypes(), sites: source.count_sites(fetch) }
 }
 
 pub fn spacing_of<E>(
@@ -47,8 +25,7 @@ pub fn spacing_of<E>(
   fetch: fn(Size, Size) -> List<u8>? fails E,
   max_haplotypes: Size,
 ) -> Spacing? fails Refusal | E {
-  (_, layout) = read_layout(stream_size, fetch, max_haplotypes)
-  if layout is :indexed(trailer) { trailer.spacing } else { none }
+  Source.open(stream_size, fetch, max_haplotypes).trailer()?.spacing
 }
 
 // To be read backwards, a region goes forwards to its end without giving a site, and then turns.
@@ -79,9 +56,6 @@ type Backwards {
   way_back: WayBack? = none,  // It's none until the region has turned.
 }
 
-// Where a region gets each site's runs.
-type Source = plain(Scan) | indexed(Stretches)
-
 // Opens the region of `sites` sites from site `first`, in a stream of `stream_size` bytes.
 // `fetch(at, size)` returns that range of the stream, or none if it's not all there. The stream
 // says how many haplotypes to make room for, so it's refused if that's over the limit. With
@@ -101,20 +75,18 @@ pub fn Region.open<E>(
       and result.is_backwards() == backwards
   }
 
-  (haplotypes, layout) = read_layout(stream_size, fetch, max_haplotypes)
-  end = first + sites
-  var landmark: Size = 0, first_landmark: Size = 0, restorer = Restorer.new(0)
-  source: Source = match take layout {
-    :plain(start) => :plain(start)
-    :indexed(trailer) => {
-      if end > trailer.sites { fail PastTheEnd { sites: trailer.sites } }
-      leading_site = if backwards and sites > 0 { end - 1 } else { first }
-      landmark = leading_site - leading_site % trailer.spacing
-      first_landmark = first - first % trailer.spacing
-      var rest = Stretches.new(trailer.root, landmark, haplotypes, stream_size)
-      if landmark > 0 and sites > 0 { restorer = Restorer.of(rest.read_order(fetch)) }
-      :indexed(rest)
-    }
+  var source = Source.open(stream_size, fetch, max_haplotypes)
+  (haplotypes, end) = (source.haplotypes(), first + sites)
+  var landmark = 0, first_landmark: Size = 0, restorer = Restorer.new(0)
+  if source.trailer() is some(trailer) {
+    if end > trailer.sites { fail PastTheEnd { sites: trailer.sites } }
+    first_landmark = first - first % trailer.spacing
+  }
+
+  if sites > 0
+      and source.start_near(if backwards { end - 1 } else { first }, fetch) is some(start) {
+    landmark = start.site
+    restorer = Restorer.of(start.order)
   }
 
   Region {
@@ -241,51 +213,4 @@ fn Backwards.next<E>(
 
 fn Backwards.order(self) -> [u32] {
   if @way_back is some(way_back) { way_back.rewinder.order } else { [] }
-}
-
-fn Source.read_runs<E>(edit self, fetch: fn(Size, Size) -> List<u8>? fails E)
-    fails Refusal | PastTheEnd | E {
-  claim @haplotypes() == (old self).haplotypes()
-  claim if succeeds { transform.are_run_ends(@ends(), @haplotypes()) }
-
-  match edit self {
-    :plain(rest) => if not rest.read_runs(fetch) { fail PastTheEnd { sites: rest.sites } }
-    :indexed(rest) => rest.read_runs(fetch)
-  }
-}
-
-fn Source.ends(self) -> [u32] {
-  match self {
-    :plain(rest) => rest.decoder.ends
-    :indexed(rest) => rest.ends
-  }
-}
-
-spec fn Source.haplotypes(self) -> Int {
-  match self {
-    :plain(rest) => rest.haplotypes
-    :indexed(rest) => rest.haplotypes
-  }
-}
-
-// Checks the header, and if there are landmarks, that the stream begins and ends as it should.
-fn read_layout<E>(
-  stream_size: Size,
-  fetch: fn(Size, Size) -> List<u8>? fails E,
-  max_haplotypes: Size,
-) -> (Haplotypes, Layout) fails Refusal | E {
-  header = ranges.ask_for(0, min(stream_size, blocks.header_size), fetch)
-  var reader = blocks.Reader.new()
-  reader.push(header)
-  haplotypes = Int(reader.read_header() else fail Refusal.truncated)
-  if haplotypes > max_haplotypes { fail Refusal.too_many_haplotypes(max_haplotypes) }
-  if not reader.has_landmarks {
-    return (haplotypes, :plain(Scan.new(reader, haplotypes, stream_size)))
-  }
-
-  if stream_size < header.size + landmarks.tail_size { fail Refusal.truncated }
-  tail = ranges.ask_for(stream_size - landmarks.tail_size, landmarks.tail_size, fetch)
-  trailer = Trailer.read(header, tail, stream_size)
-  first_block.check(trailer.root, haplotypes, stream_size, fetch)
-  (haplotypes, :indexed(trailer))
 }

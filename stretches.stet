@@ -1,32 +1,46 @@
 // Reads a stream from one of its landmarks on. landmarks.stet has the layout.
 
 import ./blocks { Kind }
-import ./index { Entry, Walk }
-import ./landmarks
+import ./index { Walk }
+import ./landmarks { Trailer }
 import ./refusal { Refusal }
 import ./run_code
 import ./transform { Haplotypes, Order }
 
 pub type Stretches {
   pub readonly haplotypes: Haplotypes,
+  pub readonly trailer: Trailer,
   pub readonly walk: Walk,
   block: List<u8> = [],
   pub readonly block_used: Size = 0,
   pub readonly ends: List<u32> = [],
 } where block_used <= block.size
 
-pub fn Stretches.new(
-  root: Entry,
-  landmark: Size,
-  haplotypes: Haplotypes,
-  stream_size: Size,
-) -> Stretches {
-  max_payload = blocks.largest_payload(haplotypes)
-  Stretches { haplotypes, walk: Walk.new(root, u64(landmark), stream_size, max_payload) }
+// A landmark's site, and the order before it.
+pub data Landmark { site: Int, order: Order }
+
+pub fn Stretches.new(trailer: Trailer, haplotypes: Haplotypes, stream_size: Size) -> Stretches {
+  walk = Walk.new(trailer.root, stream_size, blocks.largest_payload(haplotypes))
+  Stretches { haplotypes, trailer, walk }
 }
 
-// Reads the order that a stretch begins with, unless it's the first.
-pub fn Stretches.read_order<E>(edit self, fetch: fn(Size, Size) -> List<u8>? fails E) -> Order
+// Starts at the stretch that has this site. Returns its landmark, or none if it's the first.
+pub fn Stretches.start_near<E>(
+  edit self,
+  site: Int,
+  fetch: fn(Size, Size) -> List<u8>? fails E,
+) -> Landmark? fails Refusal | E {
+  require site >= 0
+
+  landmark = @landmark_of(site)
+  @walk.start(u64(landmark))
+  if landmark == 0 { none } else { Landmark { site: landmark, order: @read_order(fetch) } }
+}
+
+fn Stretches.landmark_of(self, site: Int) -> Int { site - site % @trailer.spacing }
+
+// Reads the order that a stretch begins with.
+fn Stretches.read_order<E>(edit self, fetch: fn(Size, Size) -> List<u8>? fails E) -> Order
     fails Refusal | E {
   claim @haplotypes == old @haplotypes
   claim if succeeds { result.rows.size == @haplotypes }
