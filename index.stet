@@ -134,13 +134,10 @@ pub fn Walk.start(edit self, landmark: u64) {
   if @root.landmark >= landmark { @pending.push(@root) }
 }
 
-// Returns a walk that starts with this one's latest leaf, and ends with the first at `landmark`.
-pub fn Walk.back_to(self, landmark: u64) -> Walk {
-  var walk = Walk.new(@root, @stream_size, @max_payload)
-  walk.start(landmark)
-  walk.is_reversed = true
-  walk.latest = @latest
-  walk
+// Starts again in reverse, from the latest leaf to the first at `landmark`.
+pub fn Walk.turn(edit self, landmark: u64) {
+  @start(landmark)
+  @is_reversed = true
 }
 
 pub fn Walk.has_ended(self) -> Bool { @pending.is_empty() }

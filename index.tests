@@ -37,7 +37,8 @@ test "a walk can turn at any leaf, and give each one back to a landmark" {
   for turn in 0..leaves {
     _ = walk.next_in(stream)
     for landmark in [0, turn / 6, turn / 3] {
-      var back = walk.back_to(u64(landmark))
+      var back = copy walk
+      back.turn(u64(landmark))
       for i in reverse 3 * landmark..turn + 1 { expect back.next_in(stream) == leaf(i) }
       expect back.has_ended()
     }

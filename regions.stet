@@ -52,7 +52,7 @@ pub unique type Region {
 // What a region that's read backwards does after the way forwards.
 type Backwards {
   sites_left: Size,
-  landmark: Size,             // The one at which it would have started if it were read forwards.
+  first: Size,
   way_back: WayBack? = none,  // It's none until the region has turned.
 }
 
@@ -77,10 +77,9 @@ pub fn Region.open<E>(
 
   var source = Source.open(stream_size, fetch, max_haplotypes)
   (haplotypes, end) = (source.haplotypes(), first + sites)
-  var landmark = 0, first_landmark: Size = 0, restorer = Restorer.new(0)
-  if source.trailer() is some(trailer) {
-    if end > trailer.sites { fail PastTheEnd { sites: trailer.sites } }
-    first_landmark = first - first % trailer.spacing
+  var landmark = 0, restorer = Restorer.new(0)
+  if source.trailer() is some(trailer) and end > trailer.sites {
+    fail PastTheEnd { sites: trailer.sites }
   }
 
   if sites > 0
@@ -96,11 +95,7 @@ pub fn Region.open<E>(
     at: if sites > 0 { landmark } else { end },  // An empty region touches no stretch.
     source,
     restorer,
-    backwards: if backwards {
-      Backwards { sites_left: sites, landmark: first_landmark }
-    } else {
-      none
-    },
+    backwards: if backwards { Backwards { sites_left: sites, first } } else { none },
   }
 }
 
@@ -145,15 +140,12 @@ pub fn Region.next<E>(edit self, fetch: fn(Size, Size) -> List<u8>? fails E) -> 
     if @at > @first { return site }
   }
 
-  if edit @backwards is some(rest) and rest.next(@source, edit @restorer, fetch) is some(site) {
+  if edit @backwards is some(rest)
+      and rest.next(edit @source, edit @restorer, fetch) is some(site) {
     return site
   }
 
-  if edit @source is :plain(rest) {
-    sites = rest.count_all(fetch)
-    if @end > sites { fail PastTheEnd { sites } }
-  }
-
+  @source.check_rest(@end, fetch)
   none
 }
 
@@ -185,30 +177,21 @@ pub spec fn Region.earlier_order(self) -> [u32] {
 // `source` and `restorer` have come to the region's end.
 fn Backwards.next<E>(
   edit self,
-  source: Source,
+  edit source: Source,
   edit restorer: Restorer,
   fetch: fn(Size, Size) -> List<u8>? fails E,
 ) -> List<Bool>? fails Refusal | E {
   if @way_back is none and @sites_left > 0 {
     rewinder = Rewinder.new(restorer.order.rows)
     restorer = Restorer.new(0)  // This frees its memory.
-    @way_back = match source {
-      :plain(rest) => WayBack.new(:plain(rest.trail()), rest.decoder.block_used, rewinder)
-      :indexed(rest) =>
-        WayBack.new(:indexed(rest.walk.back_to(u64(@landmark))), rest.block_used, rewinder)
-    }
+    @way_back = WayBack.new(source.turn(@first), rewinder)
   }
 
   edit way_back = @way_back else return none
-  if @sites_left > 0 {
-    site = way_back.next(fetch)
-    @sites_left -= 1
-    return site
-  }
-
-  // Forwards, damage in the first stretch before the region would have been refused, so it is here.
-  if source is :indexed(rest) and rest.walk.landmark > u64(@landmark) { way_back.check_rest(fetch) }
-  none
+  if @sites_left == 0 { return none }
+  site = way_back.next(edit source, fetch)
+  @sites_left -= 1
+  site
 }
 
 fn Backwards.order(self) -> [u32] {

@@ -10,9 +10,9 @@ import ./transform { Haplotypes }
 pub type Scan {
   pub readonly haplotypes: Haplotypes,
   stream_size: Size,
-  header_checksum: u32,
   feed: Feed,
   pub readonly decoder: Decoder,
+  pub readonly trail: Trail,
   pub readonly sites: Size = 0,  // How many have been read.
 }
   claim @decoder.fits(@haplotypes), @sites + @decoder.bytes_left() <= @feed.at <= @stream_size
@@ -21,9 +21,14 @@ pub type Scan {
 pub fn Scan.new(take reader: blocks.Reader, haplotypes: Haplotypes, stream_size: Size) -> Scan {
   proved require reader.unread().is_empty(), stream_size >= blocks.header_size
 
-  header_checksum = reader.checksum
-  decoder = Decoder.new(haplotypes, reader)
-  Scan { haplotypes, stream_size, header_checksum, feed: Feed { at: blocks.header_size }, decoder }
+  start = Checkpoint { at: blocks.header_size, checksum: reader.checksum }
+  Scan {
+    haplotypes,
+    stream_size,
+    feed: Feed { at: start.at },
+    decoder: Decoder.new(haplotypes, reader),
+    trail: Trail.new(start, blocks.largest_payload(haplotypes)),
+  }
 }
 
 // Reads the next site's runs. Returns false if the stream has ended, and all of it is sound.
@@ -63,11 +68,19 @@ pub fn Scan.count_all<E>(edit self, fetch: fn(Size, Size) -> List<u8>? fails E) 
   @sites
 }
 
-// Returns a trail that leads from the latest block back to the first.
-pub fn Scan.trail(self) -> Trail {
-  Trail.new(
-    Checkpoint { at: blocks.header_size, checksum: @header_checksum },
-    Checkpoint { at: @feed.at - @decoder.reader.unread().size, checksum: @decoder.reader.checksum },
-    max_payload: blocks.largest_payload(@haplotypes),
-  )
+// Lays a trail from the latest block back to the first, and returns how much of that block's
+// payload had been read. It can still read on from there afterwards.
+pub fn Scan.turn(edit self) -> Size {
+  at = @feed.at - @decoder.reader.unread().size
+  @trail.extend_to(Checkpoint { at, checksum: @decoder.reader.checksum })
+  @decoder.block_used
+}
+
+// Once it has turned, returns the payload of the latest block, and then of each one before that.
+pub fn Scan.read_back<E>(edit self, fetch: fn(Size, Size) -> List<u8>? fails E) -> List<u8>
+    fails Refusal | E {
+  claim @haplotypes == old @haplotypes
+  claim if succeeds { @trail.end.at < old @trail.end.at }
+
+  @trail.next(fetch)
 }

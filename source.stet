@@ -99,3 +99,48 @@ pub fn Source.ends(self) -> [u32] {
     :indexed(stretches) => stretches.ends
   }
 }
+
+// Turns round after the site that was last read, to go back as far as site `first`. Returns how
+// much of the latest block's payload had been read.
+pub fn Source.turn(edit self, first: Size) -> Size {
+  claim @haplotypes() == (old self).haplotypes()
+
+  match edit self {
+    :plain(scan) => scan.turn()
+    :indexed(stretches) => stretches.turn(first)
+  }
+}
+
+// Once it has turned, returns the payload of the latest block, and then of each one before that.
+pub fn Source.read_back<E>(edit self, fetch: fn(Size, Size) -> List<u8>? fails E) -> List<u8>
+    fails Refusal | E {
+  claim @haplotypes() == (old self).haplotypes()
+  claim if succeeds { @bytes_behind() < (old self).bytes_behind() }
+
+  match edit self {
+    :plain(scan) => scan.read_back(fetch)
+    :indexed(stretches) => stretches.read_back(fetch)
+  }
+}
+
+// Each block that's read back uses some of these up.
+pub spec fn Source.bytes_behind(self) -> Int {
+  match self {
+    :plain(scan) => scan.trail.end.at
+    :indexed(stretches) => stretches.walk.allowance
+  }
+}
+
+// Checks what's left to check once a region, which ends before site `end`, has given all its sites.
+pub fn Source.check_rest<E>(edit self, end: Int, fetch: fn(Size, Size) -> List<u8>? fails E)
+    fails Refusal | PastTheEnd | E {
+  claim @haplotypes() == (old self).haplotypes()
+
+  match edit self {
+    :plain(scan) => {
+      sites = scan.count_all(fetch)
+      if end > sites { fail PastTheEnd { sites } }
+    }
+    :indexed(stretches) => stretches.check_rest(fetch)
+  }
+}

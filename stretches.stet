@@ -1,4 +1,4 @@
-// Reads a stream from one of its landmarks on. landmarks.stet has the layout.
+// Reads a stream from one of its landmarks on, and back again. landmarks.stet has the layout.
 
 import ./blocks { Kind }
 import ./index { Walk }
@@ -12,8 +12,9 @@ pub type Stretches {
   pub readonly trailer: Trailer,
   pub readonly walk: Walk,
   block: List<u8> = [],
-  pub readonly block_used: Size = 0,
+  block_used: Size = 0,
   pub readonly ends: List<u32> = [],
+  has_skipped_blocks: Bool = false,  // Whether it has turned towards a landmark before its start.
 } where block_used <= block.size
 
 // A landmark's site, and the order before it.
@@ -80,4 +81,35 @@ pub fn Stretches.read_runs<E>(edit self, fetch: fn(Size, Size) -> List<u8>? fail
 
   size = run_code.read(@block[@block_used..], @haplotypes, edit @ends) else fail Refusal.malformed
   @block_used += size
+}
+
+// Turns round, to go back as far as the stretch that has site `first`. Returns how much of the
+// latest block's payload had been read.
+pub fn Stretches.turn(edit self, first: Size) -> Size {
+  landmark = u64(@landmark_of(first))
+  @has_skipped_blocks = landmark < @walk.landmark
+  @walk.turn(landmark)
+  @block_used
+}
+
+// Once it has turned, returns the payload of the latest block, and then of each one before that.
+pub fn Stretches.read_back<E>(edit self, fetch: fn(Size, Size) -> List<u8>? fails E) -> List<u8>
+    fails Refusal | E {
+  claim @haplotypes == old @haplotypes
+  claim if succeeds { @walk.allowance < old @walk.allowance }
+
+  @walk.next(fetch)
+}
+
+// Checks any blocks of a region's first stretch that haven't been read in either direction.
+// Forwards, damage to them would have been refused, so it is backwards too.
+pub fn Stretches.check_rest<E>(edit self, fetch: fn(Size, Size) -> List<u8>? fails E)
+    fails Refusal | E {
+  claim @haplotypes == old @haplotypes
+
+  while @has_skipped_blocks and not @walk.has_ended() {
+    decreases @walk.allowance
+
+    _ = @read_back(fetch)
+  }
 }

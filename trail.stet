@@ -17,20 +17,25 @@ const max_checkpoints = 64
 
 pub type Trail {
   max_payload: Size,
-  checkpoints: List<Checkpoint>,
+  checkpoints: List<Checkpoint> = [],
   reader: blocks.Reader,  // It holds bytes from the last checkpoint on.
   feed: Feed,
   pub readonly end: Checkpoint,  // Where the next block to give ends.
 }
   claim @reader.unread().size <= @feed.at
 
-// It has room for every checkpoint from the start, so that its memory doesn't grow with the sites.
-pub fn Trail.new(start: Checkpoint, end: Checkpoint, max_payload: Size) -> Trail {
-  var checkpoints = List<Checkpoint>()
-  checkpoints.reserve_exact(max_checkpoints)
-  checkpoints.push(start)
+// `start` is where the first block starts. It has no blocks to give until it has been given an end.
+pub fn Trail.new(start: Checkpoint, max_payload: Size) -> Trail {
   reader = blocks.Reader.after(start.checksum)
-  Trail { max_payload, checkpoints, reader, feed: Feed { at: start.at }, end }
+  Trail { max_payload, reader, feed: Feed { at: start.at }, end: start }
+}
+
+// Has a new trail lead back from here. It finds room for every checkpoint at once, so that its
+// memory doesn't grow with the sites.
+pub fn Trail.extend_to(edit self, end: Checkpoint) {
+  @checkpoints.reserve_exact(max_checkpoints)
+  @checkpoints.push(@end)
+  @end = end
 }
 
 // Returns the payload of the block before the last one given, and refuses the stream if there's

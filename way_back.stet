@@ -1,40 +1,28 @@
 // Gives the sites that a region has read up to, from the last to the first.
 
 import ./blocks
-import ./index { Walk }
 import ./refusal { Refusal }
 import ./rewinder { Rewinder }
 import ./run_code
-import ./trail { Trail }
+import ./source { Source }
 import ./transform
 
-// Where the blocks come from, starting with the one in which the way forwards stopped.
-pub type Route = plain(Trail) | indexed(Walk)
-
-// Each block that's given uses some of these up.
-spec fn Route.bytes_left(self) -> Int {
-  match self {
-    :plain(trail) => trail.end.at
-    :indexed(walk) => walk.allowance
-  }
-}
-
 pub type WayBack {
-  route: Route,
-  turn: Size?,  // Where in that block it stopped. It's none once the block has been read again.
+  turn: Size?,  // Where in its last block the way forwards stopped, until that's read again.
   block: List<u8> = [],  // It's cut short as its sites are given.
   starts_site: List<Bool> = [],  // There's one for each byte of the block that has been decoded.
   ends: List<u32> = [],
   pub readonly rewinder: Rewinder,
 } where starts_site.size <= block.size
 
-pub fn WayBack.new(take route: Route, turn: Size, take rewinder: Rewinder) -> WayBack {
-  WayBack { route, turn, rewinder }
-}
+pub fn WayBack.new(turn: Size, take rewinder: Rewinder) -> WayBack { WayBack { turn, rewinder } }
 
 // Returns the site before the last one given. A call that fails loses no site.
-pub fn WayBack.next<E>(edit self, fetch: fn(Size, Size) -> List<u8>? fails E) -> List<Bool>
-    fails Refusal | E {
+pub fn WayBack.next<E>(
+  edit self,
+  edit source: Source,
+  fetch: fn(Size, Size) -> List<u8>? fails E,
+) -> List<Bool> fails Refusal | E {
   claim if succeeds {
     @rewinder.order == old @rewinder.earlier
       and @rewinder.order == transform.next_order(@rewinder.earlier, result)
@@ -45,22 +33,10 @@ pub fn WayBack.next<E>(edit self, fetch: fn(Size, Size) -> List<u8>? fails E) ->
   }
 
   loop {
-    decreases @route.bytes_left()
+    decreases source.bytes_behind()
 
     if @take_last_site() { return @rewinder.undo(@ends) }
-    @read_block(fetch)
-  }
-}
-
-// Checks the blocks between the landmark at which the route ends and the last site given.
-pub fn WayBack.check_rest<E>(edit self, fetch: fn(Size, Size) -> List<u8>? fails E)
-    fails Refusal | E {
-  if edit @route is :indexed(walk) {
-    while not walk.has_ended() {
-      decreases walk.allowance
-
-      _ = walk.next(fetch)
-    }
+    @read_block(edit source, fetch)
   }
 }
 
@@ -91,17 +67,15 @@ fn WayBack.read_runs(edit self, start: Size) -> Size fails Refusal {
   run_code.read(@block[start..], @rewinder.earlier.size, edit @ends) else fail :malformed
 }
 
-fn WayBack.read_block<E>(edit self, fetch: fn(Size, Size) -> List<u8>? fails E) fails Refusal | E {
-  claim if succeeds { @route.bytes_left() < (old @route).bytes_left() }
+fn WayBack.read_block<E>(edit self, edit source: Source, fetch: fn(Size, Size) -> List<u8>? fails E)
+    fails Refusal | E {
+  claim source.haplotypes() == (old source).haplotypes()
+  claim if succeeds { source.bytes_behind() < (old source).bytes_behind() }
 
-  var block = match edit @route {
-    :plain(trail) => trail.next(fetch)
-    :indexed(walk) => walk.next(fetch)
-  }
-
+  var block = source.read_back(fetch)
   if @turn.take() is some(size) { block.truncate(size) }
   @starts_site.clear()
   @starts_site.reserve_exact(block.size)
   @block = block
-  @starts_site.grow_by(blocks.start_of_sites(@block, has_landmarks: @route is :indexed(_)), false)
+  @starts_site.grow_by(blocks.start_of_sites(@block, source.trailer() is not none), false)
 }
