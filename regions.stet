@@ -3,11 +3,10 @@
 import ./landmarks { Spacing }
 import ./limits { default_max_haplotypes }
 import ./refusal { Refusal }
-import ./restorer { Restorer }
-import ./rewinder { Rewinder }
 import ./source { PastTheEnd, Source }
 import ./transform { Haplotypes }
 import ./way_back { WayBack }
+import ./way_forwards { WayForwards }
 
 pub data Counts { haplotypes: Haplotypes, sites: Size }
 
@@ -28,32 +27,21 @@ pub fn spacing_of<E>(
   Source.open(stream_size, fetch, max_haplotypes).trailer()?.spacing
 }
 
-// To be read backwards, a region goes forwards to its end without giving a site, and then turns.
 pub unique type Region {
   pub readonly haplotypes: Haplotypes,
-  first: Int,  // The first site to give on the way forwards.
-  end: Int,
-  at: Int,  // The number of the next site to restore, which may be before `first`.
+  end: Int,  // The number of the site after the region.
   source: Source,
-  restorer: Restorer,
-  backwards: Backwards?,
+  way: Way,
 }
-  claim @restorer.is_consistent(), @source.haplotypes() == @haplotypes
-  claim max(@at, @first) <= @end, @at <= @first or @restorer.order.rows.size == @haplotypes
-  claim if @backwards is some(rest) {
-    @first == @end
-      and if rest.way_back is some(way_back) {
-        way_back.rewinder.earlier.size == @haplotypes
-      } else {
-        rest.sites_left == 0 or @at < @end or @restorer.order.rows.size == @haplotypes
-      }
-  }
+  claim @source.haplotypes() == @haplotypes, @way.haplotypes() == @haplotypes
 
-// What a region that's read backwards does after the way forwards.
-type Backwards {
-  sites_left: Size,
-  first: Size,
-  way_back: WayBack? = none,  // It's none until the region has turned.
+type Way = forwards(WayForwards) | back(WayBack)
+
+spec fn Way.haplotypes(self) -> Int {
+  match self {
+    :forwards(way) => way.haplotypes
+    :back(way) => way.haplotypes()
+  }
 }
 
 // Opens the region of `sites` sites from site `first`, in a stream of `stream_size` bytes.
@@ -76,27 +64,18 @@ pub fn Region.open<E>(
   }
 
   var source = Source.open(stream_size, fetch, max_haplotypes)
-  (haplotypes, end) = (source.haplotypes(), first + sites)
-  var landmark = 0, restorer = Restorer.new(0)
+  end = first + sites
   if source.trailer() is some(trailer) and end > trailer.sites {
     fail PastTheEnd { sites: trailer.sites }
   }
 
-  if sites > 0
-      and source.start_near(if backwards { end - 1 } else { first }, fetch) is some(start) {
-    landmark = start.site
-    restorer = Restorer.of(start.order)
+  way: Way = if backwards {
+    :back(WayBack.open(edit source, first, sites, fetch))
+  } else {
+    :forwards(WayForwards.open(edit source, first, end, fetch))
   }
 
-  Region {
-    haplotypes,
-    first: if backwards { end } else { first },
-    end,
-    at: if sites > 0 { landmark } else { end },  // An empty region touches no stretch.
-    source,
-    restorer,
-    backwards: if backwards { Backwards { sites_left: sites, first } } else { none },
-  }
+  Region { haplotypes: source.haplotypes(), end, source, way }
 }
 
 // Returns the region's next site, with its alleles in their original rows, or none after the last.
@@ -125,28 +104,13 @@ pub fn Region.next<E>(edit self, fetch: fn(Size, Size) -> List<u8>? fails E) -> 
       and (order.is_empty() or @earlier_order() == (old self).earlier_order())
   }
 
-  while @at < @end {
-    invariant @haplotypes == old @haplotypes and @sites_left() == left and @order() == order
-    invariant identical(@backwards, old @backwards)
-    decreases @end - @at
-
-    @source.read_runs(fetch)
-
-    // This waits for the first site, so that a header alone can't cost gigabytes.
-    if @restorer.order.rows.size != @haplotypes { @restorer = Restorer.new(@haplotypes) }
-
-    site = @restorer.restore(@source.ends())
-    @at += 1
-    if @at > @first { return site }
+  site = match edit @way {
+    :forwards(way) => way.next(edit @source, fetch)
+    :back(way) => way.next(edit @source, fetch)
   }
 
-  if edit @backwards is some(rest)
-      and rest.next(edit @source, edit @restorer, fetch) is some(site) {
-    return site
-  }
-
-  @source.check_rest(@end, fetch)
-  none
+  if site is none { @source.check_rest(@end, fetch) }
+  site
 }
 
 // The rows, sorted by all the stream's sites up to the one that `next` last returned, read
@@ -154,46 +118,23 @@ pub fn Region.next<E>(edit self, fetch: fn(Size, Size) -> List<u8>? fails E) -> 
 pub fn Region.order(self) -> [u32] {
   claim transform.has_each_row_once(result)
 
-  if @at > @first { return @restorer.order.rows }
-  if @backwards is some(rest) { rest.order() } else { [] }
+  match @way {
+    :forwards(way) => way.order()
+    :back(way) => way.rewinder.order
+  }
 }
 
 // How many sites `next` has still to return.
 pub spec fn Region.sites_left(self) -> Int {
-  if @backwards is some(rest) { rest.sites_left } else { @end - max(@at, @first) }
+  match @way {
+    :forwards(way) => way.sites_left()
+    :back(way) => way.sites_left
+  }
 }
 
-pub spec fn Region.is_backwards(self) -> Bool { @backwards is not none }
+pub spec fn Region.is_backwards(self) -> Bool { @way is :back(_) }
 
 // The order that will come with the next site, once a region has given one backwards.
 pub spec fn Region.earlier_order(self) -> [u32] {
-  if @backwards is some(rest) and rest.way_back is some(way_back) {
-    way_back.rewinder.earlier
-  } else {
-    []
-  }
-}
-
-// `source` and `restorer` have come to the region's end.
-fn Backwards.next<E>(
-  edit self,
-  edit source: Source,
-  edit restorer: Restorer,
-  fetch: fn(Size, Size) -> List<u8>? fails E,
-) -> List<Bool>? fails Refusal | E {
-  if @way_back is none and @sites_left > 0 {
-    rewinder = Rewinder.new(restorer.order.rows)
-    restorer = Restorer.new(0)  // This frees its memory.
-    @way_back = WayBack.new(source.turn(@first), rewinder)
-  }
-
-  edit way_back = @way_back else return none
-  if @sites_left == 0 { return none }
-  site = way_back.next(edit source, fetch)
-  @sites_left -= 1
-  site
-}
-
-fn Backwards.order(self) -> [u32] {
-  if @way_back is some(way_back) { way_back.rewinder.order } else { [] }
+  if @way is :back(way) { way.rewinder.earlier } else { [] }
 }

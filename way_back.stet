@@ -1,43 +1,100 @@
-// Gives the sites that a region has read up to, from the last to the first.
+// Gives a region's sites from the last to the first. It goes forwards to the last one, *turns*, and
+// then reads the blocks in reverse and undoes their sites.
 
 import ./blocks
 import ./refusal { Refusal }
 import ./rewinder { Rewinder }
 import ./run_code
-import ./source { Source }
+import ./source { PastTheEnd, Source }
 import ./transform
+import ./way_forwards { WayForwards }
 
 pub type WayBack {
-  turn: Size?,  // Where in its last block the way forwards stopped, until that's read again.
+  first: Size,
+  pub readonly sites_left: Size,
+  approach: WayForwards?,  // It's a region of just the last site, and is none after the turn.
+  turned_at: Size? = none,  // The place in its last block, until that block has been read again.
   block: List<u8> = [],  // It's cut short as its sites are given.
   starts_site: List<Bool> = [],  // There's one for each byte of the block that has been decoded.
   ends: List<u32> = [],
-  pub readonly rewinder: Rewinder,
+  pub readonly rewinder: Rewinder,  // It has no rows until the turn.
 } where starts_site.size <= block.size
+  claim if @approach is some(approach) {
+    approach.sites_left() == min(@sites_left, 1)
+      and @rewinder.order.is_empty()
+      and @rewinder.earlier.is_empty()
+  }
 
-pub fn WayBack.new(turn: Size, take rewinder: Rewinder) -> WayBack { WayBack { turn, rewinder } }
+// Starts a source that has just been opened, for so many sites from site `first`.
+pub fn WayBack.open<E>(
+  edit source: Source,
+  first: Size,
+  sites: Size,
+  fetch: fn(Size, Size) -> List<u8>? fails E,
+) -> WayBack fails Refusal | E {
+  claim source.haplotypes() == (old source).haplotypes()
+  claim if succeeds {
+    result.haplotypes() == source.haplotypes()
+      and result.rewinder.order.is_empty()
+      and result.sites_left == sites
+  }
 
-// Returns the site before the last one given. A call that fails loses no site.
+  end = first + sites
+  approach = WayForwards.open(edit source, max(first, end - 1), end, fetch)
+  WayBack { first, sites_left: sites, approach, rewinder: Rewinder.new([]) }
+}
+
+// Returns the site before the last one given, or none after the region's first. A call that fails
+// loses no site.
 pub fn WayBack.next<E>(
   edit self,
   edit source: Source,
   fetch: fn(Size, Size) -> List<u8>? fails E,
-) -> List<Bool> fails Refusal | E {
-  claim if succeeds {
-    @rewinder.order == old @rewinder.earlier
-      and @rewinder.order == transform.next_order(@rewinder.earlier, result)
-      and @rewinder.earlier.size == @rewinder.order.size
-      and result.size == @rewinder.order.size
+) -> List<Bool>? fails Refusal | PastTheEnd | E {
+  spec before = old @rewinder
+
+  proved require source.haplotypes() == @haplotypes()
+  claim @haplotypes() == (old self).haplotypes(), source.haplotypes() == @haplotypes()
+  claim if succeeds { (result is none) == (old @sites_left == 0) }
+  claim if succeeds and result is some(site) {
+    @sites_left == old @sites_left - 1
+      and site.size == @haplotypes()
+      and @rewinder.order.size == @haplotypes()
+      and @rewinder.order == transform.next_order(@rewinder.earlier, site)
+      and (before.order.is_empty() or @rewinder.order == before.earlier)
   } else {
-    identical(@rewinder, old @rewinder)
+    @sites_left == old @sites_left
+      and @rewinder.order == before.order
+      and (before.order.is_empty() or identical(@rewinder, before))
   }
 
-  loop {
+  if @sites_left == 0 { return none }
+  @turn(edit source, fetch)
+  while not @take_last_site() {
     decreases source.bytes_behind()
 
-    if @take_last_site() { return @rewinder.undo(@ends) }
     @read_block(edit source, fetch)
   }
+
+  @sites_left -= 1
+  @rewinder.undo(@ends)
+}
+
+pub spec fn WayBack.haplotypes(self) -> Int {
+  if @approach is some(approach) { approach.haplotypes } else { @rewinder.earlier.size }
+}
+
+// Goes forwards to the last site for the order after it, unless that's been done. The site itself
+// is dropped, and undone like any other.
+fn WayBack.turn<E>(edit self, edit source: Source, fetch: fn(Size, Size) -> List<u8>? fails E)
+    fails Refusal | PastTheEnd | E {
+  proved require source.haplotypes() == @haplotypes(), @sites_left > 0
+
+  edit approach = @approach else return
+  _ = approach.next(edit source, fetch)
+  @rewinder = Rewinder.new(approach.order())
+  @approach = none  // This frees its memory.
+  @turned_at = source.turn(@first)
 }
 
 // Moves the block's last site into `ends`. Returns false if it has no more.
@@ -73,7 +130,7 @@ fn WayBack.read_block<E>(edit self, edit source: Source, fetch: fn(Size, Size) -
   claim if succeeds { source.bytes_behind() < (old source).bytes_behind() }
 
   var block = source.read_back(fetch)
-  if @turn.take() is some(size) { block.truncate(size) }
+  if @turned_at.take() is some(size) { block.truncate(size) }
   @starts_site.clear()
   @starts_site.reserve_exact(block.size)
   @block = block
