@@ -122,7 +122,7 @@ test "an overwritten stream is refused if the writing stopped anywhere before th
   }
 }
 
-test "an overwritten stream is refused if its index is damaged too, just past the new stream's end" {
+test "an overwritten stream is refused if its index is damaged too, just past the new one's end" {
   earlier = packed(4, sites_of_a(), 3)
   var stream = written_over(earlier, packed(4, [site_of("0011")], 3))
   stream[path_to_first_block(earlier)[0] + 30] ^= 1

@@ -14,7 +14,10 @@ pub type Stretches {
   block: List<u8> = [],
   block_used: Size = 0,
   pub readonly ends: List<u32> = [],
-  has_skipped_blocks: Bool = false,  // Whether it has turned towards a landmark before its start.
+
+  // Whether it has turned to go back past the stretch in which it started, so that the region's
+  // first stretch wasn't read on the way forwards.
+  has_skipped_blocks: Bool = false,
 } where block_used <= block.size
 
 // A landmark's site, and the order before it.
