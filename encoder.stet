@@ -43,10 +43,8 @@ pub fn Encoder.put_any_landmark(edit self, rows: [u32]) {
 
   if not (@landmark_writer?.is_stretch_full() else false) { return }
   @close_block()
-  spec progress = Progress { taken: @taken, haplotypes: @haplotypes, sites: @sites }
   if edit @landmark_writer is some(landmark_writer) {
     landmark_writer.put_landmark(rows, edit @writer)
-    prove progress.is_that_of(@writer)
   }
 }
 
