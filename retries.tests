@@ -18,7 +18,7 @@ fn persevere(
   sites: Size,
   backwards: Bool,
   fetch: fn(Size, Size) -> List<u8>? fails Unplugged,
-  patience: Int = Int.max_value(),
+  patience: Size,
 ) -> (List<Step>, List<Setback>) {
   var region = Region.open(
     stream.size,
@@ -54,13 +54,21 @@ test "a region carries on after the caller fails, or supplies a range of the wro
   sites = random_sites(400, 200, 1)
   stream = packed(400, sites, Spacing.of(seed.floor_mod(3) * 40))
   var rng = random.new(seed)
-  (steps, setbacks) = persevere(stream, 50, 120, backwards, (at, size) => match rng.below(6) {
-    0 => fail Unplugged {}
-    1 => none
-    2 => some(stream[at..at + size] + [0])
-    else => some(copy stream[at..at + size])
-  })
+  (steps, setbacks) = persevere(
+    stream,
+    50,
+    120,
+    backwards,
+    (at, size) => match rng.below(6) {
+      0 => fail Unplugged {}
+      1 => none
+      2 => some(stream[at..at + size] + [0])
+      else => some(copy stream[at..at + size])
+    },
+    patience: 1_000,
+  )
 
+  expect setbacks.size < 1_000
   expect setbacks.all(setback => setback is :unplugged | :refused(:truncated))
   expect steps == all_steps(400, sites)[50..170]
 }
@@ -73,9 +81,9 @@ test "backwards, a caller that fails the first time for each range gets each sit
     asked.add((at, size))
     if is_new { fail Unplugged {} }
     stream[at..at + size]
-  })
+  }, patience: 50)
 
-  expect setbacks.all(setback => setback is :unplugged)
+  expect setbacks.size < 50 and setbacks.all(setback => setback is :unplugged)
   expect steps
     == [step("1010", [1, 3, 0, 2]), step("0110", [3, 0, 1, 2]), step("1100", [3, 2, 0, 1])]
 }
