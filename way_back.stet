@@ -92,8 +92,7 @@ fn WayBack.turn<E>(edit self, edit source: Source, fetch: fn(Size, Size) -> List
 
   edit approach = @approach else return
   _ = approach.next(edit source, fetch)
-  @rewinder = Rewinder.new(approach.order())
-  @approach = none  // This frees its memory.
+  if @approach.take() is some(ended) { @rewinder = Rewinder.new(ended.into_order()) }
   @turned_at = source.turn(@first)
 }
 

@@ -87,4 +87,11 @@ pub fn WayForwards.order(self) -> [u32] {
   if @at > @first { @restorer.order.rows } else { [] }
 }
 
+// Returns that order without copying it, and frees the rest.
+pub fn WayForwards.into_order(take self) -> List<u32> {
+  claim result == (old self).order()
+
+  if @at > @first { @restorer.order.rows } else { [] }
+}
+
 pub spec fn WayForwards.sites_left(self) -> Int { @end - max(@at, @first) }
